@@ -1,0 +1,26 @@
+fn described(script: Str) -> Text {
+  read(script, 0).map(token => "{token.kind.name}:{token.text}").join(" ")
+}
+
+test "a plus sign with no spaces makes a station" {
+  expect described("12+50 41+00@2") == "station:12+50 station:41+00@2 end:"
+  expect described("12 + 50") == "number:12 symbol:+ number:50 end:"
+  expect described("$12+50") == "money:$12 symbol:+ number:50 end:"
+}
+
+test "figures, words and symbols" {
+  expect described("x<=2.5% 5.round")
+    == "word:x symbol:<= number:2.5% number:5 symbol:. word:round end:"
+}
+
+test "a comment ends the line, except in a text or a row" {
+  expect described(`"a ""#1""" # gone`) == `text:a "#1" end:`
+  expect described("| Lot #4 | x\r\n# gone") == "row: Lot #4 | x end:"
+}
+
+test "a mistake is reported on its line" {
+  expect read("\n" + each("\"open", "$", "é", "min(1,250)", "$1,250.00"), 3) fails Problem {
+    at: SourceLine { file: 3, number: 2 },
+    ..,
+  }
+}
