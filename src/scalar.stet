@@ -1,0 +1,46 @@
+// The simple values, which a table's cell can hold.
+import ./ratio { Ratio }
+
+pub type Scalar = number(Ratio) | money(Ratio) | text(Text) | truth(Bool)
+
+// Reads $1,250.00 as money and 40% as a number. Anything else is text, even if it's all digits, so
+// that parcel 007 isn't taken for parcel 7.
+pub fn Scalar.of_cell(cell: Str) -> Scalar {
+  if read_money(cell) is some(amount) { return :money(amount) }
+  if cell.ends_with("%") and read_number(cell) is some(share) { return :number(share) }
+  :text(cell)
+}
+
+// Reads a number such as 12, -1,250.5 or 40%.
+pub fn read_number(text: Str) -> Ratio? {
+  digits = text.trim_prefix("-")
+  size = if digits.strip_suffix("%") is some(percent) {
+    (try read_grouped(percent)).divided_by(Ratio.whole(100))
+  } else {
+    read_grouped(digits)
+  }
+
+  if text.starts_with("-") { (try size).negated() } else { size }
+}
+
+pub fn read_money(text: Str) -> Ratio? {
+  if text.strip_prefix("-$") is some(digits) { return (try read_grouped(digits)).negated() }
+  read_grouped(try text.strip_prefix("$"))
+}
+
+// Commas have to set off thousands. Otherwise $12,50 would be read as $1,250.
+fn read_grouped(text: Str) -> Ratio? {
+  plain = text.replace(",", "")
+  number = try Ratio.read(plain)
+  if plain != text and plain.with_commas() != text { return none }
+  number
+}
+
+test "a cell is money or a percentage only if it's plainly one" {
+  expect Scalar.of_cell("$1,250.00") == :money(Ratio.whole(1250))
+  expect Scalar.of_cell("-$3") == :money(Ratio.whole(-3))
+  expect Scalar.of_cell("200%") == :number(Ratio.whole(2))
+
+  text = each("007", "12.5", "$12,50", "$5 at closing", "slope 5%", "$", "%", "--5%")
+  expect Scalar.of_cell(text) == :text(text)
+}

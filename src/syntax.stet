@@ -1,0 +1,35 @@
+// A script, as the parser hands it to the interpreter.
+import ./problem { SourceLine }
+import ./scalar { Scalar }
+
+// An operator with a higher level binds more tightly.
+pub table Operator | symbol: Str | level: Int {
+  either           | "or"        | 1
+  both             | "and"       | 2
+  equal            | "=="        | 3
+  unequal          | "!="        | 3
+  less             | "<"         | 3
+  at_most          | "<="        | 3
+  greater          | ">"         | 3
+  at_least         | ">="        | 3
+  plus             | "+"         | 4
+  minus            | "-"         | 4
+  times            | "*"         | 5
+  divided_by       | "/"         | 5
+}
+
+pub data Expression { at: SourceLine, form: Form }
+
+pub type Form =
+  | constant(Scalar)
+  | name(Text)
+  | negation(Expression)
+  | denial(Expression)
+  | operation(Operator, Expression, Expression)
+  | choice(condition: Expression, then: Expression, otherwise: Expression)
+
+pub data Binding { name: Text, value: Expression }
+
+pub data Statement { at: SourceLine, action: Action }
+
+pub type Action = define(Binding) | print(List<Expression>)
