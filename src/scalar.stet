@@ -1,7 +1,28 @@
 // The simple values, which a table's cell can hold.
+import printf
 import ./ratio { Ratio }
 
 pub type Scalar = number(Ratio) | money(Ratio) | text(Text) | truth(Bool)
+
+pub fn Scalar.written(self) -> Text {
+  match self {
+    :number(number) => number.written()
+    :money(amount) => amount.written("$", 2)
+    :text(text) => printf.replace_control_chars(text)
+    :truth(truth) => "{truth}"
+  }
+}
+
+// Names the value and its kind, for a message.
+pub fn Scalar.described(self) -> Text {
+  written = @written()
+  match self {
+    :number(_) => "the number {written}"
+    :money(_) => "the amount {written}"
+    :text(_) => "the text \"{written}\""
+    :truth(_) => written
+  }
+}
 
 // Reads $1,250.00 as money and 40% as a number. Anything else is text, even if it's all digits, so
 // that parcel 007 isn't taken for parcel 7.

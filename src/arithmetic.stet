@@ -1,0 +1,84 @@
+// What the operators do to simple values. Kinds never mix silently: money isn't added to a number,
+// and a text isn't equal or unequal to one.
+import ./problem { Mistake }
+import ./scalar { Scalar }
+import ./syntax { Operator }
+
+pub fn calculate(operator: Operator, left: Scalar, right: Scalar) -> Scalar {
+  answer: Scalar? = match operator {
+    :plus => add(left, right)
+    :minus => subtract(left, right)
+    :times => multiply(left, right)
+    :divided_by => divide(left, right)
+    :equal => compare(left, right).map(order => :truth(order == 0))
+    :unequal => compare(left, right).map(order => :truth(order != 0))
+    :less => compare(left, right).map(order => :truth(order < 0))
+    :at_most => compare(left, right).map(order => :truth(order <= 0))
+    :greater => compare(left, right).map(order => :truth(order > 0))
+    :at_least => compare(left, right).map(order => :truth(order >= 0))
+    :both => if (left, right) is (:truth(a), :truth(b)) { :truth(a and b) } else { none }
+    :either => if (left, right) is (:truth(a), :truth(b)) { :truth(a or b) } else { none }
+  }
+
+  answer else fail mismatch(operator, left.described(), right.described())
+}
+
+pub fn mismatch(operator: Operator, left: Str, right: Str) -> Mistake {
+  Mistake { message: "`{operator.symbol}` doesn't work on {left} and {right}" }
+}
+
+pub fn negate(value: Scalar) -> Scalar {
+  match value {
+    :number(number) => :number(number.negated())
+    :money(amount) => :money(amount.negated())
+    else => fail Mistake { message: "`-` doesn't work on {value.described()}" }
+  }
+}
+
+fn add(left: Scalar, right: Scalar) -> Scalar? {
+  match (left, right) {
+    (:number(a), :number(b)) => :number(a.plus(b))
+    (:money(a), :money(b)) => :money(a.plus(b))
+    (:text(a), :text(b)) => :text(a + b)
+    else => none
+  }
+}
+
+fn subtract(left: Scalar, right: Scalar) -> Scalar? {
+  match (left, right) {
+    (:number(a), :number(b)) => :number(a.minus(b))
+    (:money(a), :money(b)) => :money(a.minus(b))
+    else => none
+  }
+}
+
+fn multiply(left: Scalar, right: Scalar) -> Scalar? {
+  match (left, right) {
+    (:number(a), :number(b)) => :number(a.times(b))
+    (:money(a), :number(b)) | (:number(a), :money(b)) => :money(a.times(b))
+    else => none
+  }
+}
+
+fn divide(left: Scalar, right: Scalar) -> Scalar? {
+  by_zero = Mistake { message: "this divides by zero" }
+  match (left, right) {
+    (:number(a), :number(b)) | (:money(a), :money(b)) => :number(a.divided_by(b) else fail by_zero)
+    (:money(a), :number(b)) => :money(a.divided_by(b) else fail by_zero)
+    else => none
+  }
+}
+
+// Returns -1, 0 or 1, or none for two different kinds.
+fn compare(left: Scalar, right: Scalar) -> Int? {
+  match (left, right) {
+    (:number(a), :number(b)) | (:money(a), :money(b)) => a.compare(b)
+    (:text(a), :text(b)) => order_of(a, b)
+    (:truth(a), :truth(b)) => order_of(a, b)
+    else => none
+  }
+}
+
+fn order_of<T: Ordered>(a: T, b: T) -> Int {
+  if a < b { -1 } else if b < a { 1 } else { 0 }
+}
