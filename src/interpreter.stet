@@ -1,10 +1,10 @@
 // Runs statements, and collects what they print.
-import ./arithmetic
+import ./operators
 import ./problem { Mistake, Problem }
-import ./scalar { Scalar }
-import ./syntax { Action, Expression, Form, Operator, Statement }
+import ./syntax { Action, Binding, Expression, Form, Operator, Statement }
+import ./value { Scope, Value }
 
-pub type Interpreter { globals: Map<Text, Scalar> = Map(), pub readonly output: Text = "" }
+pub type Interpreter { globals: Map<Text, Value> = Map(), pub readonly output: Text = "" }
 
 pub fn Interpreter.new() -> Interpreter { Interpreter {} }
 
@@ -13,56 +13,102 @@ pub fn Interpreter.run(edit self, statement: Statement) {
     fail match e {
       Problem(problem) => problem
       Mistake(mistake) => mistake.on(statement.at)
-      TooDeep(_) => Problem { at: statement.at, message: "this calculation is nested too deeply" }
+      TooDeep(_) => Problem {
+        at: statement.at,
+        message: "this is nested too deeply. Does a function call itself without end?",
+      }
     }
   }
 }
 
 fn Interpreter.act(edit self, action: Action) {
   match action {
-    :define(binding) => @define(binding.name, @evaluate(binding.value))
+    :define(binding) => @define(binding.name, @evaluate(binding.value, :empty))
     :print(expressions) => {
-      line = expressions.map(expression => @evaluate(expression).written()).join(" ")
+      line = expressions.map(expression => @evaluate(expression, :empty).written()).join(" ")
       @output.add("{line}\n")
     }
   }
 }
 
-fn Interpreter.define(edit self, name: Str, take value: Scalar) {
+fn Interpreter.define(edit self, name: Str, take value: Value) {
   if @globals.has(name) { fail Mistake { message: "`{name}` is already defined" } }
   @globals[name] = value
 }
 
-fn Interpreter.evaluate(self, expression: Expression) -> Scalar {
+pub fn Interpreter.evaluate(self, expression: Expression, scope: Scope) -> Value {
   max_depth 1000  // This keeps the recursion on the stack.
 
-  @evaluate_form(expression.form) catch Mistake(mistake) { fail mistake.on(expression.at) }
+  @evaluate_form(expression.form, scope) catch Mistake(mistake) { fail mistake.on(expression.at) }
 }
 
-fn Interpreter.evaluate_form(self, form: Form) -> Scalar {
+fn Interpreter.evaluate_form(self, form: Form, scope: Scope) -> Value {
   match form {
-    :constant(value) => value
-    :name(name) => @globals.get(name) else fail Mistake { message: "`{name}` isn't defined" }
-    :negation(inner) => arithmetic.negate(@evaluate(inner))
-    :denial(inner) => :truth(not truth_of(@evaluate(inner)))
-    :operation(operator, left, right) => @operate(operator, left, right)
-    :choice(condition, then, otherwise) => if truth_of(@evaluate(condition)) {
-      @evaluate(then)
-    } else {
-      @evaluate(otherwise)
-    }
+    :constant(scalar) => :simple(scalar)
+    :name(name) => scope.find(name) else @global(name)
+    :negation(inner) => operators.negate(@evaluate(inner, scope))
+    :denial(inner) => :simple(:truth(not @evaluate(inner, scope).truth()))
+    :operation(operator, left, right) => @operate(operator, left, right, scope)
+    :choice(condition, then, otherwise) => @choose(condition, then, otherwise, scope)
+    :list(items) => Value.of_list(@evaluate_all(items, scope))
+    :block(bindings, answer) => @evaluate(answer, @bind_all(bindings, scope))
+    :function(function) => :function(function, scope)
+    :call(callee, arguments) => @call(@evaluate(callee, scope), @evaluate_all(arguments, scope))
   }
 }
 
-fn Interpreter.operate(self, operator: Operator, left: Expression, right: Expression) -> Scalar {
-  first = @evaluate(left)
-  if operator == :both and not truth_of(first) { return first }
-  if operator == :either and truth_of(first) { return first }
-  arithmetic.calculate(operator, first, @evaluate(right))
+fn Interpreter.evaluate_all(self, expressions: [Expression], scope: Scope) -> List<Value> {
+  expressions.map(expression => @evaluate(expression, scope))
 }
 
-fn truth_of(value: Scalar) -> Bool {
-  :truth(truth) = value
-    else fail Mistake { message: "expected true or false, but found {value.described()}" }
-  truth
+fn Interpreter.global(self, name: Str) -> Value {
+  @globals.get(name) else fail Mistake { message: "`{name}` isn't defined" }
+}
+
+fn Interpreter.bind_all(self, bindings: [Binding], take scope: Scope) -> Scope {
+  for binding in bindings {
+    scope = scope.binding(binding.name, @evaluate(binding.value, scope))
+  }
+
+  scope
+}
+
+fn Interpreter.operate(
+  self,
+  operator: Operator,
+  left: Expression,
+  right: Expression,
+  scope: Scope,
+) -> Value {
+  first = @evaluate(left, scope)
+  if operator == :both and not first.truth() { return first }
+  if operator == :either and first.truth() { return first }
+  operators.apply(operator, first, @evaluate(right, scope))
+}
+
+fn Interpreter.choose(
+  self,
+  condition: Expression,
+  then: Expression,
+  otherwise: Expression,
+  scope: Scope,
+) -> Value {
+  if @evaluate(condition, scope).truth() {
+    @evaluate(then, scope)
+  } else {
+    @evaluate(otherwise, scope)
+  }
+}
+
+pub fn Interpreter.call(self, callee: Value, arguments: [Value]) -> Value {
+  :function(function, outer) = callee else fail callee.is_not("a function")
+  if arguments.size != function.parameters.size {
+    name = function.name.map(known => "`{known}`") else "this function"
+    wanted = function.parameters.size.with_noun("argument", "arguments")
+    fail Mistake { message: "{name} takes {wanted}, but was given {arguments.size}" }
+  }
+
+  var scope = copy outer
+  for at, name in function.parameters { scope = scope.binding(name, arguments[at]) }
+  @evaluate(function.body, scope)
 }

@@ -1,12 +1,12 @@
 // Turns tokens into statements, by recursive descent.
 import ./problem { Problem, SourceLine }
 import ./scalar { read_money, read_number }
-import ./syntax { Action, Binding, Expression, Form, Operator, Statement }
+import ./syntax { Action, Binding, Expression, Form, Function, Operator, Statement }
 import ./tokens { Kind, Token }
 
 // The words that can't be names, since they have a meaning inside an expression or begin a
 // statement.
-const reserved_words = "and else false if let not or print then true"
+const reserved_words = "and else false fn if let not or print return then true"
 
 pub fn is_reserved(word: Str) -> Bool { reserved_words.words().has(word) }
 
@@ -73,6 +73,7 @@ fn Parser.unexpected(self, wanted: Str) -> Problem {
 
 fn Parser.action(edit self) -> Action {
   if @eat("let") { return :define(@binding()) }
+  if @eat("fn") { return :define(@function()) }
   if @eat("print") {
     var values: List<Expression> = [@expression()]
     while @eat(",") { values.push(@expression()) }
@@ -86,6 +87,33 @@ fn Parser.binding(edit self) -> Binding {
   name = @name()
   @skip("=")
   Binding { name, value: @expression() }
+}
+
+fn Parser.function(edit self) -> Binding {
+  at = @line()
+  name = @name()
+  @skip("(")
+  var parameters = List<Text>()
+  while not @eat(")") {
+    if parameters.has(@peek().text) { fail @unexpected("a different name for each parameter") }
+    parameters.push(@name())
+    if not @sees(")") { @skip(",") }
+  }
+
+  if not @sees("\{") { @skip("=") }
+  function = Function { name, parameters, body: @expression() }
+  Binding { name, value: Expression { at, form: :function(Frozen.of(function)) } }
+}
+
+// Parses expressions between commas, and the closing bracket after them.
+fn Parser.expressions_until(edit self, closing: Str) -> List<Expression> {
+  var items = List<Expression>()
+  while not @eat(closing) {
+    items.push(@expression())
+    if not @sees(closing) and not @eat(",") { fail @unexpected("`,` or `{closing}`") }
+  }
+
+  items
 }
 
 // Parses as far as the first operator that's below this level.
@@ -123,7 +151,31 @@ fn Parser.operand(edit self) -> Expression {
     return Expression { at, form: :choice(condition, then, @expression()) }
   }
 
-  @primary()
+  if @peek().kind == :word and @tokens[@next + 1] is Token { kind: :symbol, text: "=>", .. } {
+    parameter = @name()
+    @skip("=>")
+    function = Function { name: none, parameters: [parameter], body: @expression() }
+    return Expression { at, form: :function(Frozen.of(function)) }
+  }
+
+  var value = @primary()
+  while @sees("(") or @sees(".") { value = @suffix(value) }
+  value
+}
+
+// Parses a call after a value. `x.f(y)` is another way to write `f(x, y)`.
+fn Parser.suffix(edit self, take value: Expression) -> Expression {
+  at = @line()
+  if @eat("(") {
+    return Expression { at, form: :call(value, @expressions_until(")")) }
+  }
+
+  @skip(".")
+  name = @token(:word, "a name")
+  @skip("(")
+  var arguments = @expressions_until(")")
+  arguments.insert(0, value)
+  Expression { at, form: :call(Expression { at, form: :name(name) }, arguments) }
 }
 
 fn Parser.primary(edit self) -> Expression {
@@ -138,6 +190,8 @@ fn Parser.primary(edit self) -> Expression {
 }
 
 fn Parser.atom(edit self) -> Form {
+  if @eat("[") { return :list(@expressions_until("]")) }
+  if @eat("\{") { return @block() }
   if @eat("true") { return :constant(:truth(true)) }
   if @eat("false") { return :constant(:truth(false)) }
 
@@ -147,4 +201,14 @@ fn Parser.atom(edit self) -> Form {
     :text => :constant(:text(@advance()))
     :word | :symbol | :station | :row | :end => :name(@name("a value"))
   }
+}
+
+fn Parser.block(edit self) -> Form {
+  var bindings = List<Binding>()
+  while @eat("let") { bindings.push(@binding()) }
+  if not @eat("return") { fail @unexpected("`let` or `return`") }
+
+  answer = @expression()
+  @skip("}")
+  :block(bindings, answer)
 }

@@ -27,6 +27,12 @@ pub type Form =
   | denial(Expression)
   | operation(Operator, Expression, Expression)
   | choice(condition: Expression, then: Expression, otherwise: Expression)
+  | list(List<Expression>)
+  | block(List<Binding>, Expression)
+  | function(Frozen<Function>)
+  | call(Expression, List<Expression>)
+
+pub data Function { name: Text?, parameters: List<Text>, body: Expression }
 
 pub data Binding { name: Text, value: Expression }
 

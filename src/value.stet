@@ -1,0 +1,49 @@
+// What an expression evaluates to.
+import ./problem { Mistake }
+import ./scalar { Scalar }
+import ./syntax { Function }
+
+pub type Value = simple(Scalar) | list(Frozen<List<Value>>) | function(Frozen<Function>, Scope)
+
+// The local names that an expression can see, innermost first.
+pub type Scope = empty | nested(Frozen<Local>)
+
+pub data Local { name: Text, meaning: Value, outer: Scope }
+
+pub fn Scope.binding(self, name: Str, take value: Value) -> Scope {
+  :nested(Frozen.of(Local { name, meaning: value, outer: self }))
+}
+
+pub fn Scope.find(self, name: Str) -> Value? {
+  :nested(local) = self else return none
+  if local.name == name { local.meaning } else { local.outer.find(name) }
+}
+
+pub fn Value.of_list(take items: List<Value>) -> Value { :list(Frozen.of(items)) }
+
+pub fn Value.written(self) -> Text {
+  max_depth 200  // This keeps the recursion on the stack.
+
+  match self {
+    :simple(scalar) => scalar.written()
+    :list(items) => "[" + items.map(item => item.written()).join(", ") + "]"
+    :function(_, _) => @described()
+  }
+}
+
+pub fn Value.described(self) -> Text {
+  match self {
+    :simple(scalar) => scalar.described()
+    :list(_) => "a list"
+    :function(_, _) => "a function"
+  }
+}
+
+pub fn Value.is_not(self, wanted: Str) -> Mistake {
+  Mistake { message: "expected {wanted}, but found {@described()}" }
+}
+
+pub fn Value.truth(self) -> Bool {
+  :simple(:truth(truth)) = self else fail @is_not("true or false")
+  truth
+}
