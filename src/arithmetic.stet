@@ -1,13 +1,16 @@
 // What the operators do to simple values. Kinds never mix silently: money isn't added to a number,
 // and a text isn't equal or unequal to one.
+import ./pipeline { Pipeline }
 import ./problem { Mistake }
+import ./ratio { Ratio }
+import ./route { Place }
 import ./scalar { Scalar }
 import ./syntax { Operator }
 
-pub fn calculate(operator: Operator, left: Scalar, right: Scalar) -> Scalar {
+pub fn calculate(operator: Operator, left: Scalar, right: Scalar, pipeline: Pipeline) -> Scalar {
   answer: Scalar? = match operator {
-    :plus => add(left, right)
-    :minus => subtract(left, right)
+    :plus => add(left, right, pipeline)
+    :minus => subtract(left, right, pipeline)
     :times => multiply(left, right)
     :divided_by => divide(left, right)
     :equal => compare(left, right).map(order => :truth(order == 0))
@@ -18,6 +21,7 @@ pub fn calculate(operator: Operator, left: Scalar, right: Scalar) -> Scalar {
     :at_least => compare(left, right).map(order => :truth(order >= 0))
     :both => if (left, right) is (:truth(a), :truth(b)) { :truth(a and b) } else { none }
     :either => if (left, right) is (:truth(a), :truth(b)) { :truth(a or b) } else { none }
+    :overlay | :through => none
   }
 
   answer else fail mismatch(operator, left.described(), right.described())
@@ -35,21 +39,36 @@ pub fn negate(value: Scalar) -> Scalar {
   }
 }
 
-fn add(left: Scalar, right: Scalar) -> Scalar? {
+fn add(left: Scalar, right: Scalar, pipeline: Pipeline) -> Scalar? {
   match (left, right) {
     (:number(a), :number(b)) => :number(a.plus(b))
     (:money(a), :money(b)) => :money(a.plus(b))
     (:text(a), :text(b)) => :text(a + b)
+    (:place(place), :number(distance)) => moved(place, distance, pipeline)
     else => none
   }
 }
 
-fn subtract(left: Scalar, right: Scalar) -> Scalar? {
+fn subtract(left: Scalar, right: Scalar, pipeline: Pipeline) -> Scalar? {
   match (left, right) {
     (:number(a), :number(b)) => :number(a.minus(b))
     (:money(a), :money(b)) => :money(a.minus(b))
+    (:place(a), :place(b)) => :number(Ratio.whole(a - b))
+    (:place(place), :number(distance)) => moved(place, distance.negated(), pipeline)
     else => none
   }
+}
+
+fn moved(place: Place, distance: Ratio, pipeline: Pipeline) -> Scalar {
+  if not distance.is_whole() {
+    fail Mistake { message: "a distance is in whole units, unlike {distance.written()}" }
+  }
+
+  if Ratio.whole(place).plus(distance).to_int() is some(to) and 0 <= to <= pipeline.length() {
+    return :place(to)
+  }
+
+  fail Mistake { message: "this goes past an end of the line" }
 }
 
 fn multiply(left: Scalar, right: Scalar) -> Scalar? {
@@ -75,6 +94,7 @@ fn compare(left: Scalar, right: Scalar) -> Int? {
     (:number(a), :number(b)) | (:money(a), :money(b)) => a.compare(b)
     (:text(a), :text(b)) => order_of(a, b)
     (:truth(a), :truth(b)) => order_of(a, b)
+    (:place(a), :place(b)) => order_of(a, b)
     else => none
   }
 }

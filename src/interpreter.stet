@@ -1,10 +1,15 @@
 // Runs statements, and collects what they print.
 import ./operators
+import ./pipeline { Pipeline }
 import ./problem { Mistake, Problem }
-import ./syntax { Action, Binding, Expression, Form, Operator, Statement }
+import ./syntax { Action, Binding, Expression, Form, Leg, Operator, Statement }
 import ./value { Scope, Value }
 
-pub type Interpreter { globals: Map<Text, Value> = Map(), pub readonly output: Text = "" }
+pub type Interpreter {
+  pub readonly pipeline: Pipeline = Pipeline(),
+  globals: Map<Text, Value> = Map(),
+  pub readonly output: Text = "",
+}
 
 pub fn Interpreter.new() -> Interpreter { Interpreter {} }
 
@@ -24,11 +29,24 @@ pub fn Interpreter.run(edit self, statement: Statement) {
 fn Interpreter.act(edit self, action: Action) {
   match action {
     :define(binding) => @define(binding.name, @evaluate(binding.value, :empty))
+    :line(legs) => @declare_line(legs)
     :print(expressions) => {
-      line = expressions.map(expression => @evaluate(expression, :empty).written()).join(" ")
+      line =
+        expressions.map(expression => @evaluate(expression, :empty).written(@pipeline)).join(" ")
       @output.add("{line}\n")
     }
   }
+}
+
+// Also defines `line` as the stretch from one end to the other.
+fn Interpreter.declare_line(edit self, legs: [Leg]) {
+  if @pipeline.is_declared() { fail Mistake { message: "the line is already declared" } }
+
+  for leg in legs {
+    @pipeline.add_leg(leg.first, leg.last) catch e { fail e.on(leg.at) }
+  }
+
+  @define("line", Value.of_span(@pipeline.span(0, @pipeline.length())))
 }
 
 fn Interpreter.define(edit self, name: Str, take value: Value) {
@@ -45,6 +63,7 @@ pub fn Interpreter.evaluate(self, expression: Expression, scope: Scope) -> Value
 fn Interpreter.evaluate_form(self, form: Form, scope: Scope) -> Value {
   match form {
     :constant(scalar) => :simple(scalar)
+    :station(text) => :simple(:place(@pipeline.locate(text)))
     :name(name) => scope.find(name) else @global(name)
     :negation(inner) => operators.negate(@evaluate(inner, scope))
     :denial(inner) => :simple(:truth(not @evaluate(inner, scope).truth()))
@@ -83,7 +102,7 @@ fn Interpreter.operate(
   first = @evaluate(left, scope)
   if operator == :both and not first.truth() { return first }
   if operator == :either and first.truth() { return first }
-  operators.apply(operator, first, @evaluate(right, scope))
+  operators.apply(operator, first, @evaluate(right, scope), @pipeline)
 }
 
 fn Interpreter.choose(

@@ -1,11 +1,17 @@
 // What the operators do to values of every kind.
 import ./arithmetic
+import ./pipeline { Pipeline }
+import ./stretches { Stretches }
 import ./syntax { Operator }
 import ./value { Value }
 
-pub fn apply(operator: Operator, left: Value, right: Value) -> Value {
-  match (left, right) {
-    (:simple(a), :simple(b)) => :simple(arithmetic.calculate(operator, a, b))
+pub fn apply(operator: Operator, left: Value, right: Value, pipeline: Pipeline) -> Value {
+  match (operator, left, right) {
+    (:through, :simple(:place(from)), :simple(:place(to))) => Value.of_span(pipeline.span(from, to))
+    (_, :simple(a), :simple(b)) => :simple(arithmetic.calculate(operator, a, b, pipeline))
+    (:plus, :stretches(a), :stretches(b)) => Value.of_stretches(Stretches.of(a.items + b.items))
+    (:minus, :stretches(a), :stretches(b)) => Value.of_stretches(a.subtract(b))
+    (:overlay, :stretches(a), :stretches(b)) => Value.of_stretches(a.overlay(b))
     else => fail arithmetic.mismatch(operator, left.described(), right.described())
   }
 }

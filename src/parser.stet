@@ -1,12 +1,12 @@
 // Turns tokens into statements, by recursive descent.
 import ./problem { Problem, SourceLine }
 import ./scalar { read_money, read_number }
-import ./syntax { Action, Binding, Expression, Form, Function, Operator, Statement }
+import ./syntax { Action, Binding, Expression, Form, Function, Leg, Operator, Statement }
 import ./tokens { Kind, Token }
 
 // The words that can't be names, since they have a meaning inside an expression or begin a
 // statement.
-const reserved_words = "and else false fn if let not or print return then true"
+const reserved_words = "and else false fn if let not or print return then to true"
 
 pub fn is_reserved(word: Str) -> Bool { reserved_words.words().has(word) }
 
@@ -80,7 +80,20 @@ fn Parser.action(edit self) -> Action {
     return :print(values)
   }
 
+  if @eat("line") {
+    var legs: List<Leg> = [@leg()]
+    while @eat(",") { legs.push(@leg()) }
+    return :line(legs)
+  }
+
   fail @unexpected("a statement, such as `let` or `print`")
+}
+
+fn Parser.leg(edit self) -> Leg {
+  at = @line()
+  first = @token(:station, "a station, such as 12+50")
+  @skip("to")
+  Leg { at, first, last: @token(:station, "a station, such as 12+50") }
 }
 
 fn Parser.binding(edit self) -> Binding {
@@ -199,7 +212,8 @@ fn Parser.atom(edit self) -> Form {
     :number => :constant(:number(read_number(@advance()) else panic("it's a number token")))
     :money => :constant(:money(read_money(@advance()) else panic("it's a money token")))
     :text => :constant(:text(@advance()))
-    :word | :symbol | :station | :row | :end => :name(@name("a value"))
+    :station => :station(@advance())
+    :word | :symbol | :row | :end => :name(@name("a value"))
   }
 }
 

@@ -75,6 +75,11 @@ pub fn Pipeline.ends_of(self, span: Span) -> (Text, Text) {
   (@station_at(span.from, :ahead), @station_at(span.to, :back))
 }
 
+pub fn Pipeline.written(self, span: Span) -> Text {
+  (from, to) = @ends_of(span)
+  "{from} to {to}"
+}
+
 fn Pipeline.read(self, text: Str) -> Station {
   written = read_station(text)
   if written.digits != @digits {

@@ -1,26 +1,29 @@
 // The simple values, which a table's cell can hold.
 import printf
+import ./pipeline { Pipeline }
 import ./ratio { Ratio }
+import ./route { Place }
 
-pub type Scalar = number(Ratio) | money(Ratio) | text(Text) | truth(Bool)
+pub type Scalar = number(Ratio) | money(Ratio) | text(Text) | truth(Bool) | place(Place)
 
-pub fn Scalar.written(self) -> Text {
+pub fn Scalar.written(self, pipeline: Pipeline) -> Text {
   match self {
     :number(number) => number.written()
     :money(amount) => amount.written("$", 2)
     :text(text) => printf.replace_control_chars(text)
     :truth(truth) => "{truth}"
+    :place(place) => pipeline.station_at(place, :ahead)
   }
 }
 
 // Names the value and its kind, for a message.
 pub fn Scalar.described(self) -> Text {
-  written = @written()
   match self {
-    :number(_) => "the number {written}"
-    :money(_) => "the amount {written}"
-    :text(_) => "the text \"{written}\""
-    :truth(_) => written
+    :number(number) => "the number {number.written()}"
+    :money(amount) => "the amount {amount.written("$", 2)}"
+    :text(text) => "the text \"{text}\""
+    :truth(truth) => "{truth}"
+    :place(_) => "a station"
   }
 }
 

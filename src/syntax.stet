@@ -16,12 +16,15 @@ pub table Operator | symbol: Str | level: Int {
   minus            | "-"         | 4
   times            | "*"         | 5
   divided_by       | "/"         | 5
+  overlay          | "&"         | 5
+  through          | "to"        | 6
 }
 
 pub data Expression { at: SourceLine, form: Form }
 
 pub type Form =
   | constant(Scalar)
+  | station(Text)
   | name(Text)
   | negation(Expression)
   | denial(Expression)
@@ -36,6 +39,8 @@ pub data Function { name: Text?, parameters: List<Text>, body: Expression }
 
 pub data Binding { name: Text, value: Expression }
 
+pub data Leg { at: SourceLine, first: Text, last: Text }
+
 pub data Statement { at: SourceLine, action: Action }
 
-pub type Action = define(Binding) | print(List<Expression>)
+pub type Action = define(Binding) | print(List<Expression>) | line(List<Leg>)

@@ -1,9 +1,17 @@
 // What an expression evaluates to.
+import ./ground { Span }
+import ./pipeline { Pipeline }
 import ./problem { Mistake }
+import ./record_set { RecordSet }
 import ./scalar { Scalar }
+import ./stretches { Stretch, Stretches }
 import ./syntax { Function }
 
-pub type Value = simple(Scalar) | list(Frozen<List<Value>>) | function(Frozen<Function>, Scope)
+pub type Value =
+  | simple(Scalar)
+  | stretches(Frozen<Stretches>)
+  | list(Frozen<List<Value>>)
+  | function(Frozen<Function>, Scope)
 
 // The local names that an expression can see, innermost first.
 pub type Scope = empty | nested(Frozen<Local>)
@@ -21,12 +29,21 @@ pub fn Scope.find(self, name: Str) -> Value? {
 
 pub fn Value.of_list(take items: List<Value>) -> Value { :list(Frozen.of(items)) }
 
-pub fn Value.written(self) -> Text {
+pub fn Value.of_stretches(take stretches: Stretches) -> Value { :stretches(Frozen.of(stretches)) }
+
+// A stretch with no record behind it.
+pub fn Value.of_span(span: Span) -> Value {
+  Value.of_stretches(Stretches.of([Stretch { span, records: RecordSet() }]))
+}
+
+pub fn Value.written(self, pipeline: Pipeline) -> Text {
   max_depth 200  // This keeps the recursion on the stack.
 
   match self {
-    :simple(scalar) => scalar.written()
-    :list(items) => "[" + items.map(item => item.written()).join(", ") + "]"
+    :simple(scalar) => scalar.written(pipeline)
+    :stretches(stretches) if stretches.items.is_empty() => "nothing"
+    :stretches(stretches) => stretches.items.map(item => pipeline.written(item.span)).join(", ")
+    :list(items) => "[" + items.map(item => item.written(pipeline)).join(", ") + "]"
     :function(_, _) => @described()
   }
 }
@@ -34,6 +51,7 @@ pub fn Value.written(self) -> Text {
 pub fn Value.described(self) -> Text {
   match self {
     :simple(scalar) => scalar.described()
+    :stretches(_) => "stretches"
     :list(_) => "a list"
     :function(_, _) => "a function"
   }
