@@ -1,4 +1,6 @@
 // Runs statements, and collects what they print.
+import ./catalog { Catalog }
+import ./labels
 import ./operators
 import ./pipeline { Pipeline }
 import ./problem { Mistake, Problem }
@@ -7,6 +9,7 @@ import ./value { Scope, Value }
 
 pub type Interpreter {
   pub readonly pipeline: Pipeline = Pipeline(),
+  pub readonly catalog: Catalog = Catalog(),
   globals: Map<Text, Value> = Map(),
   pub readonly output: Text = "",
 }
@@ -30,9 +33,11 @@ fn Interpreter.act(edit self, action: Action) {
   match action {
     :define(binding) => @define(binding.name, @evaluate(binding.value, :empty))
     :line(legs) => @declare_line(legs)
+    :records(table) => @define(table.name, Value.of_stretches(@catalog.add_table(table, @pipeline)))
     :print(expressions) => {
-      line =
-        expressions.map(expression => @evaluate(expression, :empty).written(@pipeline)).join(" ")
+      line = expressions
+        .map(expression => @evaluate(expression, :empty).written(@pipeline, @catalog))
+        .join(" ")
       @output.add("{line}\n")
     }
   }
@@ -69,6 +74,7 @@ fn Interpreter.evaluate_form(self, form: Form, scope: Scope) -> Value {
     :denial(inner) => :simple(:truth(not @evaluate(inner, scope).truth()))
     :operation(operator, left, right) => @operate(operator, left, right, scope)
     :choice(condition, then, otherwise) => @choose(condition, then, otherwise, scope)
+    :selection(inner, name) => labels.select(@catalog, @evaluate(inner, scope), name)
     :list(items) => Value.of_list(@evaluate_all(items, scope))
     :block(bindings, answer) => @evaluate(answer, @bind_all(bindings, scope))
     :function(function) => :function(function, scope)

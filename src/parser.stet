@@ -1,7 +1,9 @@
 // Turns tokens into statements, by recursive descent.
 import ./problem { Problem, SourceLine }
 import ./scalar { read_money, read_number }
-import ./syntax { Action, Binding, Expression, Form, Function, Leg, Operator, Statement }
+import ./syntax {
+  Action, Binding, Expression, Form, Function, Leg, Operator, Row, Statement, Table,
+}
 import ./tokens { Kind, Token }
 
 // The words that can't be names, since they have a meaning inside an expression or begin a
@@ -74,6 +76,7 @@ fn Parser.unexpected(self, wanted: Str) -> Problem {
 fn Parser.action(edit self) -> Action {
   if @eat("let") { return :define(@binding()) }
   if @eat("fn") { return :define(@function()) }
+  if @eat("table") { return :records(@table()) }
   if @eat("print") {
     var values: List<Expression> = [@expression()]
     while @eat(",") { values.push(@expression()) }
@@ -94,6 +97,20 @@ fn Parser.leg(edit self) -> Leg {
   first = @token(:station, "a station, such as 12+50")
   @skip("to")
   Leg { at, first, last: @token(:station, "a station, such as 12+50") }
+}
+
+fn Parser.table(edit self) -> Table {
+  name = @name()
+  header = @row()
+  var rows = List<Row>()
+  while @peek().kind == :row { rows.push(@row()) }
+  Table { name, header, rows }
+}
+
+fn Parser.row(edit self) -> Row {
+  at = @line()
+  text = @token(:row, "a header, such as `| id | from | to`")
+  Row { at, cells: text.split('|').map(cell => copy cell) }
 }
 
 fn Parser.binding(edit self) -> Binding {
@@ -176,7 +193,7 @@ fn Parser.operand(edit self) -> Expression {
   value
 }
 
-// Parses a call after a value. `x.f(y)` is another way to write `f(x, y)`.
+// Parses a call or a label after a value. `x.f(y)` is another way to write `f(x, y)`.
 fn Parser.suffix(edit self, take value: Expression) -> Expression {
   at = @line()
   if @eat("(") {
@@ -185,7 +202,8 @@ fn Parser.suffix(edit self, take value: Expression) -> Expression {
 
   @skip(".")
   name = @token(:word, "a name")
-  @skip("(")
+  if not @eat("(") { return Expression { at, form: :selection(value, name) } }
+
   var arguments = @expressions_until(")")
   arguments.insert(0, value)
   Expression { at, form: :call(Expression { at, form: :name(name) }, arguments) }

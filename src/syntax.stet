@@ -30,6 +30,7 @@ pub type Form =
   | denial(Expression)
   | operation(Operator, Expression, Expression)
   | choice(condition: Expression, then: Expression, otherwise: Expression)
+  | selection(Expression, Text)
   | list(List<Expression>)
   | block(List<Binding>, Expression)
   | function(Frozen<Function>)
@@ -41,6 +42,10 @@ pub data Binding { name: Text, value: Expression }
 
 pub data Leg { at: SourceLine, first: Text, last: Text }
 
+pub data Row { at: SourceLine, cells: List<Text> }
+
+pub data Table { name: Text, header: Row, rows: List<Row> }
+
 pub data Statement { at: SourceLine, action: Action }
 
-pub type Action = define(Binding) | print(List<Expression>) | line(List<Leg>)
+pub type Action = define(Binding) | print(List<Expression>) | line(List<Leg>) | records(Table)

@@ -1,4 +1,5 @@
 // What an expression evaluates to.
+import ./catalog { Catalog }
 import ./ground { Span }
 import ./pipeline { Pipeline }
 import ./problem { Mistake }
@@ -36,15 +37,25 @@ pub fn Value.of_span(span: Span) -> Value {
   Value.of_stretches(Stretches.of([Stretch { span, records: RecordSet() }]))
 }
 
-pub fn Value.written(self, pipeline: Pipeline) -> Text {
+pub fn Value.written(self, pipeline: Pipeline, catalog: Catalog) -> Text {
   max_depth 200  // This keeps the recursion on the stack.
 
   match self {
     :simple(scalar) => scalar.written(pipeline)
     :stretches(stretches) if stretches.items.is_empty() => "nothing"
-    :stretches(stretches) => stretches.items.map(item => pipeline.written(item.span)).join(", ")
-    :list(items) => "[" + items.map(item => item.written(pipeline)).join(", ") + "]"
+    :stretches(stretches) =>
+      stretches.items.map(item => written_stretch(item, pipeline, catalog)).join(", ")
+    :list(items) => "[" + items.map(item => item.written(pipeline, catalog)).join(", ") + "]"
     :function(_, _) => @described()
+  }
+}
+
+fn written_stretch(stretch: Stretch, pipeline: Pipeline, catalog: Catalog) -> Text {
+  stations = pipeline.written(stretch.span)
+  if stretch.records.ids.is_empty() {
+    stations
+  } else {
+    "{stations} ({catalog.cite(stretch.records)})"
   }
 }
 

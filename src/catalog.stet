@@ -1,0 +1,172 @@
+// The records that a script has listed, such as parcels and agreements, and their labels.
+import printf
+import unicode
+import ./pipeline { Pipeline }
+import ./problem { Mistake }
+import ./record_set { RecordId, RecordSet }
+import ./scalar { Scalar }
+import ./stretches { Stretch, Stretches }
+import ./syntax { Table }
+import ./tokens { name_bytes }
+
+data Header { name: Text, columns: List<Text> }
+
+// A cell is none if it's blank, or is one of the record's stations.
+data Record { table: Size, id: Text, cells: List<Scalar?> }
+
+pub type Catalog { tables: List<Header> = [], records: List<Record> = [] }
+
+pub fn Catalog.new() -> Catalog { Catalog {} }
+
+// Turns a heading such as "Owner name" into a name that a script can use, owner_name.
+pub fn to_name(heading: Str) -> Text {
+  var spaced = ""
+  for byte in heading.bytes {
+    spaced.push_char(if name_bytes.has(byte) { Char(byte) } else { ' ' })
+  }
+
+  spaced.lower_ascii().words().list().join("_")
+}
+
+// Adds a table's records, and returns a stretch for each.
+pub fn Catalog.add_table(edit self, table: Table, pipeline: Pipeline) -> Stretches {
+  columns = table.header.cells.map(cell => to_name(cell))
+  @add_header(table.name, columns) catch e { fail e.on(table.header.at) }
+
+  var items = List<Stretch>(), lines_by_id = Map<Text, Int>()
+  for row in table.rows {
+    items.push(@add_record(row.cells, pipeline) catch e { fail e.on(row.at) })
+
+    id = @records[@records.size - 1].id
+    if lines_by_id.get(id) is some(earlier) {
+      fail Mistake { message: "the id {id} is already used on line {earlier}" }.on(row.at)
+    }
+
+    lines_by_id[id] = row.at.number
+  }
+
+  Stretches.of(items)
+}
+
+fn Catalog.add_header(edit self, name: Str, take columns: List<Text>) {
+  for needed in ["id", "from", "to"] {
+    if not columns.has(needed) {
+      fail Mistake { message: "a table needs a column named `{needed}`" }
+    }
+  }
+
+  for at, column in columns {
+    if not column.is_empty() and columns[..at].has(column) {
+      fail Mistake { message: "two columns are named `{column}`" }
+    }
+  }
+
+  @tables.push(Header { name, columns })
+
+  // After a dot, a word has to be a table's name or a label, and not both.
+  clash = @tables.first_where(table => @tables.any(other => other.columns.has(table.name)))
+  if clash is some(table) {
+    fail Mistake { message: "`{table.name}` names both a table and a column" }
+  }
+}
+
+// Adds a record to the latest table.
+fn Catalog.add_record(edit self, row: [Text], pipeline: Pipeline) -> Stretch {
+  table = @tables.size - 1
+  columns = @tables[table].columns
+  if row.size != columns.size {
+    fail Mistake {
+      message: "this row has {row.size.with_noun("cell", "cells")}, but the header has {columns.size}",
+    }
+  }
+
+  var cells = List<Scalar?>()
+  for at, column in columns {
+    cell = unicode.trim(row[at])
+    if column.is_empty() and not cell.is_empty() {
+      fail Mistake { message: "`{cell}` is in a column with no name" }
+    }
+
+    cells.push(match column {
+      "id" => :text(cell)
+      "from" | "to" => none
+      else => if cell.is_empty() { none } else { Scalar.of_cell(cell) }
+    })
+  }
+
+  from = pipeline.locate(required_cell(row, columns, "from"))
+  span = pipeline.span(from, pipeline.locate(required_cell(row, columns, "to")))
+  @records.push(Record { table, id: required_cell(row, columns, "id"), cells })
+  Stretch { span, records: RecordSet.of([@records.size - 1]) }
+}
+
+fn required_cell(row: [Text], columns: [Text], name: Str) -> Text {
+  cell = unicode.trim(row[columns.find(name) else panic("the header was checked")])
+  if cell.is_empty() { fail Mistake { message: "this row's `{name}` is blank" } }
+  cell
+}
+
+fn Catalog.cell(self, id: RecordId, label: Str) -> read Scalar? {
+  record = @records[id]
+  record.cells[try @tables[record.table].columns.find(label)]
+}
+
+// Returns the one value that all of these stretches have for a label. It never picks between
+// records that disagree, since that could pay the wrong rate or the wrong person.
+pub fn Catalog.label(self, items: [Stretch], label: Str) -> Scalar {
+  var found: (RecordId, Scalar)? = none
+  for item in items {
+    ids = item.records.ids
+    if ids.all(id => @cell(id, label) is none) {
+      holder = if ids.is_empty() { "a stretch with no record" } else { @cite(item.records) }
+      fail Mistake { message: "there's no `{label}` in {holder}" }
+    }
+
+    for id in ids {
+      value = @cell(id, label) else continue
+      if found is some((first, first_value)) {
+        if value != first_value { fail @disagreement(label, first, id) }
+      } else {
+        found = (id, value)
+      }
+    }
+  }
+
+  (_, value) = found
+    else fail Mistake { message: "there are no stretches here to read `{label}` from" }
+  value
+}
+
+fn Catalog.disagreement(self, label: Str, one: RecordId, other: RecordId) -> Mistake {
+  sides = [one, other].map(id => {
+    value = @cell(id, label) else panic("both records have the label")
+    "{value.described()} in {@cite(RecordSet.of([id]))}"
+  })
+
+  var message = "`{label}` is {sides[0]}, but {sides[1]}"
+  if @records[one].table != @records[other].table {
+    message.add(". Say which table you mean, as in `{@tables[@records[one].table].name}.{label}`")
+  }
+
+  Mistake { message }
+}
+
+// Keeps only what these stretches owe to one table. Returns none if there's no such table.
+pub fn Catalog.narrow(self, items: [Stretch], name: Str) -> Stretches? {
+  table = try @tables.find_where(one => one.name == name)
+  Stretches.of(items.filter_map(item => {
+    ids = item.records.ids.filter(id => @records[id].table == table)
+    if ids.is_empty() { none } else { Stretch { span: item.span, records: RecordSet.of(ids) } }
+  }))
+}
+
+// Names the records by table, as in "parcels P-1; agreements A-1, A-2".
+pub fn Catalog.cite(self, records: RecordSet) -> Text {
+  var groups = List<Text>()
+  for ids in records.ids.chunks_by(id => @records[id].table) {
+    names = ids.map(id => copy @records[id].id).join(", ")
+    groups.push("{@tables[@records[ids[0]].table].name} {names}")
+  }
+
+  printf.replace_control_chars(groups.join("; "))
+}
