@@ -71,8 +71,12 @@ fn Interpreter.evaluate_form(self, form: Form, scope: Scope) -> Value {
     :station(text) => :simple(:place(@pipeline.locate(text)))
     :name(name) => scope.find(name) else @global(name)
     :negation(inner) => operators.negate(@evaluate(inner, scope))
-    :denial(inner) => :simple(:truth(not @evaluate(inner, scope).truth()))
+    :denial(inner) => :simple(:truth(not @evaluate(inner, scope).as_truth()))
     :operation(operator, left, right) => @operate(operator, left, right, scope)
+    :matching(operator, left, right, label) => {
+      sides = (@evaluate(left, scope), @evaluate(right, scope))
+      labels.apply_matching(@catalog, operator, sides.0, sides.1, label)
+    }
     :choice(condition, then, otherwise) => @choose(condition, then, otherwise, scope)
     :selection(inner, name) => labels.select(@catalog, @evaluate(inner, scope), name)
     :list(items) => Value.of_list(@evaluate_all(items, scope))
@@ -106,8 +110,8 @@ fn Interpreter.operate(
   scope: Scope,
 ) -> Value {
   first = @evaluate(left, scope)
-  if operator == :both and not first.truth() { return first }
-  if operator == :either and first.truth() { return first }
+  if operator == :both and not first.as_truth() { return first }
+  if operator == :either and first.as_truth() { return first }
   operators.apply(operator, first, @evaluate(right, scope), @pipeline)
 }
 
@@ -118,7 +122,7 @@ fn Interpreter.choose(
   otherwise: Expression,
   scope: Scope,
 ) -> Value {
-  if @evaluate(condition, scope).truth() {
+  if @evaluate(condition, scope).as_truth() {
     @evaluate(then, scope)
   } else {
     @evaluate(otherwise, scope)

@@ -8,7 +8,7 @@ import ./tokens { Kind, Token }
 
 // The words that can't be names, since they have a meaning inside an expression or begin a
 // statement.
-const reserved_words = "and else false fn if let not or print return then to true"
+const reserved_words = "and else false fn if let matching not or print return then to true"
 
 pub fn is_reserved(word: Str) -> Bool { reserved_words.words().has(word) }
 
@@ -157,7 +157,11 @@ fn Parser.expression(edit self, level: Int = 0) -> Expression {
     at = @line()
     @next += 1
     right = @expression(operator.level + 1)
-    left = Expression { at, form: :operation(operator, left, right) }
+    left = if operator is :overlay | :minus and @eat("matching") {
+      Expression { at, form: :matching(operator, left, right, @token(:word, "a label")) }
+    } else {
+      Expression { at, form: :operation(operator, left, right) }
+    }
   }
 
   left

@@ -29,6 +29,7 @@ pub type Form =
   | negation(Expression)
   | denial(Expression)
   | operation(Operator, Expression, Expression)
+  | matching(Operator, Expression, Expression, label: Text)
   | choice(condition: Expression, then: Expression, otherwise: Expression)
   | selection(Expression, Text)
   | list(List<Expression>)

@@ -72,7 +72,12 @@ pub fn Value.is_not(self, wanted: Str) -> Mistake {
   Mistake { message: "expected {wanted}, but found {@described()}" }
 }
 
-pub fn Value.truth(self) -> Bool {
+pub fn Value.as_stretches(self) -> Frozen<Stretches> {
+  :stretches(stretches) = self else fail @is_not("stretches")
+  stretches
+}
+
+pub fn Value.as_truth(self) -> Bool {
   :simple(:truth(truth)) = self else fail @is_not("true or false")
   truth
 }

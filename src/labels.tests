@@ -1,0 +1,15 @@
+import ./scripts { surveyed }
+
+test "an agreement counts only on its signer's land" {
+  expect surveyed("print parcels - agreements matching owner")
+    == "0+00 to 4+00 (parcels P-1), 10+00 to 20+00 (parcels P-2), 70+00 to 90+00 (parcels P-3)"
+  expect surveyed("print parcels & 0+00 to 15+00 & agreements matching owner")
+    == "4+00 to 10+00 (parcels P-1; agreements A-1)"
+}
+
+test "both sides need the label" {
+  expect surveyed("print parcels - line matching owner")
+    == "there's no `owner` in a stretch with no record"
+  expect surveyed("print parcels & agreements matching rate") == "there's no `rate` in parcels P-1"
+  expect surveyed("print 2 - 1 matching owner") == "expected stretches, but found the number 2"
+}
