@@ -1,4 +1,5 @@
 // Runs statements, and collects what they print.
+import ./builtins { Builtin }
 import ./catalog { Catalog }
 import ./labels
 import ./operators
@@ -55,6 +56,10 @@ fn Interpreter.declare_line(edit self, legs: [Leg]) {
 }
 
 fn Interpreter.define(edit self, name: Str, take value: Value) {
+  if Builtin.from_name(name) is not none {
+    fail Mistake { message: "`{name}` is a built-in function, so choose another name" }
+  }
+
   if @globals.has(name) { fail Mistake { message: "`{name}` is already defined" } }
   @globals[name] = value
 }
@@ -91,6 +96,7 @@ fn Interpreter.evaluate_all(self, expressions: [Expression], scope: Scope) -> Li
 }
 
 fn Interpreter.global(self, name: Str) -> Value {
+  if Builtin.from_name(name) is some(builtin) { return :builtin(builtin) }
   @globals.get(name) else fail Mistake { message: "`{name}` isn't defined" }
 }
 
@@ -130,6 +136,8 @@ fn Interpreter.choose(
 }
 
 pub fn Interpreter.call(self, callee: Value, arguments: [Value]) -> Value {
+  if callee is :builtin(builtin) { return builtin.call(arguments, self) }
+
   :function(function, outer) = callee else fail callee.is_not("a function")
   if arguments.size != function.parameters.size {
     name = function.name.map(known => "`{known}`") else "this function"

@@ -10,6 +10,12 @@ import ./value { Value }
 pub fn select(catalog: Catalog, value: Value, name: Str) -> Value {
   :stretches(stretches) = value
     else fail Mistake { message: "`.{name}` needs stretches, but found {value.described()}" }
+  if name is "from" | "to" {
+    fail Mistake {
+      message: "`{name}` isn't a label: use `start(…)` or `end(…)` for a stretch's ends",
+    }
+  }
+
   if catalog.narrow(stretches.items, name) is some(narrowed) { return Value.of_stretches(narrowed) }
   :simple(catalog.label(stretches.items, name))
 }

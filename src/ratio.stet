@@ -8,6 +8,8 @@ pub fn Ratio.whole(n: Int) -> Ratio {
   Ratio { numerator: Integer.from_int(n), denominator: Integer.from_int(1) }
 }
 
+pub fn Ratio.hundredth() -> Ratio { reduced(Integer.from_int(1), Integer.from_int(100)) }
+
 fn reduced(numerator: Integer, denominator: Integer) -> Ratio {
   require not denominator.is_zero()
 

@@ -39,7 +39,7 @@ pub fn Scalar.of_cell(cell: Str) -> Scalar {
 pub fn read_number(text: Str) -> Ratio? {
   digits = text.trim_prefix("-")
   size = if digits.strip_suffix("%") is some(percent) {
-    (try read_grouped(percent)).divided_by(Ratio.whole(100))
+    (try read_grouped(percent)).times(Ratio.hundredth())
   } else {
     read_grouped(digits)
   }

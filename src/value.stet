@@ -1,8 +1,10 @@
 // What an expression evaluates to.
+import ./builtins { Builtin }
 import ./catalog { Catalog }
 import ./ground { Span }
 import ./pipeline { Pipeline }
 import ./problem { Mistake }
+import ./ratio { Ratio }
 import ./record_set { RecordSet }
 import ./scalar { Scalar }
 import ./stretches { Stretch, Stretches }
@@ -13,6 +15,7 @@ pub type Value =
   | stretches(Frozen<Stretches>)
   | list(Frozen<List<Value>>)
   | function(Frozen<Function>, Scope)
+  | builtin(Builtin)
 
 // The local names that an expression can see, innermost first.
 pub type Scope = empty | nested(Frozen<Local>)
@@ -46,7 +49,7 @@ pub fn Value.written(self, pipeline: Pipeline, catalog: Catalog) -> Text {
     :stretches(stretches) =>
       stretches.items.map(item => written_stretch(item, pipeline, catalog)).join(", ")
     :list(items) => "[" + items.map(item => item.written(pipeline, catalog)).join(", ") + "]"
-    :function(_, _) => @described()
+    :function(_, _) | :builtin(_) => @described()
   }
 }
 
@@ -64,7 +67,7 @@ pub fn Value.described(self) -> Text {
     :simple(scalar) => scalar.described()
     :stretches(_) => "stretches"
     :list(_) => "a list"
-    :function(_, _) => "a function"
+    :function(_, _) | :builtin(_) => "a function"
   }
 }
 
@@ -75,6 +78,21 @@ pub fn Value.is_not(self, wanted: Str) -> Mistake {
 pub fn Value.as_stretches(self) -> Frozen<Stretches> {
   :stretches(stretches) = self else fail @is_not("stretches")
   stretches
+}
+
+pub fn Value.as_number(self) -> Ratio {
+  :simple(:number(number)) = self else fail @is_not("a number")
+  number
+}
+
+pub fn Value.as_money(self) -> Ratio {
+  :simple(:money(amount)) = self else fail @is_not("an amount of money")
+  amount
+}
+
+pub fn Value.as_text(self) -> Text {
+  :simple(:text(text)) = self else fail @is_not("a text")
+  text
 }
 
 pub fn Value.as_truth(self) -> Bool {

@@ -1,0 +1,88 @@
+// The functions that every script has.
+import ./interpreter { Interpreter }
+import ./pipeline { Pipeline }
+import ./problem { Mistake }
+import ./ratio { Ratio }
+import ./scalar { Scalar, read_number }
+import ./stretches { Stretches }
+import ./value { Value }
+
+// `least` and `most` are how many arguments a function takes.
+pub table Builtin | least: Size | most: Size | usage: Str {
+  length          | 1           | 1          | "length(stretches)"
+  start           | 1           | 1          | "start(stretches)"
+  end             | 1           | 1          | "end(stretches)"
+  widen           | 2           | 3          | "widen(stretches, distance) or widen(stretches, back, ahead)"
+  flatten         | 1           | 1          | "flatten(stretches)"
+  round           | 1           | 2          | "round(figure) or round(figure, step)"
+  round_up        | 1           | 2          | "round_up(figure) or round_up(figure, step)"
+  round_down      | 1           | 2          | "round_down(figure) or round_down(figure, step)"
+  number          | 1           | 1          | "number(text)"
+  refuse          | 1           | 1          | "refuse(message)"
+}
+
+pub fn Builtin.call(self, arguments: [Value], interpreter: Interpreter) -> Value {
+  if arguments.size < @least or arguments.size > @most {
+    fail Mistake { message: "`{@name}` is used as {@usage}" }
+  }
+
+  first = arguments[0]
+  rest = arguments[1..]
+  match self {
+    :length => :simple(:number(Ratio.whole(first.as_stretches().length())))
+    :start => :simple(:place(extent(first.as_stretches()).0))
+    :end => :simple(:place(extent(first.as_stretches()).1))
+    :widen => widen(first.as_stretches(), rest[0], rest[rest.size - 1], interpreter.pipeline)
+    :flatten => Value.of_stretches(Stretches.of(first.as_stretches().flatten()))
+    :round => :simple(round(first, rest.first(), :half_up))
+    :round_up => :simple(round(first, rest.first(), :ceiling))
+    :round_down => :simple(round(first, rest.first(), :floor))
+    :number => :simple(:number(to_number(first)))
+    :refuse => fail Mistake { message: first.as_text() }
+  }
+}
+
+fn extent(stretches: Stretches) -> (Size, Size) {
+  spans = stretches.ground().spans
+  [first, ..] = spans
+    else fail Mistake { message: "there are no stretches here, so they have no ends" }
+  (first.from, spans[spans.size - 1].to)
+}
+
+fn widen(stretches: Stretches, back: Value, ahead: Value, pipeline: Pipeline) -> Value {
+  length = pipeline.length()
+  Value.of_stretches(stretches.widen(margin(back, length), margin(ahead, length), length))
+}
+
+// Widening stops at the ends of the line, so any longer distance does the same as the line's
+// length.
+fn margin(value: Value, line_length: Size) -> Size {
+  distance = value.as_number()
+  if not distance.is_whole() or distance.sign() < 0 {
+    fail value.is_not("a distance in whole units, 0 or more")
+  }
+
+  if distance.compare(Ratio.whole(line_length)) > 0 { return line_length }
+  distance.to_int() else panic("it's whole, and no longer than the line")
+}
+
+// Without a step, a number is rounded to a whole one, and money to a cent.
+fn round(figure: Value, step: read Value?, rounding: Round) -> Scalar {
+  bad_step = Mistake { message: "the step to round to has to be more than zero" }
+  match figure {
+    :simple(:number(number)) => {
+      size = if step is some(given) { given.as_number() } else { Ratio.whole(1) }
+      :number(number.rounded(size, rounding) else fail bad_step)
+    }
+    :simple(:money(amount)) => {
+      size = if step is some(given) { given.as_money() } else { Ratio.hundredth() }
+      :money(amount.rounded(size, rounding) else fail bad_step)
+    }
+    else => fail figure.is_not("a number or an amount")
+  }
+}
+
+fn to_number(value: Value) -> Ratio {
+  if value is :simple(:number(number)) { return number }
+  read_number(value.as_text()) else fail value.is_not("a number")
+}
