@@ -40,7 +40,7 @@ pub fn negate(value: Scalar) -> Scalar {
 }
 
 fn add(left: Scalar, right: Scalar, pipeline: Pipeline) -> Scalar? {
-  match (left, right) {
+  match (left.beside(right), right.beside(left)) {
     (:number(a), :number(b)) => :number(a.plus(b))
     (:money(a), :money(b)) => :money(a.plus(b))
     (:text(a), :text(b)) => :text(a + b)
@@ -50,7 +50,7 @@ fn add(left: Scalar, right: Scalar, pipeline: Pipeline) -> Scalar? {
 }
 
 fn subtract(left: Scalar, right: Scalar, pipeline: Pipeline) -> Scalar? {
-  match (left, right) {
+  match (left.beside(right), right.beside(left)) {
     (:number(a), :number(b)) => :number(a.minus(b))
     (:money(a), :money(b)) => :money(a.minus(b))
     (:place(a), :place(b)) => :number(Ratio.whole(a - b))
@@ -81,7 +81,7 @@ fn multiply(left: Scalar, right: Scalar) -> Scalar? {
 
 fn divide(left: Scalar, right: Scalar) -> Scalar? {
   by_zero = Mistake { message: "this divides by zero" }
-  match (left, right) {
+  match (left.beside(right), right.beside(left)) {
     (:number(a), :number(b)) | (:money(a), :money(b)) => :number(a.divided_by(b) else fail by_zero)
     (:money(a), :number(b)) => :money(a.divided_by(b) else fail by_zero)
     else => none
@@ -90,7 +90,7 @@ fn divide(left: Scalar, right: Scalar) -> Scalar? {
 
 // Returns -1, 0 or 1, or none for two different kinds.
 fn compare(left: Scalar, right: Scalar) -> Int? {
-  match (left, right) {
+  match (left.beside(right), right.beside(left)) {
     (:number(a), :number(b)) | (:money(a), :money(b)) => a.compare(b)
     (:text(a), :text(b)) => order_of(a, b)
     (:truth(a), :truth(b)) => order_of(a, b)

@@ -1,4 +1,5 @@
 // The functions that every script has.
+import ./collections
 import ./interpreter { Interpreter }
 import ./pipeline { Pipeline }
 import ./problem { Mistake }
@@ -14,6 +15,16 @@ pub table Builtin | least: Size | most: Size | usage: Str {
   end             | 1           | 1          | "end(stretches)"
   widen           | 2           | 3          | "widen(stretches, distance) or widen(stretches, back, ahead)"
   flatten         | 1           | 1          | "flatten(stretches)"
+  runs            | 1           | 1          | "runs(stretches)"
+  group           | 2           | 2          | "group(stretches, function)"
+  values          | 2           | 2          | "values(stretches, label)"
+  price           | 2           | 2          | "price(stretches, rate)"
+  where           | 2           | 2          | "where(items, function)"
+  map             | 2           | 2          | "map(items, function)"
+  count           | 1           | 1          | "count(items)"
+  sum             | 1           | 2          | "sum(list) or sum(items, function)"
+  min             | 1           | 2          | "min(list) or min(one, other)"
+  max             | 1           | 2          | "max(list) or max(one, other)"
   round           | 1           | 2          | "round(figure) or round(figure, step)"
   round_up        | 1           | 2          | "round_up(figure) or round_up(figure, step)"
   round_down      | 1           | 2          | "round_down(figure) or round_down(figure, step)"
@@ -28,18 +39,37 @@ pub fn Builtin.call(self, arguments: [Value], interpreter: Interpreter) -> Value
 
   first = arguments[0]
   rest = arguments[1..]
+  pipeline = interpreter.pipeline
   match self {
     :length => :simple(:number(Ratio.whole(first.as_stretches().length())))
     :start => :simple(:place(extent(first.as_stretches()).0))
     :end => :simple(:place(extent(first.as_stretches()).1))
-    :widen => widen(first.as_stretches(), rest[0], rest[rest.size - 1], interpreter.pipeline)
+    :widen => widen(first.as_stretches(), rest[0], rest[rest.size - 1], pipeline)
     :flatten => Value.of_stretches(Stretches.of(first.as_stretches().flatten()))
+    :runs => Value.of_list(first.as_stretches().runs().map(run => Value.of_stretches(run)))
+    :group => collections.group(first.as_stretches(), rest[0], interpreter)
+    :values => Value.of_list(
+      collections.values(first.as_stretches(), rest[0].as_text(), interpreter.catalog)
+    )
+    :price => collections.price(first.as_stretches(), rest[0], interpreter)
+    :where => collections.filter(first, rest[0], interpreter)
+    :map => Value.of_list(collections.map(first, rest[0], interpreter))
+    :count => :simple(:number(Ratio.whole(collections.items_of(first).size)))
+    :sum if rest is [function] =>
+      collections.sum(collections.map(first, function, interpreter), pipeline)
+    :sum => collections.sum(collections.items_of(first), pipeline)
+    :min => collections.extreme(candidates(arguments), :less, pipeline)
+    :max => collections.extreme(candidates(arguments), :greater, pipeline)
     :round => :simple(round(first, rest.first(), :half_up))
     :round_up => :simple(round(first, rest.first(), :ceiling))
     :round_down => :simple(round(first, rest.first(), :floor))
     :number => :simple(:number(to_number(first)))
     :refuse => fail Mistake { message: first.as_text() }
   }
+}
+
+fn candidates(arguments: [Value]) -> List<Value> {
+  if arguments is [only] { collections.items_of(only) } else { copy arguments }
 }
 
 fn extent(stretches: Stretches) -> (Size, Size) {
@@ -69,12 +99,13 @@ fn margin(value: Value, line_length: Size) -> Size {
 // Without a step, a number is rounded to a whole one, and money to a cent.
 fn round(figure: Value, step: read Value?, rounding: Round) -> Scalar {
   bad_step = Mistake { message: "the step to round to has to be more than zero" }
-  match figure {
-    :simple(:number(number)) => {
+  scalar = figure.as_scalar()
+  match if step is some(given) { scalar.beside(given.as_scalar()) } else { scalar } {
+    :number(number) => {
       size = if step is some(given) { given.as_number() } else { Ratio.whole(1) }
       :number(number.rounded(size, rounding) else fail bad_step)
     }
-    :simple(:money(amount)) => {
+    :money(amount) => {
       size = if step is some(given) { given.as_money() } else { Ratio.hundredth() }
       :money(amount.rounded(size, rounding) else fail bad_step)
     }

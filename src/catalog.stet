@@ -106,7 +106,7 @@ fn required_cell(row: [Text], columns: [Text], name: Str) -> Text {
   cell
 }
 
-fn Catalog.cell(self, id: RecordId, label: Str) -> read Scalar? {
+pub fn Catalog.cell(self, id: RecordId, label: Str) -> read Scalar? {
   record = @records[id]
   record.cells[try @tables[record.table].columns.find(label)]
 }

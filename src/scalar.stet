@@ -16,6 +16,20 @@ pub fn Scalar.written(self, pipeline: Pipeline) -> Text {
   }
 }
 
+// A plain 0 also counts as money, because a sum of no payments can't know that it's about money.
+pub fn Scalar.amount(self) -> Ratio? {
+  match self {
+    :money(amount) => amount
+    :number(number) if number.sign() == 0 => number
+    else => none
+  }
+}
+
+// Turns a plain 0 into $0 if the other value is money.
+pub fn Scalar.beside(self, other: Scalar) -> Scalar {
+  if other is :money(_) and @amount() is some(amount) { :money(amount) } else { self }
+}
+
 // Names the value and its kind, for a message.
 pub fn Scalar.described(self) -> Text {
   match self {

@@ -35,9 +35,13 @@ pub fn Value.of_list(take items: List<Value>) -> Value { :list(Frozen.of(items))
 
 pub fn Value.of_stretches(take stretches: Stretches) -> Value { :stretches(Frozen.of(stretches)) }
 
+pub fn Value.of_stretch(take stretch: Stretch) -> Value {
+  Value.of_stretches(Stretches.of([stretch]))
+}
+
 // A stretch with no record behind it.
 pub fn Value.of_span(span: Span) -> Value {
-  Value.of_stretches(Stretches.of([Stretch { span, records: RecordSet() }]))
+  Value.of_stretch(Stretch { span, records: RecordSet() })
 }
 
 pub fn Value.written(self, pipeline: Pipeline, catalog: Catalog) -> Text {
@@ -80,14 +84,18 @@ pub fn Value.as_stretches(self) -> Frozen<Stretches> {
   stretches
 }
 
+pub fn Value.as_scalar(self) -> Scalar {
+  :simple(scalar) = self else fail @is_not("a single value, such as a number or a text")
+  scalar
+}
+
 pub fn Value.as_number(self) -> Ratio {
   :simple(:number(number)) = self else fail @is_not("a number")
   number
 }
 
 pub fn Value.as_money(self) -> Ratio {
-  :simple(:money(amount)) = self else fail @is_not("an amount of money")
-  amount
+  @as_scalar().amount() else fail @is_not("an amount of money")
 }
 
 pub fn Value.as_text(self) -> Text {

@@ -1,0 +1,40 @@
+import ./scripts { outcome, surveyed }
+
+test "stretches are chosen, grouped and counted" {
+  expect surveyed(`print parcels.where(p => p.owner == "Boyd")`) == "10+00 to 50+00 (parcels P-2)"
+  expect surveyed("print parcels.group(p => p.owner).map(g => [g.owner, count(g), length(g)])")
+    == "[[Ames, 2, 2,500], [Boyd, 1, 4,200]]"
+  expect surveyed("print runs(parcels).map(length)") == "[5,200, 1,500]"
+  expect outcome("print [1, 2, 3].where(n => n > 1)") == "[2, 3]"
+}
+
+test "`values` lists what the records say, and is empty if none has the label" {
+  expect surveyed(`print values(agreements, "rate"), values(parcels, "rate")`)
+    == "[$2.00, $3.00] []"
+}
+
+test "sums and extremes" {
+  expect surveyed("print sum(parcels, length), sum([$1, $2]), sum([])") == "6,700 $3.00 0"
+  expect outcome("print min(2, 1), max($1, $2), min([3, 1, 2]), max([3, 1, 2])") == "1 $2.00 1 3"
+  expect outcome("print max([])") == "s:1: an empty list has no least or greatest"
+  expect outcome("print sum(1)") == "s:1: expected stretches or a list, but found the number 1"
+}
+
+test "a sum of no payments works as money" {
+  expect outcome("let z = sum([]) print z + $5, $5 - z, max(z, $1), z / $5, z < $1, round(z, $5)")
+    == "$5.00 $5.00 $1.00 0 true $0.00"
+}
+
+test "ground under two agreements is priced once" {
+  expect surveyed(
+    "print price(agreements, s => s.rate), price(agreements, $1), price(line - line, $1)"
+  ) == "$11,200.00 $4,000.00 $0.00"
+  expect surveyed("print price(agreements, 2)")
+    == "expected an amount of money, but found the number 2"
+}
+
+test "two rates for the same ground are refused, until the script chooses" {
+  both = "let both = widen(agreements, 0, 900) & 20+00 to 21+00"
+  expect surveyed("{both} print price(both, s => s.rate)").starts_with("`rate` is the amount $2.00")
+  expect surveyed(both + ` print price(both, s => max(values(s, "rate")))`) == "$300.00"
+}
