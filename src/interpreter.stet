@@ -5,6 +5,7 @@ import ./labels
 import ./operators
 import ./pipeline { Pipeline }
 import ./problem { Mistake, Problem }
+import ./report { render }
 import ./syntax { Action, Binding, Expression, Form, Leg, Operator, Statement }
 import ./value { Scope, Value }
 
@@ -35,6 +36,11 @@ fn Interpreter.act(edit self, action: Action) {
     :define(binding) => @define(binding.name, @evaluate(binding.value, :empty))
     :line(legs) => @declare_line(legs)
     :records(table) => @define(table.name, Value.of_stretches(@catalog.add_table(table, @pipeline)))
+    :report(report) => {
+      text = render(report, self)
+      if not @output.is_empty() { @output.add("\n") }
+      @output.add(text)
+    }
     :print(expressions) => {
       line = expressions
         .map(expression => @evaluate(expression, :empty).written(@pipeline, @catalog))
@@ -100,7 +106,7 @@ fn Interpreter.global(self, name: Str) -> Value {
   @globals.get(name) else fail Mistake { message: "`{name}` isn't defined" }
 }
 
-fn Interpreter.bind_all(self, bindings: [Binding], take scope: Scope) -> Scope {
+pub fn Interpreter.bind_all(self, bindings: [Binding], take scope: Scope) -> Scope {
   for binding in bindings {
     scope = scope.binding(binding.name, @evaluate(binding.value, scope))
   }

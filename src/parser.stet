@@ -2,7 +2,7 @@
 import ./problem { Problem, SourceLine }
 import ./scalar { read_money, read_number }
 import ./syntax {
-  Action, Binding, Expression, Form, Function, Leg, Operator, Row, Statement, Table,
+  Action, Binding, Column, Expression, Form, Function, Leg, Operator, Report, Row, Statement, Table,
 }
 import ./tokens { Kind, Token }
 
@@ -77,6 +77,7 @@ fn Parser.action(edit self) -> Action {
   if @eat("let") { return :define(@binding()) }
   if @eat("fn") { return :define(@function()) }
   if @eat("table") { return :records(@table()) }
+  if @eat("report") { return :report(@report()) }
   if @eat("print") {
     var values: List<Expression> = [@expression()]
     while @eat(",") { values.push(@expression()) }
@@ -111,6 +112,40 @@ fn Parser.row(edit self) -> Row {
   at = @line()
   text = @token(:row, "a header, such as `| id | from | to`")
   Row { at, cells: text.split('|').map(cell => copy cell) }
+}
+
+fn Parser.report(edit self) -> Report {
+  title = @token(:text, "a title in quotes")
+  @skip("for")
+  variable = @name()
+  @skip("in")
+  subject = @expression()
+
+  at = @line()
+  @skip("by")
+  var key = Expression { at, form: :name(variable) }, key_name = ""
+  while key_name.is_empty() or @eat(".") {
+    key_name = @token(:word, "a label")
+    key = Expression { at, form: :selection(key, key_name) }
+  }
+
+  @skip("\{")
+  var bindings = List<Binding>()
+  while @eat("let") { bindings.push(@binding()) }
+
+  var columns: List<Column> = [@column()]
+  while not @eat("}") { columns.push(@column()) }
+  Report { title, variable, subject, key, key_name, bindings, columns }
+}
+
+fn Parser.column(edit self) -> Column {
+  at = @line()
+  is_totaled = @eat("total")
+  if not is_totaled and not @eat("show") { fail @unexpected("`show` or `total`") }
+
+  title = @token(:text, "a title in quotes")
+  @skip("=")
+  Column { at, title, is_totaled, value: @expression() }
 }
 
 fn Parser.binding(edit self) -> Binding {

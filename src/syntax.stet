@@ -47,6 +47,25 @@ pub data Row { at: SourceLine, cells: List<Text> }
 
 pub data Table { name: Text, header: Row, rows: List<Row> }
 
+pub data Column { at: SourceLine, title: Text, is_totaled: Bool, value: Expression }
+
+// `key` is evaluated with `variable` standing for one stretch of the subject. The bindings and the
+// columns are evaluated with it standing for all the stretches that share a key.
+pub data Report {
+  title: Text,
+  variable: Text,
+  subject: Expression,
+  key: Expression,
+  key_name: Text,
+  bindings: List<Binding>,
+  columns: List<Column>,
+}
+
 pub data Statement { at: SourceLine, action: Action }
 
-pub type Action = define(Binding) | print(List<Expression>) | line(List<Leg>) | records(Table)
+pub type Action =
+  | define(Binding)
+  | print(List<Expression>)
+  | line(List<Leg>)
+  | records(Table)
+  | report(Report)

@@ -1,0 +1,68 @@
+import ./scripts { surveyed }
+
+fn by_owner(body: Str) -> Text {
+  surveyed(`report "Owners" for land in parcels by owner { ` + body + " }")
+}
+
+test "a report has a summary, and then each owner's details" {
+  body = `let signed = land & agreements matching owner total "Gaps" = land - signed `
+    + `show "Share" = length(signed) / length(land) total "Due" = price(signed, s => s.rate)`
+  expect by_owner(body) == """
+    Owners
+
+    owner   Gaps  Share         Due
+    Ames   1,900   0.24   $1,200.00
+    Boyd   1,000  16/21   $9,600.00
+    Total  2,900         $10,800.00
+
+    Ames
+      Gaps   0+00 to 4+00          400  parcels P-1
+             70+00 to 90+00      1,500  parcels P-3
+      Share                       0.24
+      Due                    $1,200.00
+
+    Boyd
+      Gaps   10+00 to 20+00      1,000  parcels P-2
+      Share                      16/21
+      Due                    $9,600.00
+    """
+}
+
+test "rows can go by one table's label, and overlaps are listed once" {
+  script =
+    `report "T" for s in agreements & parcels & 43+00 to 50+00 by parcels.id { show "L" = s }`
+  expect surveyed(script) == """
+    T
+
+    id     L
+    P-2  700
+
+    P-2
+      L  43+00 to 44+00  100  parcels P-2; agreements A-2
+         44+00 to 45+00  100  parcels P-2; agreements A-2, A-3
+         45+00 to 50+00  500  parcels P-2; agreements A-3
+    """
+}
+
+test "a report of nothing has only its headings" {
+  expect surveyed(`report "T" for s in line - line by owner { total "L" = s }`)
+    == "T\n\nowner  L\nTotal  0"
+}
+
+test "an owner with no payments is owed $0.00" {
+  expect by_owner(`total "Due" = sum(land & 70+00 to 71+00, s => $5)`).contains("Boyd   $0.00")
+}
+
+test "a figure that can't be paid or totaled is refused, with its row" {
+  expect by_owner(`total "Due" = $1 / 8`)
+    == "the amount $0.125 has a fraction of a cent, so `round` it (in the row for Ames)"
+  expect by_owner(`total "Who" = land.owner`)
+    == "the text \"Ames\" can't be totaled, so use `show` for it (in the row for Ames)"
+  expect by_owner(`total "Mixed" = if land.owner == "Ames" then $1 else 1`)
+    == "`+` doesn't work on the amount $1.00 and the number 1"
+}
+
+test "no stretch is left out for want of a label" {
+  expect surveyed(`report "T" for s in parcels + line by owner { show "L" = s }`)
+    == "there's no `owner` in a stretch with no record"
+}
