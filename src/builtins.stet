@@ -37,13 +37,19 @@ pub fn Builtin.call(self, arguments: [Value], interpreter: Interpreter) -> Value
     fail Mistake { message: "`{@name}` is used as {@usage}" }
   }
 
+  var answer = @work_out(arguments, interpreter)
+  for argument in arguments { answer = answer.citing(argument) }
+  answer
+}
+
+fn Builtin.work_out(self, arguments: [Value], interpreter: Interpreter) -> Value {
   first = arguments[0]
   rest = arguments[1..]
   pipeline = interpreter.pipeline
   match self {
-    :length => :simple(:number(Ratio.whole(first.as_stretches().length())))
-    :start => :simple(:place(extent(first.as_stretches()).0))
-    :end => :simple(:place(extent(first.as_stretches()).1))
+    :length => Value.of(:number(Ratio.whole(first.as_stretches().length())))
+    :start => Value.of(:place(extent(first.as_stretches()).0))
+    :end => Value.of(:place(extent(first.as_stretches()).1))
     :widen => widen(first.as_stretches(), rest[0], rest[rest.size - 1], pipeline)
     :flatten => Value.of_stretches(Stretches.of(first.as_stretches().flatten()))
     :runs => Value.of_list(first.as_stretches().runs().map(run => Value.of_stretches(run)))
@@ -54,16 +60,16 @@ pub fn Builtin.call(self, arguments: [Value], interpreter: Interpreter) -> Value
     :price => collections.price(first.as_stretches(), rest[0], interpreter)
     :where => collections.filter(first, rest[0], interpreter)
     :map => Value.of_list(collections.map(first, rest[0], interpreter))
-    :count => :simple(:number(Ratio.whole(collections.items_of(first).size)))
+    :count => Value.of(:number(Ratio.whole(collections.items_of(first).size)))
     :sum if rest is [function] =>
       collections.sum(collections.map(first, function, interpreter), pipeline)
     :sum => collections.sum(collections.items_of(first), pipeline)
     :min => collections.extreme(candidates(arguments), :less, pipeline)
     :max => collections.extreme(candidates(arguments), :greater, pipeline)
-    :round => :simple(round(first, rest.first(), :half_up))
-    :round_up => :simple(round(first, rest.first(), :ceiling))
-    :round_down => :simple(round(first, rest.first(), :floor))
-    :number => :simple(:number(to_number(first)))
+    :round => Value.of(round(first, rest.first(), :half_up))
+    :round_up => Value.of(round(first, rest.first(), :ceiling))
+    :round_down => Value.of(round(first, rest.first(), :floor))
+    :number => Value.of(:number(to_number(first)))
     :refuse => fail Mistake { message: first.as_text() }
   }
 }
@@ -114,6 +120,6 @@ fn round(figure: Value, step: read Value?, rounding: Round) -> Scalar {
 }
 
 fn to_number(value: Value) -> Ratio {
-  if value is :simple(:number(number)) { return number }
+  if value is :simple(:number(number), _) { return number }
   read_number(value.as_text()) else fail value.is_not("a number")
 }

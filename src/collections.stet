@@ -6,6 +6,7 @@ import ./labels
 import ./pipeline { Pipeline }
 import ./problem { Mistake }
 import ./ratio { Ratio }
+import ./record_set { RecordId, RecordSet, union_of }
 import ./scalar { Scalar }
 import ./stretches { Stretches }
 import ./syntax { Operator }
@@ -20,7 +21,7 @@ pub fn items_of(collection: Value) -> List<Value> {
 }
 
 pub fn map(collection: Value, function: Value, interpreter: Interpreter) -> List<Value> {
-  items_of(collection).map(item => interpreter.call(function, [item]))
+  items_of(collection).map(item => interpreter.call(function, [item]).citing(item))
 }
 
 pub fn filter(collection: Value, function: Value, interpreter: Interpreter) -> Value {
@@ -44,8 +45,12 @@ pub fn group(stretches: Stretches, function: Value, interpreter: Interpreter) ->
 
 // Returns each different value that the records behind the stretches have for a label.
 pub fn values(stretches: Stretches, label: Str, catalog: Catalog) -> List<Value> {
-  distinct = Set.of(stretches.records().ids.filter_map(id => catalog.cell(id, label)))
-  distinct.map(scalar => Value.simple(scalar))
+  var holders = Map<Scalar, List<RecordId>>()
+  for id in stretches.records().ids {
+    if catalog.cell(id, label) is some(scalar) { holders.get_or_insert(scalar, []).push(id) }
+  }
+
+  holders.map((scalar, ids) => Value.simple(scalar, RecordSet.of(ids)))
 }
 
 pub fn sum(figures: [Value], pipeline: Pipeline) -> Value {
@@ -54,7 +59,7 @@ pub fn sum(figures: [Value], pipeline: Pipeline) -> Value {
     total = arithmetic.calculate(:plus, total, figure.as_scalar(), pipeline)
   }
 
-  :simple(total)
+  :simple(total, union_of(figures.map(figure => figure.records())))
 }
 
 // Returns the least of the values if `beats` is `<`, and the greatest if it's `>`.
@@ -66,22 +71,23 @@ pub fn extreme(candidates: [Value], beats: Operator, pipeline: Pipeline) -> Valu
     if arithmetic.calculate(beats, scalar, best, pipeline) == :truth(true) { best = scalar }
   }
 
-  :simple(best)
+  Value.of(best)
 }
 
 // Pays for each unit of ground once, however many stretches lie on it. `rate` is an amount for each
 // unit, or a function that gives the amount for a stretch.
 pub fn price(stretches: Stretches, rate: Value, interpreter: Interpreter) -> Value {
-  var total = Ratio.whole(0)
+  var total = Ratio.whole(0), behind_rates = List<RecordSet>()
   for part in stretches.flatten() {
-    own_rate = if rate is :simple(_) {
+    own_rate = if rate is :simple(_, _) {
       rate
     } else {
       interpreter.call(rate, [Value.of_stretch(part)])
     }
 
     total = total.plus(own_rate.as_money().times(Ratio.whole(part.span.length())))
+    behind_rates.push(own_rate.records())
   }
 
-  :simple(:money(total))
+  :simple(:money(total), union_of(behind_rates))
 }

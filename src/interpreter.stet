@@ -78,11 +78,11 @@ pub fn Interpreter.evaluate(self, expression: Expression, scope: Scope) -> Value
 
 fn Interpreter.evaluate_form(self, form: Form, scope: Scope) -> Value {
   match form {
-    :constant(scalar) => :simple(scalar)
-    :station(text) => :simple(:place(@pipeline.locate(text)))
+    :constant(scalar) => Value.of(scalar)
+    :station(text) => Value.of(:place(@pipeline.locate(text)))
     :name(name) => scope.find(name) else @global(name)
     :negation(inner) => operators.negate(@evaluate(inner, scope))
-    :denial(inner) => :simple(:truth(not @evaluate(inner, scope).as_truth()))
+    :denial(inner) => operators.deny(@evaluate(inner, scope))
     :operation(operator, left, right) => @operate(operator, left, right, scope)
     :matching(operator, left, right, label) => {
       sides = (@evaluate(left, scope), @evaluate(right, scope))
@@ -134,11 +134,11 @@ fn Interpreter.choose(
   otherwise: Expression,
   scope: Scope,
 ) -> Value {
-  if @evaluate(condition, scope).as_truth() {
-    @evaluate(then, scope)
-  } else {
-    @evaluate(otherwise, scope)
-  }
+  verdict = @evaluate(condition, scope)
+  answer = if verdict.as_truth() { @evaluate(then, scope) } else { @evaluate(otherwise, scope) }
+
+  // A fee that's due because of a wetland has that wetland behind it.
+  answer.citing(verdict)
 }
 
 pub fn Interpreter.call(self, callee: Value, arguments: [Value]) -> Value {

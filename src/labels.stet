@@ -1,6 +1,7 @@
 // What a script can do with the labels on stretches.
 import ./catalog { Catalog }
 import ./problem { Mistake }
+import ./record_set { RecordSet }
 import ./scalar { Scalar }
 import ./stretches { Stretch, Stretches }
 import ./syntax { Operator }
@@ -17,7 +18,9 @@ pub fn select(catalog: Catalog, value: Value, name: Str) -> Value {
   }
 
   if catalog.narrow(stretches.items, name) is some(narrowed) { return Value.of_stretches(narrowed) }
-  :simple(catalog.label(stretches.items, name))
+
+  holders = stretches.records().ids.filter(id => catalog.cell(id, name) is not none)
+  :simple(catalog.label(stretches.items, name), RecordSet.of(holders))
 }
 
 // Evaluates `left & right matching label`, or the same with `-`. Each stretch on the left meets

@@ -7,8 +7,10 @@ import ./value { Value }
 
 pub fn apply(operator: Operator, left: Value, right: Value, pipeline: Pipeline) -> Value {
   match (operator, left, right) {
-    (:through, :simple(:place(from)), :simple(:place(to))) => Value.of_span(pipeline.span(from, to))
-    (_, :simple(a), :simple(b)) => :simple(arithmetic.calculate(operator, a, b, pipeline))
+    (:through, :simple(:place(from), _), :simple(:place(to), _)) =>
+      Value.of_span(pipeline.span(from, to))
+    (_, :simple(a, behind_a), :simple(b, behind_b)) =>
+      :simple(arithmetic.calculate(operator, a, b, pipeline), behind_a.union(behind_b))
     (:plus, :stretches(a), :stretches(b)) => Value.of_stretches(Stretches.of(a.items + b.items))
     (:minus, :stretches(a), :stretches(b)) => Value.of_stretches(a.subtract(b))
     (:overlay, :stretches(a), :stretches(b)) => Value.of_stretches(a.overlay(b))
@@ -17,6 +19,8 @@ pub fn apply(operator: Operator, left: Value, right: Value, pipeline: Pipeline) 
 }
 
 pub fn negate(value: Value) -> Value {
-  :simple(scalar) = value else fail value.is_not("a number or an amount")
-  :simple(arithmetic.negate(scalar))
+  :simple(scalar, records) = value else fail value.is_not("a number or an amount")
+  :simple(arithmetic.negate(scalar), records)
 }
+
+pub fn deny(value: Value) -> Value { Value.of(:truth(not value.as_truth())).citing(value) }

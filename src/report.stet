@@ -83,10 +83,10 @@ fn summary(report: Report, rows: [Row], interpreter: Interpreter) -> Text {
 
   var totals: List<Text> = ["Total"], alignments: List<Align> = [:left]
   for at, column in report.columns {
-    figures = rows.map(row => Value.simple(row.cells[at].figure))
+    figures = rows.map(row => Value.of(row.cells[at].figure))
     totals.push(
       if column.is_totaled {
-        total = collections.sum(figures, pipeline) catch e { fail e.on(column.at) }
+        total = collections.sum(figures, pipeline) catch Mistake(e) { fail e.on(column.at) }
         total.as_scalar().written(pipeline)
       } else {
         ""
@@ -119,8 +119,10 @@ fn details(rows: [Row], interpreter: Interpreter) -> Text {
 
 // Each line has a title, stations, a figure and records.
 fn detail_lines(cell: Cell, interpreter: Interpreter) -> List<List<Text>> {
-  :stretches(stretches) =
-    cell.value else return [[cell.title, "", cell.figure.written(interpreter.pipeline)]]
+  :stretches(stretches) = cell.value else {
+    records = interpreter.catalog.cite(cell.value.records())
+    return [[cell.title, "", cell.figure.written(interpreter.pipeline), records]]
+  }
 
   if stretches.items.is_empty() { return [[cell.title, "none", "0"]] }
 

@@ -18,13 +18,13 @@ test "a report has a summary, and then each owner's details" {
     Ames
       Gaps   0+00 to 4+00          400  parcels P-1
              70+00 to 90+00      1,500  parcels P-3
-      Share                       0.24
-      Due                    $1,200.00
+      Share                       0.24  parcels P-1, P-3; agreements A-1
+      Due                    $1,200.00  parcels P-1; agreements A-1
 
     Boyd
       Gaps   10+00 to 20+00      1,000  parcels P-2
-      Share                      16/21
-      Due                    $9,600.00
+      Share                      16/21  parcels P-2; agreements A-2, A-3
+      Due                    $9,600.00  parcels P-2; agreements A-2, A-3
     """
 }
 
@@ -65,4 +65,33 @@ test "a figure that can't be paid or totaled is refused, with its row" {
 test "no stretch is left out for want of a label" {
   expect surveyed(`report "T" for s in parcels + line by owner { show "L" = s }`)
     == "there's no `owner` in a stretch with no record"
+}
+
+// Returns the records that a report gives for a figure, where `p` is parcel P-3 and `a` is A-1.
+fn cited(figure: Str) -> Text {
+  script = `let a = agreements.where(s => s.id == "A-1") `
+    + `report "T" for p in parcels & 70+00 to 90+00 by id { show "X" = `
+    + figure
+    + " }"
+  output = surveyed(script)
+  output.split_text("  ").last() else panic("there's a figure")
+}
+
+test "a figure names the records that went into it, and no others" {
+  expect cited("$5") == "$5.00"
+  expect cited(each("p.owner", "-length(p)", "count(p)", "sum(p, s => $5)", "start(p)"))
+    == "parcels P-3"
+  expect cited(each("round(a.rate * 2)", `max(values(a, "rate"))`, "(parcels & a).rate"))
+    == "agreements A-1"
+
+  both = each(
+    "length(p) * a.rate",
+    "price(p, a.rate)",
+    "price(p, s => a.rate)",
+    "sum(p, s => a.rate)",
+    "min(length(p), length(a))",
+    "if not length(a) > 0 then 0 else length(p)",
+    "length(a) > 0 and length(p) > 0",
+  )
+  expect cited(both) == "parcels P-3; agreements A-1"
 }

@@ -5,13 +5,13 @@ import ./ground { Span }
 import ./pipeline { Pipeline }
 import ./problem { Mistake }
 import ./ratio { Ratio }
-import ./record_set { RecordSet }
+import ./record_set { RecordSet, union_of }
 import ./scalar { Scalar }
 import ./stretches { Stretch, Stretches }
 import ./syntax { Function }
 
 pub type Value =
-  | simple(Scalar)
+  | simple(Scalar, RecordSet)  // with the records that went into it
   | stretches(Frozen<Stretches>)
   | list(Frozen<List<Value>>)
   | function(Frozen<Function>, Scope)
@@ -31,6 +31,8 @@ pub fn Scope.find(self, name: Str) -> Value? {
   if local.name == name { local.meaning } else { local.outer.find(name) }
 }
 
+pub fn Value.of(take scalar: Scalar) -> Value { :simple(scalar, RecordSet()) }
+
 pub fn Value.of_list(take items: List<Value>) -> Value { :list(Frozen.of(items)) }
 
 pub fn Value.of_stretches(take stretches: Stretches) -> Value { :stretches(Frozen.of(stretches)) }
@@ -44,11 +46,32 @@ pub fn Value.of_span(span: Span) -> Value {
   Value.of_stretch(Stretch { span, records: RecordSet() })
 }
 
+pub fn Value.records(self) -> RecordSet {
+  max_depth 200  // This keeps the recursion on the stack.
+
+  match self {
+    :simple(_, records) => records
+    :stretches(stretches) => stretches.records()
+    :list(items) => union_of(items.map(item => item.records()))
+    :function(_, _) | :builtin(_) => RecordSet()
+  }
+}
+
+// Adds the records behind a value that this one came from. Only a simple value takes them on, since
+// a stretch's records say what lies on its ground.
+pub fn Value.citing(take self, source: Value) -> Value {
+  if self is :simple(scalar, records) {
+    :simple(scalar, records.union(source.records()))
+  } else {
+    self
+  }
+}
+
 pub fn Value.written(self, pipeline: Pipeline, catalog: Catalog) -> Text {
   max_depth 200  // This keeps the recursion on the stack.
 
   match self {
-    :simple(scalar) => scalar.written(pipeline)
+    :simple(scalar, _) => scalar.written(pipeline)
     :stretches(stretches) if stretches.items.is_empty() => "nothing"
     :stretches(stretches) =>
       stretches.items.map(item => written_stretch(item, pipeline, catalog)).join(", ")
@@ -68,7 +91,7 @@ fn written_stretch(stretch: Stretch, pipeline: Pipeline, catalog: Catalog) -> Te
 
 pub fn Value.described(self) -> Text {
   match self {
-    :simple(scalar) => scalar.described()
+    :simple(scalar, _) => scalar.described()
     :stretches(_) => "stretches"
     :list(_) => "a list"
     :function(_, _) | :builtin(_) => "a function"
@@ -85,12 +108,12 @@ pub fn Value.as_stretches(self) -> Frozen<Stretches> {
 }
 
 pub fn Value.as_scalar(self) -> Scalar {
-  :simple(scalar) = self else fail @is_not("a single value, such as a number or a text")
+  :simple(scalar, _) = self else fail @is_not("a single value, such as a number or a text")
   scalar
 }
 
 pub fn Value.as_number(self) -> Ratio {
-  :simple(:number(number)) = self else fail @is_not("a number")
+  :simple(:number(number), _) = self else fail @is_not("a number")
   number
 }
 
@@ -99,11 +122,11 @@ pub fn Value.as_money(self) -> Ratio {
 }
 
 pub fn Value.as_text(self) -> Text {
-  :simple(:text(text)) = self else fail @is_not("a text")
+  :simple(:text(text), _) = self else fail @is_not("a text")
   text
 }
 
 pub fn Value.as_truth(self) -> Bool {
-  :simple(:truth(truth)) = self else fail @is_not("true or false")
+  :simple(:truth(truth), _) = self else fail @is_not("true or false")
   truth
 }
