@@ -5,6 +5,7 @@ import system
 import ./session
 
 // Runs scripts about stretches along a pipeline, in the order given, and prints their results.
+// A FILE that ends in .csv is a table of records, which the scripts know by the file's name.
 data Options { files: Files }
 
 type Files = List<cli.File> where it.size > 0
