@@ -1,0 +1,209 @@
+// Whole runs, compared with a model that walks the line one unit at a time. The model is written
+// from the spec, and calls nothing of the program's.
+import tasks
+import ./scripts { outcome, surveyed }
+
+type FirstMarker = Int where 90 <= it <= 110
+type Extent = Int where 1 <= it <= 12
+data DrawnLeg { first: FirstMarker, length: Extent }
+
+type Owner = ames | boyd | cruz
+type Start = Int where 0 <= it < 48
+data Drawn { start: Start, length: Extent, owner: Owner }
+
+// One step along the ground, from a marker on some leg to the next marker.
+data Step { leg: Int, marker: Int }
+
+fn walk(legs: [DrawnLeg]) -> List<Step> {
+  var steps = List<Step>()
+  for at, leg in legs {
+    for marker in leg.first..leg.first + leg.length { steps.push(Step { leg: at + 1, marker }) }
+  }
+
+  steps
+}
+
+fn bare(marker: Int) -> Text { "{marker / 100}+{(marker % 100).zero_pad(2)}" }
+
+fn line_of(legs: [DrawnLeg]) -> Text {
+  "line " + legs.map(leg => "{bare(leg.first)} to {bare(leg.first + leg.length)}").join(", ")
+}
+
+// Every distance at which someone walking the line would see this marker.
+fn sightings(steps: [Step], marker: Int) -> List<Int> {
+  var distances = List<Int>()
+  for at, step in steps {
+    if step.marker == marker { distances.push_unique(at) }
+    if step.marker + 1 == marker { distances.push_unique(at + 1) }
+  }
+
+  distances
+}
+
+fn station(steps: [Step], leg: Int, marker: Int) -> Text {
+  if sightings(steps, marker).size == 1 { bare(marker) } else { "{bare(marker)}@{leg}" }
+}
+
+// The stations before the first of these steps and after the last.
+fn ends(steps: [Step], first: Int, last: Int) -> (Text, Text) {
+  from = station(steps, steps[first].leg, steps[first].marker)
+  (from, station(steps, steps[last].leg, steps[last].marker + 1))
+}
+
+test "a station is accepted just when it's seen at one place" (
+  one: DrawnLeg,
+  more: List<DrawnLeg>,
+) {
+  legs = [one] + more.first_items(3)
+  steps = walk(legs)
+  for marker in 89..=123 {
+    answer = outcome("{line_of(legs)} print {bare(marker)} - start(line)")
+    match sightings(steps, marker) {
+      [] => expect answer.contains("isn't on the line")
+      [distance] => expect answer == "{distance}"
+      else => expect answer.contains("could mean more than one place")
+    }
+  }
+}
+
+// A record that lies on the steps from `first` to `last`, including both.
+data Listed { id: Text, first: Int, last: Int, owner: Owner }
+
+fn Listed.has(self, step: Int) -> Bool { @first <= step <= @last }
+
+fn fit(drawn: [Drawn], prefix: Str, line_length: Int) -> List<Listed> {
+  var listed = List<Listed>()
+  for at, one in drawn.first_items(6) {
+    first = one.start % line_length
+    last = min(first + one.length, line_length) - 1
+    listed.push(Listed { id: "{prefix}{at}", first, last, owner: one.owner })
+  }
+
+  listed
+}
+
+fn table_of(name: Str, records: [Listed], steps: [Step]) -> Text {
+  rows = records.map(record => {
+    (from, to) = ends(steps, record.first, record.last)
+    "| {record.id} | {from} | {to} | {record.owner.name}\n"
+  })
+
+  "table {name}\n| id | from | to | owner\n{rows.join("")}"
+}
+
+// Lists the unbroken runs of a parcel's steps that its owner hasn't signed for.
+fn gaps_of(parcel: Listed, agreements: [Listed], steps: [Step]) -> Text {
+  var runs = List<(Int, Int)>()
+  for step in parcel.first..=parcel.last {
+    if agreements.any(one => one.owner == parcel.owner and one.has(step)) { continue }
+    if runs.last() is some((_, last)) and last == step - 1 {
+      runs[runs.size - 1].1 = step
+    } else {
+      runs.push((step, step))
+    }
+  }
+
+  if runs.is_empty() { return "nothing" }
+  runs
+    .map(((first, last)) => {
+      (from, to) = ends(steps, first, last)
+      "{from} to {to} (parcels {parcel.id})"
+    })
+    .join(", ")
+}
+
+const owners_report = """
+  report "Owners" for land in parcels by owner \{
+    let signed = land & agreements matching owner
+    total "Land" = land
+    total "Signed" = signed
+    total "Gaps" = land - agreements matching owner
+    total "Due" = price(signed, $3) + price(signed & widen(wetlands, 1, 2), $2)
+  }
+  """
+
+data Figures { land: Int = 0, signed: Int = 0, gaps: Int = 0, due: Int = 0 }
+
+fn Figures.row(self, name: Str) -> Text { "{name} {@land} {@signed} {@gaps} ${@due}.00" }
+
+test "gaps, lengths and amounts match the model" (
+  one: DrawnLeg,
+  more: List<DrawnLeg>,
+  drawn_parcels: List<Drawn>,
+  drawn_agreements: List<Drawn>,
+  drawn_wetlands: List<Drawn>,
+) {
+  legs = [one] + more.first_items(3)
+  steps = walk(legs)
+  parcels = fit(drawn_parcels, "P", steps.size)
+  agreements = fit(drawn_agreements, "A", steps.size)
+  wetlands = fit(drawn_wetlands, "W", steps.size)
+  survey = [
+    line_of(legs),
+    table_of("parcels", parcels, steps),
+    table_of("agreements", agreements, steps),
+    table_of("wetlands", wetlands, steps),
+  ].join("\n")
+
+  for parcel in parcels {
+    gaps = "print where(parcels - agreements matching owner, s => s.id == \"{parcel.id}\")"
+    expect outcome(survey + gaps) == gaps_of(parcel, agreements, steps)
+  }
+
+  var owners = List<Owner>(), rows = List<Text>(), total = Figures {}
+  for parcel in parcels.sorted_by(parcel => parcel.first) { owners.push_unique(parcel.owner) }
+  for owner in owners {
+    var own = Figures {}
+    for step in 0..steps.size {
+      if not parcels.any(parcel => parcel.owner == owner and parcel.has(step)) { continue }
+      is_signed = agreements.any(agreement => agreement.owner == owner and agreement.has(step))
+      is_wet = wetlands.any(wetland => wetland.first - 1 <= step <= wetland.last + 2)
+      own.count(is_signed, is_wet)
+      total.count(is_signed, is_wet)
+    }
+
+    rows.push(own.row(owner.name))
+  }
+
+  rows.push(if owners.is_empty() { "Total 0 0 0 0" } else { total.row("Total") })
+  summary = outcome(survey + owners_report).lines()[3..3 + rows.size]
+  expect summary.map(line => line.words().list().join(" ")) == rows
+}
+
+fn Figures.count(edit self, is_signed: Bool, is_wet: Bool) {
+  @land += 1
+  if is_signed {
+    @signed += 1
+    @due += if is_wet { 5 } else { 3 }
+  } else {
+    @gaps += 1
+  }
+}
+
+const every_feature = """
+  table wetlands
+    | id  | from    | to    | share
+    | W-1 | 41+00@2 | 86+00 | 12.5%
+  fn fee(s) \{ let n = length(s) return if n > 0 and true then round($1 / 3 * n, $5) else -$1 }
+  print runs(parcels).map(r => [start(r) + 1, end(r), fee(r)]), max(values(agreements, "rate"))
+  print 1+00 to 2+00 & flatten(parcels).where(p => p.parcels.owner != "x") # note
+  {owners_report}
+  """
+
+test "the script that's damaged below is sound" {
+  expect surveyed(every_feature).contains("\nTotal")
+}
+
+// Each change replaces one byte, or deletes it.
+test "a damaged script never crashes or hangs the program" (changes: List<(u16, u8?)>) {
+  var bytes = copy every_feature.bytes
+  for (position, new_byte) in changes.first_items(3) {
+    at = Int(position) % bytes.size
+    if new_byte is some(byte) { bytes[at] = byte } else { _ = bytes.remove(at) }
+  }
+
+  _ = tasks.isolated(
+    limits: tasks.Limits { cpu: :total(5s), memory: 1 << 28 },
+    () => surveyed(bytes.utf8_lossy()).size,
+  )
+}
