@@ -18,7 +18,8 @@ pub fn RecordSet.of(ids: [RecordId]) -> RecordSet {
 pub fn RecordSet.new() -> RecordSet { RecordSet.of([]) }
 
 pub fn RecordSet.union(self, other: RecordSet) -> RecordSet {
-  if @has_all(other) { return self }
+  // The test for equality is much the quicker, and terms of a sum often share one large set.
+  if @ids == other.ids or @has_all(other) { return self }
   if other.has_all(self) { return other }
   RecordSet.of(@ids.value + other.ids.value)
 }

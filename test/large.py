@@ -1,0 +1,61 @@
+#!/usr/bin/env python3
+# Runs the built program, $PROGRAM, on far more records than a real pipeline has, and on scripts
+# that are nested deeply enough to overflow a stack.
+import os
+import subprocess
+
+PARCELS, OWNERS, LEGS = 100_000, 50_000, 100
+PARCEL_LENGTH, REPEAT = 1000, 300
+LEG_LENGTH = PARCELS // LEGS * PARCEL_LENGTH
+
+
+def marker(leg, distance):
+    reading = leg * (LEG_LENGTH - REPEAT) + distance
+    return f"{reading // 100}+{reading % 100:02}"
+
+
+def write_table(name, start, end):
+    """Writes a record for each parcel, from `start` to `end` within it."""
+    with open(f"{name}.csv", "w") as file:
+        file.write("id,from,to,owner,rate\n")
+        for n in range(PARCELS):
+            leg, base = divmod(n * PARCEL_LENGTH, LEG_LENGTH)
+            stations = ",".join(f"{marker(leg, base + at)}@{leg + 1}" for at in (start, end))
+            file.write(f"{n},{stations},Owner {n % OWNERS},$2.50\n")
+
+
+def run(script, *tables):
+    with open("job", "w") as file:
+        file.write(script)
+    command = [os.environ["PROGRAM"], "job", *tables]
+    return subprocess.run(command, capture_output=True, text=True, timeout=120)
+
+
+write_table("parcels", 0, 1000)
+write_table("agreements", 100, 900)
+write_table("wetlands", 850, 950)
+legs = ", ".join(f"{marker(leg, 0)} to {marker(leg, LEG_LENGTH)}" for leg in range(LEGS))
+result = run(
+    f"""line {legs}
+    let buffers = widen(wetlands, 50)
+    report "Owners" for land in parcels by owner {{
+      let signed = land & agreements matching owner
+      total "Land" = land
+      total "Gaps" = land - agreements matching owner
+      total "Due" = price(signed, s => s.rate) + price(signed & buffers, $1)
+    }}""",
+    "parcels.csv", "agreements.csv", "wetlands.csv",
+)
+assert result.returncode == 0, result.stderr
+totals = result.stdout.splitlines()[3 + OWNERS].split()
+assert totals == ["Total", "100,000,000", "20,000,000", "$210,000,000.00"], totals
+
+for script in [
+    "print " + "(" * 100_000,
+    "print " + "-" * 100_000 + "1",
+    "print " + " + ".join(["1"] * 100_000),
+    "line 0+00 to 1+00 fn f(x) = sum([1], y => price(line, s => f(x))) print f(1)",
+    "fn wrap(n, x) = if n == 0 then [x] else wrap(n - 1, wrap(n - 1, x)) print wrap(16, 1)",
+]:
+    result = run(script)
+    assert result.returncode == 1 and "nested too deeply" in result.stderr, result.stderr
