@@ -12,13 +12,13 @@ type Files = List<cli.File> where it.size > 0
 
 Options is cli.Cli { files as "FILE" }
 
-fn read_file(file: cli.File) -> session.File {
+fn load(file: cli.File) -> session.File {
   session.File { name: file.text(), text: io.read_text(file.path()) }
 }
 
 fn main() -> u8 {
   options = cli.read<Options>("stretch") catch e { return cli.report(e) }
-  files = options.files.map(read_file) catch e { return io.report(2, "stretch: {e}") }
+  files = options.files.map(load) catch e { return io.report(2, "stretch: {e}") }
   output = session.run(files) catch refusal {
     return io.report(1, system.unquoted_line(refusal.message))
   }

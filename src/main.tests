@@ -1,5 +1,5 @@
 // These tests run the real main on a simulated machine.
-import server/scenarios { CommandResult, run_command, write_file }
+import server/scenarios { CommandResult, read_file, run_command, write_file }
 
 fn with_tool(scene: fn()) {
   files = [("terms", "\u{feff}let rate = $2.50\r\n"), ("job", "print \"Due:\", rate * 1000")]
@@ -28,5 +28,15 @@ test "a wrong command line, or a file that can't be read, exits with 2" with sce
       == CommandResult { exit_code: 2, stderr: "stretch: \"x\": no such file or folder\n" }
     expect run_command("").exit_code == 2
     expect run_command("--help").stdout.contains("usage")
+  })
+}
+
+const example: [(Str, [u8])] = embed "../examples/cedar-creek/"
+
+test "the example prints the report that's kept beside it" with scenarios {
+  scenarios.run(main, autostart: false, files: example, () => {
+    expected = read_file("report.txt") else panic("the example has a report")
+    expect run_command("terms.stretch owners.stretch parcels.csv agreements.csv")
+      == CommandResult { stdout: expected }
   })
 }
