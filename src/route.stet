@@ -32,6 +32,7 @@ pub type BadLeg = not_forward | too_long
 pub fn Route.new() -> Route { Route {} }
 
 pub fn Route.add_leg(edit self, first: Marker, last: Marker) {
+  claim succeeds == (first < last and old @length + (last - first) <= 1 << 56)
   claim if succeeds {
     @legs == old @legs + [Leg { first, last, start: old @length }]
   }
