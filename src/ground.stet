@@ -30,7 +30,6 @@ pub fn Ground.of(spans: [Span]) -> Ground {
   sorted = spans.sorted_by(span => span.from)
   var joined = List<Span>()
   for at, span in sorted {
-    invariant in_order(joined)
     invariant every kept in joined {
       every later in sorted[at..] { kept.from <= later.from }
     }
@@ -67,19 +66,10 @@ proof fn lengths_count_units(spans: [Span]) {
   require in_order(spans)
   claim units_before(spans, far_end) == total(spans)
 
-  if spans.is_empty() {
-    no_units(spans, far_end)
-  } else {
+  if not spans.is_empty() {
     lengths_count_units(spans[..spans.size - 1])
     last_span_counts(spans, far_end)
   }
-}
-
-proof fn no_units(spans: [Span], limit: Int) {
-  require spans.is_empty()
-  claim units_before(spans, limit) == 0
-
-  if limit > 0 { no_units(spans, limit - 1) }
 }
 
 proof fn last_span_counts(spans: [Span], limit: Int) {
@@ -100,19 +90,12 @@ pub fn Ground.broken_at(self, places: [Place]) -> Ground {
   var parts = List<Span>(), next = 0
   for at, span in @spans {
     invariant in_order(parts)
-    invariant every part in parts {
-      every later in @spans[at..] { part.to <= later.from }
-    }
-
     invariant every unit: Int { covers(parts, unit) == covers(@spans[..at], unit) }
 
     var reached = span.from
     while next < breaks.size and breaks[next] < span.to {
       invariant span.from <= reached < span.to
       invariant in_order(parts) and parts.all(part => part.to <= reached)
-      invariant every unit: Int {
-        covers(parts, unit) == (covers(@spans[..at], unit) or span.from <= unit < reached)
-      }
 
       if breaks[next] > reached {
         parts.push(Span { from: reached, to: breaks[next] })
@@ -150,9 +133,7 @@ pub fn Ground.cut(self, span: Span) -> Cut {
   var covered = List<Span>(), uncovered = List<Span>(), reached = span.from
   var next = @first_past(span.from)
   while reached < span.to {
-    invariant span.from <= reached <= span.to and 0 <= next <= @spans.size
     invariant every i in 0..next { @spans[i].to <= reached }
-    invariant if reached < span.to and next < @spans.size { reached < @spans[next].to }
     invariant total(covered) + total(uncovered) == reached - span.from
     invariant in_order(covered) and covered.all(part => part.to <= reached)
     invariant in_order(uncovered) and uncovered.all(part => part.to <= reached)

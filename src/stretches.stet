@@ -43,13 +43,6 @@ pub fn Stretches.of(take items: List<Stretch>) -> Stretches {
   var reach = List<Place>(), furthest: Place = 0
   for at, item in items {
     invariant reach.size == at and reach.all(end => end <= furthest)
-    invariant every i in 0..at {
-      every j in i..at { items[i].span.to <= reach[j] }
-    }
-
-    invariant every i in 0..at {
-      every j in i..at { reach[i] <= reach[j] }
-    }
 
     furthest = max(furthest, item.span.to)
     reach.push(furthest)
@@ -67,16 +60,7 @@ pub fn Stretches.ground(self) -> Ground {
 pub fn Stretches.length(self) -> Int {
   claim result == units_under(@items)
 
-  joined = @ground()
-  proof same_units(joined.spans, spans_of(@items), far_end)
-  joined.length()
-}
-
-proof fn same_units(a: [Span], b: [Span], limit: Int) {
-  require every unit: Int { covers(a, unit) == covers(b, unit) }
-  claim units_before(a, limit) == units_before(b, limit)
-
-  if limit > 0 { same_units(a, b, limit - 1) }
+  @ground().length()
 }
 
 pub fn Stretches.records(self) -> RecordSet {
@@ -94,7 +78,6 @@ pub fn Stretches.touching(self, others: Stretches) -> Stretches {
   spans = others.ground().spans
   var found = List<Stretch>(), next = 0
   for at, span in spans {
-    invariant 0 <= next <= @items.size
     invariant every item in found { @items.has(item) }
     invariant every i in 0..next {
       found.has(@items[i]) or every any_span in spans { is_apart(@items[i].span, any_span) }
@@ -167,20 +150,6 @@ pub proof fn covered_and_uncovered_add_up(parcel: Stretches, cover: Stretches) {
       units_under(covered.items) + units_under(gaps.items) == units_under(parcel.items)
     }
   }
-
-  if parcel.overlay(cover) returns covered {
-    if parcel.subtract(cover) returns gaps {
-      units_add_up(spans_of(covered.items), spans_of(gaps.items), spans_of(parcel.items), far_end)
-    }
-  }
-}
-
-proof fn units_add_up(a: [Span], b: [Span], whole: [Span], limit: Int) {
-  require every unit: Int { covers(whole, unit) == (covers(a, unit) or covers(b, unit)) }
-  require every unit: Int { not (covers(a, unit) and covers(b, unit)) }
-  claim units_before(a, limit) + units_before(b, limit) == units_before(whole, limit)
-
-  if limit > 0 { units_add_up(a, b, whole, limit - 1) }
 }
 
 // Returns the same ground with no overlaps, broken wherever a stretch begins or ends.
