@@ -15,3 +15,21 @@ SPEC.md is a short brief. These are the choices made where it's silent that the 
 5. Ground where records overlap is measured and priced once.
 6. Amounts are exact, and a report's totals are the sums of the rows that it prints.
 7. Every figure in a report names the records behind it, and a script with a mistake prints no report at all.
+
+## Other rules that a user would notice
+- Markers count up within a leg, and are never negative. A line can be at most 2^56 units long.
+- A record has to have some length. A point, or a record that spans nothing but a jump, is refused.
+- An id is used once in its table. A parcel that the line crosses twice needs two ids.
+- Labels match exactly, apart from spaces around them, so "Ames" and "AMES" are different owners.
+- A blank cell is no label. Where another record on the same stretch has that label, its value is read.
+- A table and a column can't share a name, and a script's top-level names can't replace a built-in function.
+- Where two legs meet, a stretch prints the station on its own side. A station by itself prints as the one ahead.
+- A station in a function or a branch is looked up when that's evaluated. Those in tables are all looked up at once.
+- A number in a script has no commas, and `1,250` is refused. In a cell, commas may set off thousands.
+- A plain 0 also counts as money, since that's what a sum of no payments gives.
+- `round` takes halves away from zero. `round_up` goes to the greater value and `round_down` to the lesser, even below zero.
+- Two quotes in a row stand for one inside a text.
+- A report's rows are in the order in which they first appear along the line. Records are named in the order in which they were listed.
+- A total adds up its rows, so ground that's listed under two owners counts for each.
+- A figure's records are those of the stretches that were measured or counted, the labels that were read, and the conditions of the `if`s that chose it. A constant has none, and nor does a measure of nothing.
+- Expressions nest 200 deep as written, and 1,000 deep as evaluated, which allows a few hundred levels of recursion. A list is printed only if it nests at most 200 deep.
