@@ -1,5 +1,6 @@
 // The functions that every script has.
 import ./collections
+import ./ground { Span }
 import ./interpreter { Interpreter }
 import ./pipeline { Pipeline }
 import ./problem { Mistake }
@@ -48,8 +49,8 @@ fn Builtin.work_out(self, arguments: [Value], interpreter: Interpreter) -> Value
   pipeline = interpreter.pipeline
   match self {
     :length => Value.of(:number(Ratio.whole(first.as_stretches().length())))
-    :start => Value.of(:place(extent(first.as_stretches()).0))
-    :end => Value.of(:place(extent(first.as_stretches()).1))
+    :start => Value.of(:place(extent(first).from))
+    :end => Value.of(:place(extent(first).to))
     :widen => widen(first.as_stretches(), rest[0], rest[rest.size - 1], pipeline)
     :flatten => Value.of_stretches(Stretches.of(first.as_stretches().flatten()))
     :runs => Value.of_list(first.as_stretches().runs().map(run => Value.of_stretches(run)))
@@ -78,11 +79,9 @@ fn candidates(arguments: [Value]) -> List<Value> {
   if arguments is [only] { collections.items_of(only) } else { copy arguments }
 }
 
-fn extent(stretches: Stretches) -> (Size, Size) {
-  spans = stretches.ground().spans
-  [first, ..] = spans
+fn extent(value: Value) -> Span {
+  value.as_stretches().extent()
     else fail Mistake { message: "there are no stretches here, so they have no ends" }
-  (first.from, spans[spans.size - 1].to)
 }
 
 fn widen(stretches: Stretches, back: Value, ahead: Value, pipeline: Pipeline) -> Value {

@@ -7,6 +7,11 @@ test "lengths are true distances, and count overlapping ground once" {
   expect surveyed("print end(line - line)") == "there are no stretches here, so they have no ends"
 }
 
+test "the ends are those of all the ground, even if one stretch lies inside another" {
+  nested = each("1+00 to 9+00 + 2+00 to 3+00", "1+00 to 9+00 + 1+00 to 3+00")
+  expect on_line("let a = {nested} print start(a), end(a)") == "1+00 9+00"
+}
+
 test "widening goes by true distance, as far as the ends of the line" {
   expect on_line("print widen(43+00 to 79+00, 400)") == "41+00@1 to 88+00"
   expect on_line("print widen(1+00 to 2+00, 0, 50)") == "1+00 to 2+50"

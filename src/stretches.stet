@@ -63,6 +63,19 @@ pub fn Stretches.length(self) -> Int {
   @ground().length()
 }
 
+// Returns the shortest span that holds all the stretches, or none if there aren't any.
+pub fn Stretches.extent(self) -> Span? {
+  claim (result is none) == @items.is_empty()
+  claim if result is some(whole) {
+    @items.all(item => whole.from <= item.span.from and item.span.to <= whole.to)
+      and @items.any(item => item.span.from == whole.from)
+      and @items.any(item => item.span.to == whole.to)
+  }
+
+  // The stretch that starts last may lie inside another, so it needn't be the one that ends last.
+  Span { from: (try @items.first()).span.from, to: try @items.map(item => item.span.to).max() }
+}
+
 pub fn Stretches.records(self) -> RecordSet {
   if @items is [only] { return only.records }
   RecordSet.of(@items.flat_map(item => copy item.records.ids.value))
