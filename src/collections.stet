@@ -14,18 +14,18 @@ import ./value { Value }
 
 pub fn items_of(collection: Value) -> List<Value> {
   match collection {
-    :list(items) => items.value
-    :stretches(stretches) => stretches.items.map(item => Value.of_stretch(item))
+    :list(items, _) => items.value
+    :stretches(stretches, _) => stretches.items.map(item => Value.of_stretch(item))
     else => fail collection.is_not("stretches or a list")
   }
 }
 
 pub fn map(collection: Value, function: Value, interpreter: Interpreter) -> List<Value> {
-  items_of(collection).map(item => interpreter.call(function, [item]).citing(item))
+  items_of(collection).map(item => interpreter.call(function, [item]).because_of(item.records()))
 }
 
 pub fn filter(collection: Value, function: Value, interpreter: Interpreter) -> Value {
-  if collection is :stretches(stretches) {
+  if collection is :stretches(stretches, _) {
     kept = stretches.items.filter(
       item => interpreter.call(function, [Value.of_stretch(item)]).as_truth()
     )

@@ -5,6 +5,7 @@ import ./labels
 import ./operators
 import ./pipeline { Pipeline }
 import ./problem { Mistake, Problem }
+import ./record_set { RecordSet }
 import ./report { render }
 import ./syntax { Action, Binding, Expression, Form, Leg, Operator, Statement }
 import ./value { Scope, Value }
@@ -92,7 +93,7 @@ fn Interpreter.evaluate_form(self, form: Form, scope: Scope) -> Value {
     :selection(inner, name) => labels.select(@catalog, @evaluate(inner, scope), name)
     :list(items) => Value.of_list(@evaluate_all(items, scope))
     :block(bindings, answer) => @evaluate(answer, @bind_all(bindings, scope))
-    :function(function) => :function(function, scope)
+    :function(function) => :function(function, scope, RecordSet())
     :call(callee, arguments) => @call(@evaluate(callee, scope), @evaluate_all(arguments, scope))
   }
 }
@@ -102,7 +103,7 @@ fn Interpreter.evaluate_all(self, expressions: [Expression], scope: Scope) -> Li
 }
 
 fn Interpreter.global(self, name: Str) -> Value {
-  if Builtin.from_name(name) is some(builtin) { return :builtin(builtin) }
+  if Builtin.from_name(name) is some(builtin) { return :builtin(builtin, RecordSet()) }
   @globals.get(name) else fail Mistake { message: "`{name}` isn't defined" }
 }
 
@@ -142,9 +143,9 @@ fn Interpreter.choose(
 }
 
 pub fn Interpreter.call(self, callee: Value, arguments: [Value]) -> Value {
-  if callee is :builtin(builtin) { return builtin.call(arguments, self) }
+  if callee is :builtin(builtin, _) { return builtin.call(arguments, self).citing(callee) }
 
-  :function(function, outer) = callee else fail callee.is_not("a function")
+  :function(function, outer, _) = callee else fail callee.is_not("a function")
   if arguments.size != function.parameters.size {
     name = function.name.map(known => "`{known}`") else "this function"
     wanted = function.parameters.size.with_noun("argument", "arguments")
@@ -153,5 +154,5 @@ pub fn Interpreter.call(self, callee: Value, arguments: [Value]) -> Value {
 
   var scope = copy outer
   for at, name in function.parameters { scope = scope.binding(name, arguments[at]) }
-  @evaluate(function.body, scope)
+  @evaluate(function.body, scope).citing(callee)
 }

@@ -9,7 +9,7 @@ import ./value { Value }
 
 // Evaluates `value.name`, where the name is a label's or a table's.
 pub fn select(catalog: Catalog, value: Value, name: Str) -> Value {
-  :stretches(stretches) = value
+  :stretches(stretches, reasons) = value
     else fail Mistake { message: "`.{name}` needs stretches, but found {value.described()}" }
   if name is "from" | "to" {
     fail Mistake {
@@ -17,10 +17,12 @@ pub fn select(catalog: Catalog, value: Value, name: Str) -> Value {
     }
   }
 
-  if catalog.narrow(stretches.items, name) is some(narrowed) { return Value.of_stretches(narrowed) }
+  if catalog.narrow(stretches.items, name) is some(narrowed) {
+    return Value.of_stretches(narrowed).because_of(reasons)
+  }
 
   holders = stretches.records().ids.filter(id => catalog.cell(id, name) is not none)
-  :simple(catalog.label(stretches.items, name), RecordSet.of(holders))
+  :simple(catalog.label(stretches.items, name), RecordSet.of(holders).union(reasons))
 }
 
 // Evaluates `left & right matching label`, or the same with `-`. Each stretch on the left meets
@@ -46,7 +48,7 @@ pub fn apply_matching(
     )
   }
 
-  Value.of_stretches(Stretches.of(parts))
+  Value.of_stretches(Stretches.of(parts)).citing(left).citing(right)
 }
 
 // The groups are in the order in which they first appear along the line.

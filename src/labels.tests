@@ -13,3 +13,11 @@ test "both sides need the label" {
   expect surveyed("print parcels & agreements matching rate") == "there's no `rate` in parcels P-1"
   expect surveyed("print 2 - 1 matching owner") == "expected stretches, but found the number 2"
 }
+
+test "the records that chose a stretch don't lend it their labels" {
+  chosen = "let s = if length(agreements) > 0 then parcels & 0+00 to 1+00 else line"
+  expect surveyed(chosen + ` print s, s.id, s.agreements, values(s, "rate")`)
+    == "0+00 to 1+00 (parcels P-1) P-1 nothing []"
+  expect surveyed("print (start(parcels) to end(parcels)).owner")
+    == "there's no `owner` in a stretch with no record"
+}

@@ -6,14 +6,18 @@ import ./syntax { Operator }
 import ./value { Value }
 
 pub fn apply(operator: Operator, left: Value, right: Value, pipeline: Pipeline) -> Value {
+  work_out(operator, left, right, pipeline).citing(left).citing(right)
+}
+
+fn work_out(operator: Operator, left: Value, right: Value, pipeline: Pipeline) -> Value {
   match (operator, left, right) {
     (:through, :simple(:place(from), _), :simple(:place(to), _)) =>
       Value.of_span(pipeline.span(from, to))
-    (_, :simple(a, behind_a), :simple(b, behind_b)) =>
-      :simple(arithmetic.calculate(operator, a, b, pipeline), behind_a.union(behind_b))
-    (:plus, :stretches(a), :stretches(b)) => Value.of_stretches(Stretches.of(a.items + b.items))
-    (:minus, :stretches(a), :stretches(b)) => Value.of_stretches(a.subtract(b))
-    (:overlay, :stretches(a), :stretches(b)) => Value.of_stretches(a.overlay(b))
+    (_, :simple(a, _), :simple(b, _)) => Value.of(arithmetic.calculate(operator, a, b, pipeline))
+    (:plus, :stretches(a, _), :stretches(b, _)) =>
+      Value.of_stretches(Stretches.of(a.items + b.items))
+    (:minus, :stretches(a, _), :stretches(b, _)) => Value.of_stretches(a.subtract(b))
+    (:overlay, :stretches(a, _), :stretches(b, _)) => Value.of_stretches(a.overlay(b))
     else => fail arithmetic.mismatch(operator, left.described(), right.described())
   }
 }

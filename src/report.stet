@@ -16,15 +16,16 @@ data Cell { title: Text, value: Value, figure: Scalar }
 data Row { heading: Text, cells: List<Cell> }
 
 pub fn render(report: Report, interpreter: Interpreter) -> Text {
-  subject = interpreter.evaluate(report.subject, :empty).as_stretches()
-  groups = labels.group(subject, item => {
+  subject = interpreter.evaluate(report.subject, :empty)
+  groups = labels.group(subject.as_stretches(), item => {
     scope = Scope.empty.binding(report.variable, Value.of_stretch(item))
     interpreter.evaluate(report.key, scope).as_scalar()
   })
 
   var rows = groups.map((key, members) => {
     heading = key.written(interpreter.pipeline)
-    cells = work_out_row(report, Value.of_stretches(members), interpreter) catch Problem(problem) {
+    own = Value.of_stretches(members).citing(subject)
+    cells = work_out_row(report, own, interpreter) catch Problem(problem) {
       fail Problem { ..problem, message: "{problem.message} (in the row for {heading})" }
     }
 
@@ -50,7 +51,7 @@ fn work_out_row(report: Report, members: Value, interpreter: Interpreter) -> Lis
 }
 
 fn figure_of(value: Value, column: Column) -> Scalar {
-  if value is :stretches(stretches) { return :number(Ratio.whole(stretches.length())) }
+  if value is :stretches(stretches, _) { return :number(Ratio.whole(stretches.length())) }
 
   figure = value.as_scalar()
   if column.is_totaled and figure is not :number(_) | :money(_) {
@@ -119,12 +120,14 @@ fn details(rows: [Row], interpreter: Interpreter) -> Text {
 
 // Each line has a title, stations, a figure and records.
 fn detail_lines(cell: Cell, interpreter: Interpreter) -> List<List<Text>> {
-  :stretches(stretches) = cell.value else {
+  :stretches(stretches, reasons) = cell.value else {
     records = interpreter.catalog.cite(cell.value.records())
     return [[cell.title, "", cell.figure.written(interpreter.pipeline), records]]
   }
 
-  if stretches.items.is_empty() { return [[cell.title, "none", "0"]] }
+  if stretches.items.is_empty() {
+    return [[cell.title, "none", "0", interpreter.catalog.cite(reasons)]]
+  }
 
   // With overlaps flattened, the lengths here add up to the one in the summary.
   var lines = List<List<Text>>()
@@ -133,7 +136,7 @@ fn detail_lines(cell: Cell, interpreter: Interpreter) -> List<List<Text>> {
       if at == 0 { cell.title } else { "" },
       interpreter.pipeline.written(part.span),
       part.span.length().with_commas(),
-      interpreter.catalog.cite(part.records),
+      interpreter.catalog.cite(part.records.union(reasons)),
     ])
   }
 

@@ -95,3 +95,37 @@ test "a figure names the records that went into it, and no others" {
   )
   expect cited(both) == "parcels P-3; agreements A-1"
 }
+
+test "a figure names the records that placed or chose what it measures" {
+  expect cited("length(start(p) to end(p))") == "parcels P-3"
+  expect cited(each("length(0+00 to end(a))", "length(widen(line, length(a)))")) == "agreements A-1"
+
+  chosen = "(if length(a) > 0 then p else line)"
+  both = each(
+    chosen,
+    "price({chosen}, $1)",
+    "{chosen}.owner",
+    "length({chosen}.parcels)",
+    "length(line & {chosen})",
+    "length(p & {chosen} matching owner)",
+    "count(runs(flatten({chosen})))",
+    "length(p - (if length(a) > 0 then line - line else line))",
+    "sum(if length(a) > 0 then [length(p)] else [])",
+    "price(p, if length(a) > 0 then (s => $1) else (s => $2))",
+    "(if length(a) > 0 then length else count)(p)",
+    "(if length(a) > 0 then (s => length(s)) else count)(p)",
+    "count(map(p + a, s => line))",
+  )
+  expect cited(both) == "parcels P-3; agreements A-1"
+}
+
+test "a figure of nothing names the condition that made it so" {
+  nothing = "if length(a) > 0 then line - line else p"
+  expect cited(each(nothing, "price({nothing}, $1)")) == "agreements A-1"
+}
+
+test "each row names the condition that chose the report's stretches" {
+  subject = "if length(agreements & 4+00 to 5+00) > 0 then parcels else line"
+  output = surveyed(`report "T" for s in (` + subject + `) by id { show "L" = length(s) }`)
+  expect output.ends_with("P-3\n  L    1,500  parcels P-3; agreements A-1")
+}

@@ -10,12 +10,15 @@ import ./scalar { Scalar }
 import ./stretches { Stretch, Stretches }
 import ./syntax { Function }
 
+// A value's reasons are the records that went into it as a whole, such as those behind the
+// condition that chose it. A report names them, but no label is read from them, since they needn't
+// lie on its ground.
 pub type Value =
-  | simple(Scalar, RecordSet)  // with the records that went into it
-  | stretches(Frozen<Stretches>)
-  | list(Frozen<List<Value>>)
-  | function(Frozen<Function>, Scope)
-  | builtin(Builtin)
+  | simple(Scalar, reasons: RecordSet)
+  | stretches(Frozen<Stretches>, reasons: RecordSet)
+  | list(Frozen<List<Value>>, reasons: RecordSet)
+  | function(Frozen<Function>, Scope, reasons: RecordSet)
+  | builtin(Builtin, reasons: RecordSet)
 
 // The local names that an expression can see, innermost first.
 pub type Scope = empty | nested(Frozen<Local>)
@@ -33,9 +36,11 @@ pub fn Scope.find(self, name: Str) -> Value? {
 
 pub fn Value.of(take scalar: Scalar) -> Value { :simple(scalar, RecordSet()) }
 
-pub fn Value.of_list(take items: List<Value>) -> Value { :list(Frozen.of(items)) }
+pub fn Value.of_list(take items: List<Value>) -> Value { :list(Frozen.of(items), RecordSet()) }
 
-pub fn Value.of_stretches(take stretches: Stretches) -> Value { :stretches(Frozen.of(stretches)) }
+pub fn Value.of_stretches(take stretches: Stretches) -> Value {
+  :stretches(Frozen.of(stretches), RecordSet())
+}
 
 pub fn Value.of_stretch(take stretch: Stretch) -> Value {
   Value.of_stretches(Stretches.of([stretch]))
@@ -46,25 +51,41 @@ pub fn Value.of_span(span: Span) -> Value {
   Value.of_stretch(Stretch { span, records: RecordSet() })
 }
 
+pub fn Value.reasons(self) -> RecordSet {
+  match self {
+    :simple(_, reasons) | :stretches(_, reasons) | :list(_, reasons) => reasons
+    :function(_, _, reasons) | :builtin(_, reasons) => reasons
+  }
+}
+
+// All the records behind this value: its reasons, and those of whatever is in it.
 pub fn Value.records(self) -> RecordSet {
   max_depth 200  // This keeps the recursion on the stack.
 
   match self {
-    :simple(_, records) => records
-    :stretches(stretches) => stretches.records()
-    :list(items) => union_of(items.map(item => item.records()))
-    :function(_, _) | :builtin(_) => RecordSet()
+    :stretches(stretches, reasons) => stretches.records().union(reasons)
+    :list(items, reasons) => union_of(items.map(item => item.records())).union(reasons)
+    :simple(_, _) | :function(_, _, _) | :builtin(_, _) => @reasons()
   }
 }
 
-// Adds the records behind a value that this one came from. Only a simple value takes them on, since
-// a stretch's records say what lies on its ground.
-pub fn Value.citing(take self, source: Value) -> Value {
-  if self is :simple(scalar, records) {
-    :simple(scalar, records.union(source.records()))
-  } else {
-    self
+pub fn Value.because_of(take self, more: RecordSet) -> Value {
+  if more.ids.is_empty() { return self }
+
+  match take self {
+    :simple(scalar, reasons) => :simple(scalar, reasons.union(more))
+    :stretches(stretches, reasons) => :stretches(stretches, reasons.union(more))
+    :list(items, reasons) => :list(items, reasons.union(more))
+    :function(function, scope, reasons) => :function(function, scope, reasons.union(more))
+    :builtin(builtin, reasons) => :builtin(builtin, reasons.union(more))
   }
+}
+
+// Notes that this value came from another. A simple value has all of that one's records behind it.
+// Stretches and lists take on just its reasons, since each part that was kept has its own records.
+pub fn Value.citing(take self, source: Value) -> Value {
+  more = if self is :simple(_, _) { source.records() } else { source.reasons() }
+  @because_of(more)
 }
 
 pub fn Value.written(self, pipeline: Pipeline, catalog: Catalog) -> Text {
@@ -72,11 +93,11 @@ pub fn Value.written(self, pipeline: Pipeline, catalog: Catalog) -> Text {
 
   match self {
     :simple(scalar, _) => scalar.written(pipeline)
-    :stretches(stretches) if stretches.items.is_empty() => "nothing"
-    :stretches(stretches) =>
+    :stretches(stretches, _) if stretches.items.is_empty() => "nothing"
+    :stretches(stretches, _) =>
       stretches.items.map(item => written_stretch(item, pipeline, catalog)).join(", ")
-    :list(items) => "[" + items.map(item => item.written(pipeline, catalog)).join(", ") + "]"
-    :function(_, _) | :builtin(_) => @described()
+    :list(items, _) => "[" + items.map(item => item.written(pipeline, catalog)).join(", ") + "]"
+    :function(_, _, _) | :builtin(_, _) => @described()
   }
 }
 
@@ -92,9 +113,9 @@ fn written_stretch(stretch: Stretch, pipeline: Pipeline, catalog: Catalog) -> Te
 pub fn Value.described(self) -> Text {
   match self {
     :simple(scalar, _) => scalar.described()
-    :stretches(_) => "stretches"
-    :list(_) => "a list"
-    :function(_, _) | :builtin(_) => "a function"
+    :stretches(_, _) => "stretches"
+    :list(_, _) => "a list"
+    :function(_, _, _) | :builtin(_, _) => "a function"
   }
 }
 
@@ -103,7 +124,7 @@ pub fn Value.is_not(self, wanted: Str) -> Mistake {
 }
 
 pub fn Value.as_stretches(self) -> Frozen<Stretches> {
-  :stretches(stretches) = self else fail @is_not("stretches")
+  :stretches(stretches, _) = self else fail @is_not("stretches")
   stretches
 }
 
