@@ -31,6 +31,6 @@ SPEC.md is a short brief. These are the choices made where it's silent that the 
 - Two quotes in a row stand for one inside a text.
 - A report's rows are in the order in which they first appear along the line. Records are named in the order in which they were listed.
 - A total adds up its rows, so ground that's listed under two owners counts for each.
-- A figure's records are those of the stretches that were measured or counted, the labels that were read, and the conditions of the `if`s that chose it. That includes an `if` that chose stretches, a list or a function, and the records behind a stretch's stations or the distance that it was widened by. A constant has none, and a measure of nothing has only those that chose or placed it.
+- A figure's records are those of the stretches that were measured or counted, the labels that were read, and the conditions of the `if`s that chose it. That includes an `if` that chose stretches, a list or a function, the test by which `where` or `group` picked a stretch, and the records behind its stations or the distance that it was widened by. The stretches on the right of a `-`, and those that `where` or `a.parcels` leaves out, aren't named. A constant has none, and a measure of nothing has only those that chose or placed it.
 - A label is read only from the records that lie on a stretch, and `print` names only those.
 - Expressions nest 200 deep as written, and 1,000 deep as evaluated, which allows a few hundred levels of recursion. A list is printed only if it nests at most 200 deep.

@@ -156,7 +156,7 @@ pub fn Catalog.narrow(self, items: [Stretch], name: Str) -> Stretches? {
   table = try @tables.find_where(one => one.name == name)
   Stretches.of(items.filter_map(item => {
     ids = item.records.ids.filter(id => @records[id].table == table)
-    if ids.is_empty() { none } else { Stretch { span: item.span, records: RecordSet.of(ids) } }
+    if ids.is_empty() { none } else { Stretch { ..item, records: RecordSet.of(ids) } }
   }))
 }
 

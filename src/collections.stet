@@ -2,13 +2,12 @@
 import ./arithmetic
 import ./catalog { Catalog }
 import ./interpreter { Interpreter }
-import ./labels
 import ./pipeline { Pipeline }
 import ./problem { Mistake }
 import ./ratio { Ratio }
 import ./record_set { RecordId, RecordSet, union_of }
 import ./scalar { Scalar }
-import ./stretches { Stretches }
+import ./stretches { Stretch, Stretches }
 import ./syntax { Operator }
 import ./value { Value }
 
@@ -26,21 +25,49 @@ pub fn map(collection: Value, function: Value, interpreter: Interpreter) -> List
 
 pub fn filter(collection: Value, function: Value, interpreter: Interpreter) -> Value {
   if collection is :stretches(stretches, _) {
-    kept = stretches.items.filter(
-      item => interpreter.call(function, [Value.of_stretch(item)]).as_truth()
-    )
+    var picker = Picker {}
+    kept = stretches.items.filter_map(item => {
+      verdict = interpreter.call(function, [Value.of_stretch(item)])
+      if verdict.as_truth() { picker.pick(item, verdict) } else { none }
+    })
+
     return Value.of_stretches(Stretches.of(kept))
   }
 
-  Value.of_list(items_of(collection).filter(item => interpreter.call(function, [item]).as_truth()))
+  Value.of_list(items_of(collection).filter_map(item => {
+    verdict = interpreter.call(function, [item])
+    if verdict.as_truth() { item.citing(verdict) } else { none }
+  }))
 }
 
 pub fn group(stretches: Stretches, function: Value, interpreter: Interpreter) -> Value {
-  groups = labels.group(
-    stretches,
-    item => interpreter.call(function, [Value.of_stretch(item)]).as_scalar(),
-  )
-  Value.of_list(groups.map((_, members) => Value.of_stretches(members)))
+  var groups = Map<Scalar, List<Stretch>>(), picker = Picker {}
+  for item in stretches.items {
+    key = interpreter.call(function, [Value.of_stretch(item)])
+    groups.get_or_insert(key.as_scalar(), []).push(picker.pick(item, key))
+  }
+
+  Value.of_list(groups.map((_, members) => Value.of_stretches(Stretches.of(members))))
+}
+
+// Gives each stretch the records behind its own test, so that one owner's row doesn't name
+// another's wetlands. Every test may use one figure with thousands of records behind it, such as an
+// average, so the stretches share that set: it's all of the last test's, or all but the stretch's
+// own.
+type Picker { tested: RecordSet = RecordSet(), others: RecordSet = RecordSet() }
+
+fn Picker.pick(edit self, take item: Stretch, verdict: Value) -> Stretch {
+  tested = verdict.records()
+  if tested.ids == @tested.ids {
+    item.reasons.push(@tested)
+    return item
+  }
+
+  others = tested.filter(id => not item.records.has(id))
+  if others.ids != @others.ids { @others = others }
+  item.reasons.extend([@others, item.records.filter(id => tested.has(id))])
+  @tested = tested
+  item
 }
 
 // Returns each different value that the records behind the stretches have for a label.

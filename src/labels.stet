@@ -22,7 +22,10 @@ pub fn select(catalog: Catalog, value: Value, name: Str) -> Value {
   }
 
   holders = stretches.records().ids.filter(id => catalog.cell(id, name) is not none)
-  :simple(catalog.label(stretches.items, name), RecordSet.of(holders).union(reasons))
+  :simple(
+    catalog.label(stretches.items, name),
+    RecordSet.of(holders).union(stretches.reasons()).union(reasons),
+  )
 }
 
 // Evaluates `left & right matching label`, or the same with `-`. Each stretch on the left meets

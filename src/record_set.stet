@@ -24,6 +24,10 @@ pub fn RecordSet.union(self, other: RecordSet) -> RecordSet {
   RecordSet.of(@ids.value + other.ids.value)
 }
 
+pub fn RecordSet.filter(self, keep: fn(RecordId) -> Bool) -> RecordSet {
+  RecordSet { ids: Frozen.of(@ids.filter(keep)) }
+}
+
 // Joins the sets by halves, since adding them one at a time would take quadratic time.
 pub fn union_of(sets: [RecordSet]) -> RecordSet {
   if sets.size <= 1 { return sets.first() else RecordSet() }
@@ -31,8 +35,11 @@ pub fn union_of(sets: [RecordSet]) -> RecordSet {
 }
 
 fn RecordSet.has_all(self, other: RecordSet) -> Bool {
-  other.ids.size <= @ids.size
-    and other.ids.all(id => @ids.get(@ids.partition_point(own => own < id)) == id)
+  other.ids.size <= @ids.size and other.ids.all(id => @has(id))
+}
+
+pub fn RecordSet.has(self, id: RecordId) -> Bool {
+  @ids.get(@ids.partition_point(own => own < id)) == id
 }
 
 test "a union has each record of each set, once and in order" (lists: List<List<u8>>) {

@@ -6,6 +6,7 @@ import ./interpreter { Interpreter }
 import ./labels
 import ./problem { Mistake, Problem }
 import ./ratio { Ratio }
+import ./record_set { union_of }
 import ./scalar { Scalar }
 import ./syntax { Column, Report }
 import ./value { Scope, Value }
@@ -136,7 +137,7 @@ fn detail_lines(cell: Cell, interpreter: Interpreter) -> List<List<Text>> {
       if at == 0 { cell.title } else { "" },
       interpreter.pipeline.written(part.span),
       part.span.length().with_commas(),
-      interpreter.catalog.cite(part.records.union(reasons)),
+      interpreter.catalog.cite(union_of([part.records, reasons] + part.reasons)),
     ])
   }
 

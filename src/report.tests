@@ -129,3 +129,35 @@ test "each row names the condition that chose the report's stretches" {
   output = surveyed(`report "T" for s in (` + subject + `) by id { show "L" = length(s) }`)
   expect output.ends_with("P-3\n  L    1,500  parcels P-3; agreements A-1")
 }
+
+test "a figure names the records behind the tests that picked its stretches" {
+  test_of_s = "s => length(s & p) + length(a) > 800"
+  picked = "parcels.where({test_of_s})"
+  both = each(
+    picked,
+    "{picked}.owner",
+    "count({picked}.parcels)",
+    "length(widen({picked}, 1) - a)",
+    "length(line & {picked})",
+    "price(flatten({picked}), $1)",
+    "count([p].where({test_of_s}))",
+    "count(p.group({test_of_s}))",
+  )
+  expect cited(both) == "parcels P-3; agreements A-1"
+}
+
+test "a test's records are still named once the stretch is narrowed to another table" {
+  expect cited("length((parcels & a).where(s => s.rate > $1).parcels)")
+    == "parcels P-1, P-2; agreements A-1"
+}
+
+test "a row doesn't name the records that picked another row's stretches" {
+  signed = "parcels.where(p => length(p & agreements matching owner) > 0)"
+  expect surveyed(`report "T" for s in ` + signed + ` by owner { show "L" = s }`).ends_with("""
+    Ames
+      L  0+00 to 10+00   1,000  parcels P-1; agreements A-1
+
+    Boyd
+      L  10+00 to 50+00  4,200  parcels P-2; agreements A-2, A-3
+    """)
+}

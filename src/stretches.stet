@@ -1,10 +1,13 @@
 // The language's main value: stretches of the line, each with the records behind it. Stretches may
 // overlap, as two agreements for the same ground do, but no unit is ever measured twice.
 import ./ground { Ground, Span, covers, far_end, holds, units_before }
-import ./record_set { RecordId, RecordSet }
+import ./record_set { RecordId, RecordSet, union_of }
 import ./route { Place }
 
-pub data Stretch { span: Span, records: RecordSet }
+// `records` lie on the stretch, and give it its labels. `reasons` are behind the tests that picked
+// it out from others, and are only named. They aren't joined until then, since many stretches may
+// share a large set.
+pub data Stretch { span: Span, records: RecordSet, reasons: List<RecordSet> = [] }
 
 pub type Stretches {
   pub readonly items: List<Stretch>,
@@ -81,6 +84,11 @@ pub fn Stretches.records(self) -> RecordSet {
   RecordSet.of(@items.flat_map(item => copy item.records.ids.value))
 }
 
+pub fn Stretches.reasons(self) -> RecordSet {
+  // Sorting puts the uses of a shared set side by side, where they cost nothing to join.
+  union_of(@items.flat_map(item => copy item.reasons).sorted_by(set => set.ids.size))
+}
+
 // Returns the stretches that share any ground with `others`. A report works on one owner at a time,
 // and this keeps it from going through every agreement for each of them.
 pub fn Stretches.touching(self, others: Stretches) -> Stretches {
@@ -125,8 +133,7 @@ pub fn Stretches.subtract(self, cover: Stretches) -> Stretches {
       lies_on(parts, unit) == (lies_on(@items[..at], unit) and not covers(covered.spans, unit))
     }
 
-    parts.append(covered.cut(item.span).uncovered
-      .map(span => Stretch { span, records: item.records }))
+    parts.append(covered.cut(item.span).uncovered.map(span => Stretch { ..item, span }))
   }
 
   Stretches.of(parts)
@@ -147,9 +154,13 @@ pub fn Stretches.overlay(self, cover: Stretches) -> Stretches {
     }
 
     spans = layer.ground.cut(item.span).covered
-    parts.append(spans.map(span => Stretch {
-      span,
-      records: item.records.union(layer.records_on(span)),
+    parts.append(spans.map(span => {
+      over = layer.part(span)
+      Stretch {
+        span,
+        records: item.records.union(over.records),
+        reasons: item.reasons + over.reasons.filter(set => not item.reasons.has(set)),
+      }
     }))
   }
 
@@ -171,11 +182,12 @@ pub fn Stretches.flatten(self) -> List<Stretch> {
   claim ground.in_order(spans_of(result))
 
   layer = Layer.of(self)
-  layer.ground.spans.map(span => Stretch { span, records: layer.records_on(span) })
+  layer.ground.spans.map(span => layer.part(span))
 }
 
-// Stretches pressed flat: for each span of the ground, the records of all that lie on it.
-type Layer { ground: Ground, records: List<RecordSet> }
+// Stretches pressed flat: for each span of the ground, the records and reasons of all that lie on
+// it.
+type Layer { ground: Ground, records: List<RecordSet>, reasons: List<List<RecordSet>> }
 
 fn Layer.of(stretches: Stretches) -> Layer {
   claim every unit: Int {
@@ -185,17 +197,22 @@ fn Layer.of(stretches: Stretches) -> Layer {
   ends = stretches.items.map(item => item.span.from) + stretches.items.map(item => item.span.to)
   broken = stretches.ground().broken_at(ends)
   var ids = List.filled(broken.spans.size, List<RecordId>())
+  var reasons = List.filled(broken.spans.size, List<RecordSet>())
   for item in stretches.items {
     for at in broken.first_past(item.span.from)..broken.first_past(item.span.to) {
       ids[at].extend(item.records.ids.value)
+      reasons[at].extend(item.reasons)
     }
   }
 
-  Layer { ground: broken, records: ids.map(list => RecordSet.of(list)) }
+  Layer { ground: broken, records: ids.map(list => RecordSet.of(list)), reasons }
 }
 
-// `part` has to lie within one span of the layer.
-fn Layer.records_on(self, part: Span) -> RecordSet { @records[@ground.first_past(part.from)] }
+// `span` has to lie within one span of the layer.
+fn Layer.part(self, span: Span) -> Stretch {
+  at = @ground.first_past(span.from)
+  Stretch { span, records: @records[at], reasons: @reasons[at] }
+}
 
 // Extends each stretch at both ends, as far as the ends of the line allow.
 pub fn Stretches.widen(self, back: Size, ahead: Size, line_length: Size) -> Stretches {
@@ -208,7 +225,7 @@ pub fn Stretches.widen(self, back: Size, ahead: Size, line_length: Size) -> Stre
 
   Stretches.of(@items.map(item => {
     span = Span { from: max(item.span.from - back, 0), to: min(item.span.to + ahead, line_length) }
-    Stretch { span, records: item.records }
+    Stretch { ..item, span }
   }))
 }
 

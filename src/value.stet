@@ -63,7 +63,7 @@ pub fn Value.records(self) -> RecordSet {
   max_depth 200  // This keeps the recursion on the stack.
 
   match self {
-    :stretches(stretches, reasons) => stretches.records().union(reasons)
+    :stretches(stretches, reasons) => stretches.records().union(stretches.reasons()).union(reasons)
     :list(items, reasons) => union_of(items.map(item => item.records())).union(reasons)
     :simple(_, _) | :function(_, _, _) | :builtin(_, _) => @reasons()
   }

@@ -50,6 +50,15 @@ assert result.returncode == 0, result.stderr
 totals = result.stdout.splitlines()[3 + OWNERS].split()
 assert totals == ["Total", "100,000,000", "20,000,000", "$210,000,000.00"], totals
 
+# Every parcel's test has all the parcels behind it, and they mustn't each get a copy of that list.
+result = run(
+    f"""line {legs}
+    let average = length(parcels) / count(parcels)
+    print count(parcels.where(p => length(p) >= average))""",
+    "parcels.csv",
+)
+assert result.stdout == "100,000\n", result.stderr
+
 for script in [
     "print " + "(" * 100_000,
     "print " + "-" * 100_000 + "1",
