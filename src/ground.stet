@@ -8,6 +8,10 @@ pub fn Span.length(self) -> Size { @to - @from }
 
 pub spec fn holds(span: Span, unit: Int) -> Bool { span.from <= unit < span.to }
 
+pub spec fn is_within(part: Span, whole: Span) -> Bool {
+  whole.from <= part.from and part.to <= whole.to
+}
+
 pub spec fn covers(spans: [Span], unit: Int) -> Bool { spans.any(span => holds(span, unit)) }
 
 pub spec fn total(spans: [Span]) -> Int { spans.sum(span => span.to - span.from) }
@@ -82,20 +86,48 @@ proof fn last_span_counts(spans: [Span], limit: Int) {
   if limit > 0 { last_span_counts(spans, limit - 1) }
 }
 
+pub proof fn lengths_add_up(one: [Span], other: [Span], whole: [Span], limit: Int) {
+  require every unit: Int {
+    covers(whole, unit) == (covers(one, unit) or covers(other, unit))
+      and not (covers(one, unit) and covers(other, unit))
+  }
+
+  require limit <= far_end
+  claim units_before(one, limit) + units_before(other, limit) == units_before(whole, limit)
+
+  if limit > 0 { lengths_add_up(one, other, whole, limit - 1) }
+}
+
 // Returns the same ground, with its spans broken at these places.
 pub fn Ground.broken_at(self, places: [Place]) -> Ground {
   claim every unit: Int { covers(result.spans, unit) == covers(@spans, unit) }
+  claim every part in result.spans {
+    every place in places { not part.from < place < part.to }
+  }
 
   breaks = places.sorted()
   var parts = List<Span>(), next = 0
   for at, span in @spans {
     invariant in_order(parts)
     invariant every unit: Int { covers(parts, unit) == covers(@spans[..at], unit) }
+    invariant next <= breaks.size
+    invariant every part in parts {
+      every place in breaks { not part.from < place < part.to }
+    }
+
+    invariant every i in 0..next {
+      every later in @spans[at..] { breaks[i] <= later.from }
+    }
 
     var reached = span.from
     while next < breaks.size and breaks[next] < span.to {
       invariant span.from <= reached < span.to
       invariant in_order(parts) and parts.all(part => part.to <= reached)
+      invariant every part in parts {
+        every place in breaks { not part.from < place < part.to }
+      }
+
+      invariant every i in 0..next { breaks[i] <= reached }
 
       if breaks[next] > reached {
         parts.push(Span { from: reached, to: breaks[next] })
@@ -113,6 +145,9 @@ pub fn Ground.broken_at(self, places: [Place]) -> Ground {
 
 // Returns the index of the first span that ends after this place.
 pub fn Ground.first_past(self, place: Place) -> Size {
+  claim result <= @spans.size
+  claim every at, span in @spans { (at < result) == (span.to <= place) }
+
   @spans.partition_point(span => span.to <= place)
 }
 
@@ -122,6 +157,7 @@ pub data Cut { covered: List<Span>, uncovered: List<Span> }
 pub fn Ground.cut(self, span: Span) -> Cut {
   claim total(result.covered) + total(result.uncovered) == span.to - span.from
   claim in_order(result.covered) and in_order(result.uncovered)
+  claim every part in result.covered { @spans.any(whole => is_within(part, whole)) }
   claim every unit: Int {
     covers(result.covered, unit) == (holds(span, unit) and covers(@spans, unit))
   }
@@ -136,6 +172,7 @@ pub fn Ground.cut(self, span: Span) -> Cut {
     invariant every i in 0..next { @spans[i].to <= reached }
     invariant total(covered) + total(uncovered) == reached - span.from
     invariant in_order(covered) and covered.all(part => part.to <= reached)
+    invariant every part in covered { @spans.any(whole => is_within(part, whole)) }
     invariant in_order(uncovered) and uncovered.all(part => part.to <= reached)
     invariant every unit: Int {
       covers(covered, unit) == (span.from <= unit < reached and covers(@spans, unit))

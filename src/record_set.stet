@@ -6,9 +6,14 @@ pub type RecordId = Size
 // The ids are in rising order. They're shared, since a total can have thousands of records behind
 // it and be used in thousands of places.
 pub type RecordSet { pub readonly ids: Frozen<List<RecordId>> }
+  claim every i in 0..@ids.size {
+    every j in i + 1..@ids.size { @ids[i] < @ids[j] }
+  }
+
+pub spec fn names(set: RecordSet, id: RecordId) -> Bool { set.ids.value.has(id) }
 
 pub fn RecordSet.of(ids: [RecordId]) -> RecordSet {
-  claim every id: RecordId { result.ids.value.has(id) == ids.has(id) }
+  claim every id: RecordId { names(result, id) == ids.has(id) }
 
   var distinct = ids.sorted()
   distinct.dedup()
@@ -18,6 +23,8 @@ pub fn RecordSet.of(ids: [RecordId]) -> RecordSet {
 pub fn RecordSet.new() -> RecordSet { RecordSet.of([]) }
 
 pub fn RecordSet.union(self, other: RecordSet) -> RecordSet {
+  claim every id: RecordId { names(result, id) == (names(self, id) or names(other, id)) }
+
   // The test for equality is much the quicker, and terms of a sum often share one large set.
   if @ids == other.ids or @has_all(other) { return self }
   if other.has_all(self) { return other }
@@ -30,6 +37,8 @@ pub fn RecordSet.filter(self, keep: fn(RecordId) -> Bool) -> RecordSet {
 
 // Joins the sets by halves, since adding them one at a time would take quadratic time.
 pub fn union_of(sets: [RecordSet]) -> RecordSet {
+  claim every id: RecordId { names(result, id) == sets.any(set => names(set, id)) }
+
   if sets.size <= 1 { return sets.first() else RecordSet() }
   union_of(sets[..sets.size / 2]).union(union_of(sets[sets.size / 2..]))
 }
@@ -39,6 +48,8 @@ fn RecordSet.has_all(self, other: RecordSet) -> Bool {
 }
 
 pub fn RecordSet.has(self, id: RecordId) -> Bool {
+  claim result == names(self, id)
+
   @ids.get(@ids.partition_point(own => own < id)) == id
 }
 

@@ -1,7 +1,7 @@
 // The language's main value: stretches of the line, each with the records behind it. Stretches may
 // overlap, as two agreements for the same ground do, but no unit is ever measured twice.
-import ./ground { Ground, Span, covers, far_end, holds, units_before }
-import ./record_set { RecordId, RecordSet, union_of }
+import ./ground { Ground, Span, covers, far_end, holds, is_within, units_before }
+import ./record_set { RecordId, RecordSet, names, union_of }
 import ./route { Place }
 
 // `records` lie on the stretch, and give it its labels. `reasons` are behind the tests that picked
@@ -29,6 +29,21 @@ pub spec fn lies_on(items: [Stretch], unit: Int) -> Bool {
   items.any(item => holds(item.span, unit))
 }
 
+// Whether this record is behind a stretch that lies on the unit.
+pub spec fn record_lies_on(items: [Stretch], id: RecordId, unit: Int) -> Bool {
+  items.any(item => holds(item.span, unit) and names(item.records, id))
+}
+
+// Whether a stretch with just these records lies on the unit.
+pub spec fn lies_with(items: [Stretch], records: RecordSet, unit: Int) -> Bool {
+  items.any(item => holds(item.span, unit) and item.records == records)
+}
+
+// How many of the stretches lie on the unit.
+pub spec fn depth(items: [Stretch], unit: Int) -> Int {
+  items.count(item => holds(item.span, unit))
+}
+
 spec fn spans_of(items: [Stretch]) -> [Span] {
   claim every unit: Int { covers(result, unit) == lies_on(items, unit) }
 
@@ -41,6 +56,8 @@ pub spec fn units_under(items: [Stretch]) -> Int { units_before(spans_of(items),
 pub fn Stretches.of(take items: List<Stretch>) -> Stretches {
   claim is_permutation(result.items, old items)
   claim every unit: Int { lies_on(result.items, unit) == lies_on(old items, unit) }
+  claim every item: Stretch { result.items.has(item) == (old items).has(item) }
+  claim every unit: Int { depth(result.items, unit) == depth(old items, unit) }
 
   items.sort_by(item => item.span.from)
   var reach = List<Place>(), furthest: Place = 0
@@ -96,6 +113,13 @@ pub fn Stretches.touching(self, others: Stretches) -> Stretches {
     if lies_on(others.items, unit) { lies_on(result.items, unit) == lies_on(@items, unit) }
   }
 
+  claim every item in result.items { @items.has(item) }
+  claim every item in @items {
+    every unit: Int {
+      if holds(item.span, unit) and lies_on(others.items, unit) { result.items.has(item) }
+    }
+  }
+
   spans = others.ground().spans
   var found = List<Stretch>(), next = 0
   for at, span in spans {
@@ -126,6 +150,18 @@ pub fn Stretches.subtract(self, cover: Stretches) -> Stretches {
     lies_on(result.items, unit) == (lies_on(@items, unit) and not lies_on(cover.items, unit))
   }
 
+  // Each stretch has its own gaps, with just its own records, whatever else lies there.
+  claim every records: RecordSet {
+    every unit: Int {
+      lies_with(result.items, records, unit)
+        == (lies_with(@items, records, unit) and not lies_on(cover.items, unit))
+    }
+  }
+
+  claim every unit: Int {
+    depth(result.items, unit) == if lies_on(cover.items, unit) { 0 } else { depth(@items, unit) }
+  }
+
   covered = cover.touching(self).ground()
   var parts = List<Stretch>()
   for at, item in @items {
@@ -133,10 +169,39 @@ pub fn Stretches.subtract(self, cover: Stretches) -> Stretches {
       lies_on(parts, unit) == (lies_on(@items[..at], unit) and not covers(covered.spans, unit))
     }
 
-    parts.append(covered.cut(item.span).uncovered.map(span => Stretch { ..item, span }))
+    invariant every records: RecordSet {
+      every unit: Int {
+        lies_with(parts, records, unit)
+          == (lies_with(@items[..at], records, unit) and not covers(covered.spans, unit))
+      }
+    }
+
+    invariant every unit: Int {
+      depth(parts, unit) == if lies_on(cover.items, unit) { 0 } else { depth(@items[..at], unit) }
+    }
+
+    gaps = covered.cut(item.span).uncovered.map(span => Stretch { ..item, span })
+    prove every unit: Int {
+      depth(gaps, unit) == if lies_on(gaps, unit) { 1 } else { 0 }
+    } by {
+      none_overlap(gaps, unit)
+    }
+
+    parts.append(gaps)
   }
 
   Stretches.of(parts)
+}
+
+// Whether `part` is what's left of `item` where `cover` lies on it at this unit: it has the item's
+// records and those of the cover there, and no others.
+pub spec fn is_overlaid(part: Stretch, item: Stretch, cover: [Stretch], unit: Int) -> Bool {
+  holds(part.span, unit)
+    and holds(item.span, unit)
+    and lies_on(cover, unit)
+    and every id: RecordId {
+      names(part.records, id) == (names(item.records, id) or record_lies_on(cover, id, unit))
+    }
 }
 
 // Returns the parts of these stretches that `cover` lies on, with the records of both. The parts of
@@ -146,22 +211,63 @@ pub fn Stretches.overlay(self, cover: Stretches) -> Stretches {
     lies_on(result.items, unit) == (lies_on(@items, unit) and lies_on(cover.items, unit))
   }
 
-  layer = Layer.of(cover.touching(self))
+  // Each part comes from one stretch, and each stretch has a part wherever it's covered.
+  claim every part in result.items {
+    every unit: Int {
+      if holds(part.span, unit) {
+        @items.any(item => is_overlaid(part, item, cover.items, unit))
+      }
+    }
+  }
+
+  claim every item in @items {
+    every unit: Int {
+      if holds(item.span, unit) and lies_on(cover.items, unit) {
+        result.items.any(part => is_overlaid(part, item, cover.items, unit))
+      }
+    }
+  }
+
+  claim every unit: Int {
+    depth(result.items, unit) == if lies_on(cover.items, unit) { depth(@items, unit) } else { 0 }
+  }
+
+  near = cover.touching(self)
+  layer = Layer.of(near)
+  prove every unit: Int {
+    every id: RecordId {
+      if lies_on(@items, unit) {
+        record_lies_on(near.items, id, unit) == record_lies_on(cover.items, id, unit)
+      }
+    }
+  }
+
+  prove every item in @items { stands_for(layer, cover.items, item.span) }
   var parts = List<Stretch>()
   for at, item in @items {
     invariant every unit: Int {
       lies_on(parts, unit) == (lies_on(@items[..at], unit) and covers(layer.ground.spans, unit))
     }
 
-    spans = layer.ground.cut(item.span).covered
-    parts.append(spans.map(span => {
-      over = layer.part(span)
-      Stretch {
-        span,
-        records: item.records.union(over.records),
-        reasons: item.reasons + over.reasons.filter(set => not item.reasons.has(set)),
+    invariant every part in parts {
+      every unit: Int {
+        if holds(part.span, unit) { @items.any(one => is_overlaid(part, one, cover.items, unit)) }
       }
-    }))
+    }
+
+    invariant every one in @items[..at] {
+      every unit: Int {
+        if holds(one.span, unit) and lies_on(cover.items, unit) {
+          parts.any(part => is_overlaid(part, one, cover.items, unit))
+        }
+      }
+    }
+
+    invariant every unit: Int {
+      depth(parts, unit) == if lies_on(cover.items, unit) { depth(@items[..at], unit) } else { 0 }
+    }
+
+    parts.append(layer.over(item, proof_only(cover.items)))
   }
 
   Stretches.of(parts)
@@ -176,30 +282,119 @@ pub proof fn covered_and_uncovered_add_up(parcel: Stretches, cover: Stretches) {
   }
 }
 
+// The true length of one record's stretches, leaving out any others that lie on the same ground.
+pub spec fn units_of(items: [Stretch], id: RecordId) -> Int {
+  units_under(items.filter(item => names(item.records, id)))
+}
+
+// The same holds for each parcel by itself, even where it overlaps others.
+pub proof fn each_parcel_adds_up(parcels: Stretches, cover: Stretches, id: RecordId) {
+  require not cover.items.any(item => names(item.records, id))
+  claim if parcels.overlay(cover) returns covered {
+    if parcels.subtract(cover) returns gaps {
+      units_of(covered.items, id) + units_of(gaps.items, id) == units_of(parcels.items, id)
+    }
+  }
+
+  if parcels.overlay(cover) returns covered {
+    if parcels.subtract(cover) returns gaps {
+      parts_add_up(covered.items, gaps.items, parcels.items, id)
+    }
+  }
+}
+
+// Whether each unit of the record in `whole` is in `covered` or in `gaps`, and never both.
+pub spec fn is_divided(
+  covered: [Stretch],
+  gaps: [Stretch],
+  whole: [Stretch],
+  id: RecordId,
+) -> Bool {
+  every unit: Int {
+    record_lies_on(whole, id, unit)
+        == (record_lies_on(covered, id, unit) or record_lies_on(gaps, id, unit))
+      and not (record_lies_on(covered, id, unit) and record_lies_on(gaps, id, unit))
+  }
+}
+
+pub proof fn parts_add_up(covered: [Stretch], gaps: [Stretch], whole: [Stretch], id: RecordId) {
+  require is_divided(covered, gaps, whole, id)
+  claim units_of(covered, id) + units_of(gaps, id) == units_of(whole, id)
+
+  ground.lengths_add_up(
+    spans_of(covered.filter(item => names(item.records, id))),
+    spans_of(gaps.filter(item => names(item.records, id))),
+    spans_of(whole.filter(item => names(item.records, id))),
+    far_end,
+  )
+}
+
 // Returns the same ground with no overlaps, broken wherever a stretch begins or ends.
 pub fn Stretches.flatten(self) -> List<Stretch> {
   claim every unit: Int { lies_on(result, unit) == lies_on(@items, unit) }
   claim ground.in_order(spans_of(result))
+  claim every part in result { has_records_of(part, @items) }
 
   layer = Layer.of(self)
   layer.ground.spans.map(span => layer.part(span))
 }
 
+// Whether all along `part`, its records are just those of the stretches that lie there.
+pub spec fn has_records_of(part: Stretch, items: [Stretch]) -> Bool {
+  every unit: Int {
+    every id: RecordId {
+      if holds(part.span, unit) { names(part.records, id) == record_lies_on(items, id, unit) }
+    }
+  }
+}
+
 // Stretches pressed flat: for each span of the ground, the records and reasons of all that lie on
 // it.
 type Layer { ground: Ground, records: List<RecordSet>, reasons: List<List<RecordSet>> }
+  claim @records.size == @ground.spans.size
 
 fn Layer.of(stretches: Stretches) -> Layer {
   claim every unit: Int {
     covers(result.ground.spans, unit) == lies_on(stretches.items, unit)
   }
 
+  claim every at, span in result.ground.spans {
+    every unit: Int {
+      every id: RecordId {
+        if holds(span, unit) {
+          names(result.records[at], id) == record_lies_on(stretches.items, id, unit)
+        }
+      }
+    }
+  }
+
   ends = stretches.items.map(item => item.span.from) + stretches.items.map(item => item.span.to)
   broken = stretches.ground().broken_at(ends)
   var ids = List.filled(broken.spans.size, List<RecordId>())
   var reasons = List.filled(broken.spans.size, List<RecordSet>())
-  for item in stretches.items {
-    for at in broken.first_past(item.span.from)..broken.first_past(item.span.to) {
+  prove every item in stretches.items { ends.has(item.span.from) and ends.has(item.span.to) }
+  prove every item in stretches.items {
+    every span in broken.spans { is_within(span, item.span) or is_apart(span, item.span) }
+  }
+
+  for done, item in stretches.items {
+    invariant ids.size == broken.spans.size
+    invariant every at, span in broken.spans {
+      every id: RecordId {
+        ids[at].has(id) == record_lies_on(stretches.items[..done], id, span.from)
+      }
+    }
+
+    spec before = ids
+    first = broken.first_past(item.span.from)
+    for at in first..broken.first_past(item.span.to) {
+      invariant ids.size == broken.spans.size
+      invariant every i in 0..ids.size {
+        every id: RecordId {
+          ids[i].has(id) == (before[i].has(id) or (first <= i < at and names(item.records, id)))
+        }
+      }
+
       ids[at].extend(item.records.ids.value)
       reasons[at].extend(item.reasons)
     }
@@ -208,8 +403,71 @@ fn Layer.of(stretches: Stretches) -> Layer {
   Layer { ground: broken, records: ids.map(list => RecordSet.of(list)), reasons }
 }
 
+// Whether all along `span`, the layer has just the ground and the records of `cover`.
+spec fn stands_for(layer: Layer, cover: [Stretch], span: Span) -> Bool {
+  (every unit: Int {
+    if holds(span, unit) { covers(layer.ground.spans, unit) == lies_on(cover, unit) }
+  })
+    and every at, whole in layer.ground.spans {
+      every unit: Int {
+        every id: RecordId {
+          if holds(whole, unit) and holds(span, unit) {
+            names(layer.records[at], id) == record_lies_on(cover, id, unit)
+          }
+        }
+      }
+    }
+}
+
+// Returns the parts of one stretch that the layer lies on, with the records of both.
+fn Layer.over(self, item: Stretch, cover: ProofOnly<List<Stretch>>) -> List<Stretch> {
+  proved require stands_for(self, cover, item.span)
+  claim every unit: Int {
+    lies_on(result, unit) == (holds(item.span, unit) and lies_on(cover, unit))
+  }
+
+  claim every unit: Int {
+    depth(result, unit) == if lies_on(result, unit) { 1 } else { 0 }
+  }
+
+  claim every part in result {
+    every unit: Int {
+      if holds(part.span, unit) { is_overlaid(part, item, cover, unit) }
+    }
+  }
+
+  parts = @ground.cut(item.span).covered.map(span => {
+    over = @part(span)
+    Stretch {
+      span,
+      records: item.records.union(over.records),
+      reasons: item.reasons + over.reasons.filter(set => not item.reasons.has(set)),
+    }
+  })
+
+  prove every unit: Int {
+    depth(parts, unit) == if lies_on(parts, unit) { 1 } else { 0 }
+  } by {
+    none_overlap(parts, unit)
+  }
+
+  parts
+}
+
+proof fn none_overlap(parts: [Stretch], unit: Int) {
+  require ground.in_order(spans_of(parts))
+  claim depth(parts, unit) == if lies_on(parts, unit) { 1 } else { 0 }
+
+  if not parts.is_empty() { none_overlap(parts[..parts.size - 1], unit) }
+}
+
 // `span` has to lie within one span of the layer.
 fn Layer.part(self, span: Span) -> Stretch {
+  claim result.span == span
+  claim every at, whole in @ground.spans {
+    if is_within(span, whole) { result.records == @records[at] }
+  }
+
   at = @ground.first_past(span.from)
   Stretch { span, records: @records[at], reasons: @reasons[at] }
 }
