@@ -106,7 +106,25 @@ fn required_cell(row: [Text], columns: [Text], name: Str) -> Text {
   cell
 }
 
+// What a record's row says in the column with this name.
+pub spec fn entry(catalog: Catalog, id: RecordId, label: Str) -> Scalar? {
+  record = try catalog.records.get(id)
+  header = try catalog.tables.get(record.table)
+  at = try header.columns.find(label)
+  if at < record.cells.size { record.cells[at] } else { none }
+}
+
+// Whether some record behind the stretch has this value for the label, and none has another.
+pub spec fn is_labeled(catalog: Catalog, item: Stretch, label: Str, value: Scalar) -> Bool {
+  item.records.ids.any(id => entry(catalog, id, label) == value)
+    and item.records.ids.all(
+      id => entry(catalog, id, label) is none or entry(catalog, id, label) == value
+    )
+}
+
 pub fn Catalog.cell(self, id: RecordId, label: Str) -> read Scalar? {
+  claim result == entry(self, id, label)
+
   record = @records[id]
   record.cells[try @tables[record.table].columns.find(label)]
 }
@@ -114,15 +132,35 @@ pub fn Catalog.cell(self, id: RecordId, label: Str) -> read Scalar? {
 // Returns the one value that all of these stretches have for a label. It never picks between
 // records that disagree, since that could pay the wrong rate or the wrong person.
 pub fn Catalog.label(self, items: [Stretch], label: Str) -> Scalar {
+  claim if succeeds { items.all(item => is_labeled(self, item, label, result)) }
+  claim if fails and not items.is_empty() {
+    every value: Scalar { not items.all(item => is_labeled(self, item, label, value)) }
+  }
+
   var found: (RecordId, Scalar)? = none
-  for item in items {
+  for at, item in items {
+    invariant (found is none) == (at == 0)
+    invariant if found is some((_, agreed)) {
+      items[..at].all(done => is_labeled(self, done, label, agreed))
+    }
+
     ids = item.records.ids
     if ids.all(id => @cell(id, label) is none) {
       holder = if ids.is_empty() { "a stretch with no record" } else { @cite(item.records) }
       fail Mistake { message: "there's no `{label}` in {holder}" }
     }
 
-    for id in ids {
+    spec before = found
+    for next, id in ids {
+      invariant before is none or found == before
+      invariant if found is some((_, agreed)) {
+        ids[..next].all(
+          done => entry(self, done, label) is none or entry(self, done, label) == agreed
+        ) and (before is not none or ids[..next].any(done => entry(self, done, label) == agreed))
+      } else {
+        ids[..next].all(done => entry(self, done, label) is none)
+      }
+
       value = @cell(id, label) else continue
       if found is some((first, first_value)) {
         if value != first_value { fail @disagreement(label, first, id) }

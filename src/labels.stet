@@ -1,9 +1,8 @@
 // What a script can do with the labels on stretches.
 import ./catalog { Catalog }
+import ./matching
 import ./problem { Mistake }
 import ./record_set { RecordSet }
-import ./scalar { Scalar }
-import ./stretches { Stretch, Stretches }
 import ./syntax { Operator }
 import ./value { Value }
 
@@ -28,9 +27,7 @@ pub fn select(catalog: Catalog, value: Value, name: Str) -> Value {
   )
 }
 
-// Evaluates `left & right matching label`, or the same with `-`. Each stretch on the left meets
-// only those on the right that have the same label, so an agreement counts only on its signer's
-// land.
+// Evaluates `left & right matching label`, or the same with `-`.
 pub fn apply_matching(
   catalog: Catalog,
   operator: Operator,
@@ -41,28 +38,12 @@ pub fn apply_matching(
   require operator is :overlay | :minus
 
   subjects = left.as_stretches()
-  covers = group(right.as_stretches().touching(subjects), item => catalog.label([item], label))
-  nothing = Stretches.of([])
-  var parts = List<Stretch>()
-  for key, subject in group(subjects, item => catalog.label([item], label)) {
-    cover = covers.get(key) else nothing
-    parts.extend(
-      (if operator == :overlay { subject.overlay(cover) } else { subject.subtract(cover) }).items
-    )
+  cover = right.as_stretches()
+  parts = if operator == :overlay {
+    matching.overlay(catalog, label, subjects, cover)
+  } else {
+    matching.subtract(catalog, label, subjects, cover)
   }
 
-  Value.of_stretches(Stretches.of(parts)).citing(left).citing(right)
-}
-
-// The groups are in the order in which they first appear along the line.
-pub fn group<E>(
-  stretches: Stretches,
-  key_of: fn(Stretch) -> Scalar fails E,
-) -> Map<Scalar, Stretches> {
-  var lists = Map<Scalar, List<Stretch>>()
-  for item in stretches.items { lists.get_or_insert(key_of(item), []).push(item) }
-
-  var groups = Map<Scalar, Stretches>()
-  for key, items in lists { groups[key] = Stretches.of(items) }
-  groups
+  Value.of_stretches(parts).citing(left).citing(right)
 }

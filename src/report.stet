@@ -3,7 +3,6 @@ import printf
 import unicode { Align, format_table }
 import ./collections
 import ./interpreter { Interpreter }
-import ./labels
 import ./problem { Mistake, Problem }
 import ./ratio { Ratio }
 import ./record_set { union_of }
@@ -18,12 +17,12 @@ data Row { heading: Text, cells: List<Cell> }
 
 pub fn render(report: Report, interpreter: Interpreter) -> Text {
   subject = interpreter.evaluate(report.subject, :empty)
-  groups = labels.group(subject.as_stretches(), item => {
+  keys = subject.as_stretches().items.map(item => {
     scope = Scope.empty.binding(report.variable, Value.of_stretch(item))
     interpreter.evaluate(report.key, scope).as_scalar()
   })
 
-  var rows = groups.map((key, members) => {
+  var rows = subject.as_stretches().group(keys).map((key, members) => {
     heading = key.written(interpreter.pipeline)
     own = Value.of_stretches(members).citing(subject)
     cells = work_out_row(report, own, interpreter) catch Problem(problem) {

@@ -115,6 +115,10 @@ pub fn Stretches.touching(self, others: Stretches) -> Stretches {
 
   claim every item in result.items { @items.has(item) }
   claim every item in @items {
+    every other in others.items { result.items.has(item) or is_apart(item.span, other.span) }
+  }
+
+  claim every item in @items {
     every unit: Int {
       if holds(item.span, unit) and lies_on(others.items, unit) { result.items.has(item) }
     }
@@ -139,10 +143,18 @@ pub fn Stretches.touching(self, others: Stretches) -> Stretches {
     }
   }
 
+  prove every item in @items {
+    every other in others.items { found.has(item) or is_apart(item.span, other.span) }
+  } by {
+    prove if not is_apart(item.span, other.span) {
+      lies_on(others.items, max(item.span.from, other.span.from))
+    }
+  }
+
   Stretches.of(found)
 }
 
-spec fn is_apart(a: Span, b: Span) -> Bool { a.to <= b.from or b.to <= a.from }
+pub spec fn is_apart(a: Span, b: Span) -> Bool { a.to <= b.from or b.to <= a.from }
 
 // Returns the parts of these stretches that `cover` doesn't lie on.
 pub fn Stretches.subtract(self, cover: Stretches) -> Stretches {
@@ -485,6 +497,46 @@ pub fn Stretches.widen(self, back: Size, ahead: Size, line_length: Size) -> Stre
     span = Span { from: max(item.span.from - back, 0), to: min(item.span.to + ahead, line_length) }
     Stretch { ..item, span }
   }))
+}
+
+// `keys` has a key for each stretch. The groups are in the order in which they first appear along
+// the line.
+pub fn Stretches.group<K: Key + Copy>(self, keys: [K]) -> Map<K, Stretches> {
+  require keys.size == @items.size
+  claim every at, item in @items {
+    result.get(keys[at]) is some(members) and members.items.has(item)
+  }
+
+  claim every key, members in result {
+    every item in members.items {
+      any at, own in @items { own == item and keys[at] == key }
+    }
+  }
+
+  var lists = Map<K, List<Stretch>>()
+  for next, item in @items {
+    invariant every at in 0..next { lists.get(keys[at]) is some(list) and list.has(@items[at]) }
+    invariant every key, list in lists {
+      every member in list {
+        any at, own in @items { own == member and keys[at] == key }
+      }
+    }
+
+    lists.get_or_insert(keys[next], []).push(item)
+  }
+
+  var groups = Map<K, Stretches>()
+  for key, items in lists {
+    invariant every done, members in groups {
+      lists.get(done) is some(list) and is_permutation(members.items, list)
+    }
+
+    invariant every done, _ in lists { _rest.has(done) or groups.has(done) }
+
+    groups[key] = Stretches.of(items)
+  }
+
+  groups
 }
 
 // Groups the stretches that overlap or touch, in order along the line.
