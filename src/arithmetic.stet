@@ -2,12 +2,23 @@
 // and a text isn't equal or unequal to one.
 import ./pipeline { Pipeline }
 import ./problem { Mistake }
-import ./ratio { Ratio }
+import ./ratio { Ratio, added, exact, inverse, multiplied, opposite }
 import ./route { Place }
-import ./scalar { Scalar }
+import ./scalar { Scalar, has_size, quantity }
 import ./syntax { Operator }
 
 pub fn calculate(operator: Operator, left: Scalar, right: Scalar, pipeline: Pipeline) -> Scalar {
+  // Nothing is lost or rounded in working with numbers and amounts.
+  claim if succeeds and quantity(left) is some(a) and quantity(right) is some(b) {
+    match operator {
+      :plus => has_size(result, added(exact(a), exact(b)))
+      :minus => has_size(result, added(exact(a), opposite(exact(b))))
+      :times => has_size(result, multiplied(exact(a), exact(b)))
+      :divided_by => has_size(result, multiplied(exact(a), inverse(exact(b))))
+      else => true
+    }
+  }
+
   answer: Scalar? = match operator {
     :plus => add(left, right, pipeline)
     :minus => subtract(left, right, pipeline)

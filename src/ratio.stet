@@ -3,8 +3,37 @@ import big { Integer }
 
 // Always in lowest terms, with a positive denominator, so equal numbers are equal values.
 pub type Ratio { numerator: Integer, denominator: Integer }
+  claim @denominator.value() > 0
+
+// Fractions as they're taught, with no reducing and no limit on size. The claims are in their
+// terms.
+pub spec data Fraction { top: Int, bottom: Int }
+
+pub spec fn integer(n: Int) -> Fraction { Fraction { top: n, bottom: 1 } }
+
+pub spec fn added(a: Fraction, b: Fraction) -> Fraction {
+  Fraction { top: a.top * b.bottom + b.top * a.bottom, bottom: a.bottom * b.bottom }
+}
+
+pub spec fn multiplied(a: Fraction, b: Fraction) -> Fraction {
+  Fraction { top: a.top * b.top, bottom: a.bottom * b.bottom }
+}
+
+pub spec fn opposite(a: Fraction) -> Fraction { Fraction { top: -a.top, bottom: a.bottom } }
+
+pub spec fn inverse(a: Fraction) -> Fraction { Fraction { top: a.bottom, bottom: a.top } }
+
+pub spec fn exact(ratio: Ratio) -> Fraction {
+  Fraction { top: ratio.numerator.value(), bottom: ratio.denominator.value() }
+}
+
+pub spec fn is_exactly(ratio: Ratio, value: Fraction) -> Bool {
+  value.bottom != 0 and exact(ratio).top * value.bottom == value.top * exact(ratio).bottom
+}
 
 pub fn Ratio.whole(n: Int) -> Ratio {
+  claim exact(result) == integer(n)
+
   Ratio { numerator: Integer.from_int(n), denominator: Integer.from_int(1) }
 }
 
@@ -12,15 +41,25 @@ pub fn Ratio.hundredth() -> Ratio { reduced(Integer.from_int(1), Integer.from_in
 
 fn reduced(numerator: Integer, denominator: Integer) -> Ratio {
   require not denominator.is_zero()
+  claim is_exactly(result, Fraction { top: numerator.value(), bottom: denominator.value() })
 
   common = Integer.from_sign_and_magnitude(
     denominator.negative,
     numerator.magnitude.gcd(denominator.magnitude),
   )
   Ratio {
-    numerator: quotient(numerator, common, :down),
-    denominator: quotient(denominator, common, :down),
+    numerator: without_factor(numerator, common),
+    denominator: without_factor(denominator, common),
   }
+}
+
+// The library's gcd isn't proved, so this checks that nothing is left over.
+fn without_factor(number: Integer, factor: Integer) -> Integer {
+  claim result.value() * factor.value() == number.value()
+
+  division = number.div_rem_truncated(factor) else panic("a denominator is never zero")
+  if not division.remainder.is_zero() { panic("a common divisor leaves no remainder") }
+  division.quotient
 }
 
 fn quotient(dividend: Integer, divisor: Integer, rounding: Round) -> Integer {
@@ -40,23 +79,40 @@ pub fn Ratio.read(text: Str) -> Ratio? {
   reduced(try Integer.parse_decimal(digits, digits.size), power_of_ten(decimals.size))
 }
 
-pub fn Ratio.negated(self) -> Ratio { Ratio { ..self, numerator: @numerator.neg() } }
+pub fn Ratio.negated(self) -> Ratio {
+  claim exact(result) == opposite(exact(self))
+
+  Ratio { ..self, numerator: @numerator.neg() }
+}
 
 pub fn Ratio.plus(self, other: Ratio) -> Ratio {
+  claim is_exactly(result, added(exact(self), exact(other)))
+
   reduced(
     @numerator.mul(other.denominator).add(other.numerator.mul(@denominator)),
     @denominator.mul(other.denominator),
   )
 }
 
-pub fn Ratio.minus(self, other: Ratio) -> Ratio { @plus(other.negated()) }
+pub fn Ratio.minus(self, other: Ratio) -> Ratio {
+  claim is_exactly(result, added(exact(self), opposite(exact(other))))
+
+  @plus(other.negated())
+}
 
 pub fn Ratio.times(self, other: Ratio) -> Ratio {
+  claim is_exactly(result, multiplied(exact(self), exact(other)))
+
   reduced(@numerator.mul(other.numerator), @denominator.mul(other.denominator))
 }
 
 // Returns none if `other` is zero.
 pub fn Ratio.divided_by(self, other: Ratio) -> Ratio? {
+  claim (result is none) == (exact(other).top == 0)
+  claim if result is some(answer) {
+    is_exactly(answer, multiplied(exact(self), inverse(exact(other))))
+  }
+
   if other.sign() == 0 { return none }
   reduced(@numerator.mul(other.denominator), @denominator.mul(other.numerator))
 }

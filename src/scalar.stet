@@ -1,7 +1,7 @@
 // The simple values, which a table's cell can hold.
 import printf
 import ./pipeline { Pipeline }
-import ./ratio { Ratio }
+import ./ratio { Fraction, Ratio, is_exactly }
 import ./route { Place }
 
 pub type Scalar = number(Ratio) | money(Ratio) | text(Text) | truth(Bool) | place(Place)
@@ -14,6 +14,18 @@ pub fn Scalar.written(self, pipeline: Pipeline) -> Text {
     :truth(truth) => "{truth}"
     :place(place) => pipeline.station_at(place, :ahead)
   }
+}
+
+// The size of a number or an amount.
+pub spec fn quantity(scalar: Scalar) -> Ratio? {
+  match scalar {
+    :number(size) | :money(size) => size
+    else => none
+  }
+}
+
+pub spec fn has_size(scalar: Scalar, value: Fraction) -> Bool {
+  quantity(scalar) is some(size) and is_exactly(size, value)
 }
 
 // A plain 0 also counts as money, because a sum of no payments can't know that it's about money.
