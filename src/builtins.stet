@@ -3,6 +3,7 @@ import ./collections
 import ./ground { Span }
 import ./interpreter { Interpreter }
 import ./pipeline { Pipeline }
+import ./pricing
 import ./problem { Mistake }
 import ./ratio { Ratio }
 import ./scalar { Scalar, read_number }
@@ -58,7 +59,7 @@ fn Builtin.work_out(self, arguments: [Value], interpreter: Interpreter) -> Value
     :values => Value.of_list(
       collections.values(first.as_stretches(), rest[0].as_text(), interpreter.catalog)
     )
-    :price => collections.price(first.as_stretches(), rest[0], interpreter)
+    :price => pricing.price(first.as_stretches(), rest[0], interpreter)
     :where => collections.filter(first, rest[0], interpreter)
     :map => Value.of_list(collections.map(first, rest[0], interpreter))
     :count => Value.of(:number(Ratio.whole(collections.items_of(first).size)))

@@ -100,21 +100,3 @@ pub fn extreme(candidates: [Value], beats: Operator, pipeline: Pipeline) -> Valu
 
   Value.of(best)
 }
-
-// Pays for each unit of ground once, however many stretches lie on it. `rate` is an amount for each
-// unit, or a function that gives the amount for a stretch.
-pub fn price(stretches: Stretches, rate: Value, interpreter: Interpreter) -> Value {
-  var total = Ratio.whole(0), behind_rates = List<RecordSet>()
-  for part in stretches.flatten() {
-    own_rate = if rate is :simple(_, _) {
-      rate
-    } else {
-      interpreter.call(rate, [Value.of_stretch(part)])
-    }
-
-    total = total.plus(own_rate.as_money().times(Ratio.whole(part.span.length())))
-    behind_rates.push(own_rate.records())
-  }
-
-  :simple(:money(total), union_of(behind_rates))
-}

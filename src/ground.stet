@@ -66,7 +66,7 @@ pub fn Ground.length(self) -> Int {
   @spans.sum(span => span.length())
 }
 
-proof fn lengths_count_units(spans: [Span]) {
+pub proof fn lengths_count_units(spans: [Span]) {
   require in_order(spans)
   claim units_before(spans, far_end) == total(spans)
 

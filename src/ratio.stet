@@ -19,6 +19,11 @@ pub spec fn multiplied(a: Fraction, b: Fraction) -> Fraction {
   Fraction { top: a.top * b.top, bottom: a.bottom * b.bottom }
 }
 
+pub spec fn sum_of(terms: [Fraction]) -> Fraction {
+  last = terms.last() else return integer(0)
+  added(sum_of(terms[..terms.size - 1]), last)
+}
+
 pub spec fn opposite(a: Fraction) -> Fraction { Fraction { top: -a.top, bottom: a.bottom } }
 
 pub spec fn inverse(a: Fraction) -> Fraction { Fraction { top: a.bottom, bottom: a.top } }
@@ -92,6 +97,12 @@ pub fn Ratio.plus(self, other: Ratio) -> Ratio {
     @numerator.mul(other.denominator).add(other.numerator.mul(@denominator)),
     @denominator.mul(other.denominator),
   )
+}
+
+// Reducing along the way doesn't change a sum.
+pub proof fn sums_agree(a: Ratio, b: Ratio, sum: Ratio, x: Fraction, y: Fraction) {
+  require is_exactly(a, x), is_exactly(b, y), is_exactly(sum, added(exact(a), exact(b)))
+  claim is_exactly(sum, added(x, y))
 }
 
 pub fn Ratio.minus(self, other: Ratio) -> Ratio {

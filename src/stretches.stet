@@ -346,9 +346,15 @@ pub fn Stretches.flatten(self) -> List<Stretch> {
   claim every unit: Int { lies_on(result, unit) == lies_on(@items, unit) }
   claim ground.in_order(spans_of(result))
   claim every part in result { has_records_of(part, @items) }
+  claim result.sum(part => part.span.to - part.span.from) == units_under(@items)
 
   layer = Layer.of(self)
-  layer.ground.spans.map(span => layer.part(span))
+  parts = layer.ground.spans.map(span => layer.part(span))
+  proof ground.lengths_count_units(layer.ground.spans)
+  proof ground.lengths_add_up(layer.ground.spans, [], spans_of(@items), far_end)
+  proof ground.lengths_count_units([])
+  prove spans_of(parts) == layer.ground.spans
+  parts
 }
 
 // Whether all along `part`, its records are just those of the stretches that lie there.
