@@ -2,9 +2,9 @@
 // and a text isn't equal or unequal to one.
 import ./pipeline { Pipeline }
 import ./problem { Mistake }
-import ./ratio { Ratio, added, exact, inverse, multiplied, opposite }
+import ./ratio { Ratio, added, exact, inverse, multiplied, opposite, sum_of, sums_agree }
 import ./route { Place }
-import ./scalar { Scalar, has_size, quantity }
+import ./scalar { Scalar, has_size, quantity, size_of }
 import ./syntax { Operator }
 
 pub fn calculate(operator: Operator, left: Scalar, right: Scalar, pipeline: Pipeline) -> Scalar {
@@ -36,6 +36,38 @@ pub fn calculate(operator: Operator, left: Scalar, right: Scalar, pipeline: Pipe
   }
 
   answer else fail mismatch(operator, left.described(), right.described())
+}
+
+pub fn sum(terms: [Scalar], pipeline: Pipeline) -> Scalar {
+  claim if succeeds { has_size(result, sum_of(terms.map(term => size_of(term)))) }
+  claim if succeeds {
+    (result is :money(_)) == terms.any(term => term is :money(_))
+  }
+
+  claim if terms.all(term => term is :money(_)) or terms.all(term => term is :number(_)) {
+    succeeds
+  }
+
+  claim if succeeds { terms.all(term => quantity(term) is not none) }
+
+  var total = Scalar.number(Ratio.whole(0))
+  for at, term in terms {
+    invariant has_size(total, sum_of(terms[..at].map(done => size_of(done))))
+    invariant (total is :money(_)) == terms[..at].any(done => done is :money(_))
+    invariant terms[..at].all(done => quantity(done) is not none)
+    invariant at > 0 or size_of(total).top == 0
+
+    more = calculate(:plus, total, term, pipeline)
+    prove has_size(more, added(sum_of(terms[..at].map(done => size_of(done))), size_of(term))) by {
+      if quantity(total) is some(a) and quantity(term) is some(b) and quantity(more) is some(both) {
+        sums_agree(a, b, both, sum_of(terms[..at].map(done => size_of(done))), size_of(term))
+      }
+    }
+
+    total = more
+  }
+
+  total
 }
 
 pub fn mismatch(operator: Operator, left: Str, right: Str) -> Mistake {

@@ -4,7 +4,6 @@ import ./catalog { Catalog }
 import ./interpreter { Interpreter }
 import ./pipeline { Pipeline }
 import ./problem { Mistake }
-import ./ratio { Ratio }
 import ./record_set { RecordId, RecordSet, union_of }
 import ./scalar { Scalar }
 import ./stretches { Stretch, Stretches }
@@ -81,11 +80,7 @@ pub fn values(stretches: Stretches, label: Str, catalog: Catalog) -> List<Value>
 }
 
 pub fn sum(figures: [Value], pipeline: Pipeline) -> Value {
-  var total = Scalar.number(Ratio.whole(0))
-  for figure in figures {
-    total = arithmetic.calculate(:plus, total, figure.as_scalar(), pipeline)
-  }
-
+  total = arithmetic.sum(figures.map(figure => figure.as_scalar()), pipeline)
   :simple(total, union_of(figures.map(figure => figure.records())))
 }
 

@@ -17,6 +17,10 @@ fn load(file: cli.File) -> session.File {
 }
 
 fn main() -> u8 {
+  // Nothing is printed until every script has run without a mistake, and then it's all they gave.
+  claim before io.write_stdout(bytes) { last session.run returned output and bytes == output.bytes }
+  claim never uses Console except [io.write_stdout, io.report, cli.read, cli.report]
+
   options = cli.read<Options>("stretch") catch e { return cli.report(e) }
   files = options.files.map(load) catch e { return io.report(2, "stretch: {e}") }
   output = session.run(files) catch refusal {

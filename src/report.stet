@@ -1,12 +1,14 @@
 // Works out a report, and lays it out as a summary followed by each row's details.
 import printf
 import unicode { Align, format_table }
-import ./collections
+import ./arithmetic
 import ./interpreter { Interpreter }
+import ./pipeline { Pipeline }
 import ./problem { Mistake, Problem }
-import ./ratio { Ratio }
+import ./ratio { Ratio, exact, integer, sum_of }
 import ./record_set { union_of }
-import ./scalar { Scalar }
+import ./scalar { Scalar, has_size, size_of }
+import ./stretches { units_under }
 import ./syntax { Column, Report }
 import ./value { Scope, Value }
 
@@ -51,6 +53,17 @@ fn work_out_row(report: Report, members: Value, interpreter: Interpreter) -> Lis
 }
 
 fn figure_of(value: Value, column: Column) -> Scalar {
+  claim if value is :stretches(stretches, _) {
+    succeeds and result is :number(_) and size_of(result) == integer(units_under(stretches.items))
+  }
+
+  claim if succeeds and value is :simple(scalar, _) { result == scalar }
+
+  // An amount that's printed can be paid: it's a whole number of cents.
+  claim if succeeds and result is :money(amount) {
+    exact(amount).top * 100 % exact(amount).bottom == 0
+  }
+
   if value is :stretches(stretches, _) { return :number(Ratio.whole(stretches.length())) }
 
   figure = value.as_scalar()
@@ -84,11 +97,9 @@ fn summary(report: Report, rows: [Row], interpreter: Interpreter) -> Text {
 
   var totals: List<Text> = ["Total"], alignments: List<Align> = [:left]
   for at, column in report.columns {
-    figures = rows.map(row => Value.of(row.cells[at].figure))
     totals.push(
       if column.is_totaled {
-        total = collections.sum(figures, pipeline) catch Mistake(e) { fail e.on(column.at) }
-        total.as_scalar().written(pipeline)
+        (total_of(rows, at, pipeline) catch e { fail e.on(column.at) }).written(pipeline)
       } else {
         ""
       }
@@ -100,6 +111,17 @@ fn summary(report: Report, rows: [Row], interpreter: Interpreter) -> Text {
 
   if report.columns.any(column => column.is_totaled) { lines.push(totals) }
   format_table(lines, alignments)
+}
+
+fn total_of(rows: [Row], column: Size, pipeline: Pipeline) -> Scalar {
+  require rows.all(row => column < row.cells.size)
+  claim if succeeds {
+    has_size(result, sum_of(rows.map(row => size_of(row.cells[column].figure))))
+  }
+
+  figures = rows.map(row => row.cells[column].figure)
+  prove figures.map(figure => size_of(figure)) == rows.map(row => size_of(row.cells[column].figure))
+  arithmetic.sum(figures, pipeline)
 }
 
 fn details(rows: [Row], interpreter: Interpreter) -> Text {

@@ -1,7 +1,7 @@
 // The simple values, which a table's cell can hold.
 import printf
 import ./pipeline { Pipeline }
-import ./ratio { Fraction, Ratio, is_exactly }
+import ./ratio { Fraction, Ratio, exact, integer, is_exactly }
 import ./route { Place }
 
 pub type Scalar = number(Ratio) | money(Ratio) | text(Text) | truth(Bool) | place(Place)
@@ -24,6 +24,11 @@ pub spec fn quantity(scalar: Scalar) -> Ratio? {
   }
 }
 
+// Anything that isn't a number or an amount adds nothing.
+pub spec fn size_of(scalar: Scalar) -> Fraction {
+  if quantity(scalar) is some(size) { exact(size) } else { integer(0) }
+}
+
 pub spec fn has_size(scalar: Scalar, value: Fraction) -> Bool {
   quantity(scalar) is some(size) and is_exactly(size, value)
 }
@@ -39,6 +44,8 @@ pub fn Scalar.amount(self) -> Ratio? {
 
 // Turns a plain 0 into $0 if the other value is money.
 pub fn Scalar.beside(self, other: Scalar) -> Scalar {
+  claim quantity(result) == quantity(self)
+
   if other is :money(_) and @amount() is some(amount) { :money(amount) } else { self }
 }
 
