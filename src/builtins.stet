@@ -56,9 +56,7 @@ fn Builtin.work_out(self, arguments: [Value], interpreter: Interpreter) -> Value
     :flatten => Value.of_stretches(Stretches.of(first.as_stretches().flatten()))
     :runs => Value.of_list(first.as_stretches().runs().map(run => Value.of_stretches(run)))
     :group => collections.group(first.as_stretches(), rest[0], interpreter)
-    :values => Value.of_list(
-      collections.values(first.as_stretches(), rest[0].as_text(), interpreter.catalog)
-    )
+    :values => collections.values(first.as_stretches(), rest[0].as_text(), interpreter.catalog)
     :price => pricing.price(first.as_stretches(), rest[0], interpreter)
     :where => collections.filter(first, rest[0], interpreter)
     :map => Value.of_list(collections.map(first, rest[0], interpreter))

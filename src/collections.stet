@@ -70,13 +70,14 @@ fn Picker.pick(edit self, take item: Stretch, verdict: Value) -> Stretch {
 }
 
 // Returns each different value that the records behind the stretches have for a label.
-pub fn values(stretches: Stretches, label: Str, catalog: Catalog) -> List<Value> {
+pub fn values(stretches: Stretches, label: Str, catalog: Catalog) -> Value {
   var holders = Map<Scalar, List<RecordId>>()
   for id in stretches.records().ids {
     if catalog.cell(id, label) is some(scalar) { holders.get_or_insert(scalar, []).push(id) }
   }
 
-  holders.map((scalar, ids) => Value.simple(scalar, RecordSet.of(ids)))
+  found = holders.map((scalar, ids) => Value.simple(scalar, RecordSet.of(ids)))
+  Value.of_list(found).because_of(stretches.reasons())
 }
 
 pub fn sum(figures: [Value], pipeline: Pipeline) -> Value {

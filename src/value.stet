@@ -5,7 +5,7 @@ import ./ground { Span }
 import ./pipeline { Pipeline }
 import ./problem { Mistake }
 import ./ratio { Ratio }
-import ./record_set { RecordSet, union_of }
+import ./record_set { RecordId, RecordSet, names, union_of }
 import ./scalar { Scalar }
 import ./stretches { Stretch, Stretches }
 import ./syntax { Function }
@@ -70,6 +70,10 @@ pub fn Value.records(self) -> RecordSet {
 }
 
 pub fn Value.because_of(take self, more: RecordSet) -> Value {
+  claim every id: RecordId {
+    names(result.reasons(), id) == (names((old self).reasons(), id) or names(more, id))
+  }
+
   if more.ids.is_empty() { return self }
 
   match take self {

@@ -1,0 +1,83 @@
+// A figure names the records behind it, however many steps lie between them.
+import ./scripts { outcome }
+
+// Each form makes the whole line out of `E`, which is the expression so far, and `T`, which is a
+// table that hasn't been used yet. Its one record lies on the whole line.
+const forms: List<Text> = [
+  "E & T",
+  "T & E",
+  "E + T",
+  "(E & T) - (line - line)",
+  "T - (if length(E) > 0 then line - line else line)",
+  "(E & base) & (T & base) matching side",
+  "start(E) to end(T)",
+  "start(line) to (start(T) + length(E))",
+  "widen(E, length(T))",
+  "widen(T, 0, count(E))",
+  "widen(E, number(T.width))",
+  "flatten(E + T)",
+  "if length(T) > 0 then E else line",
+  "if length(E) == 0 then line else T",
+  "if length(E) > 0 or false then T else line",
+  "if not (length(E) < 0 and false) then T else line",
+  "if -length(E) < 0 and T.rate > $0 then line else line",
+  "E.where(s => length(T) > 0)",
+  "T.where(s => length(s & E) > 0)",
+  "(x => x & T)(E)",
+  "(if count(E) > 0 then (x => x) else flatten)(T)",
+  "(if count(E) > 0 then flatten else runs)(T)",
+  "\{ let x = E let y = T return x & y }",
+  "widen(line, count(runs(E + T)))",
+  "widen(line, count(group(E, s => T.rate)))",
+  "widen(line, count(values(E & T, \"rate\")))",
+  "widen(line, count(map(E, s => T)))",
+  "widen(line, count([E].where(x => count(T) > 0)))",
+  "widen(line, sum(if count(E) > 0 then [count(T)] else []))",
+  "widen(line, sum(E, s => count(T)))",
+  "widen(line, min(count(E), count(T)))",
+  "widen(line, max([count(E), count(T)]))",
+  "widen(line, price(E, T.rate) / $1)",
+  "widen(line, price(T, s => $1 * count(E)) / $1)",
+  "widen(line, round(count(E), count(T)))",
+  "widen(line, round_up(count(E) / 3) + round_down(count(T) / 3))",
+]
+
+test "every built-in function that gives a value has a form" {
+  for builtin in Builtin.all {
+    expect builtin == :refuse or forms.any(form => form.contains("{builtin.name}("))
+  }
+}
+
+fn table(name: Str) -> Text {
+  "table {name}\n| id | from | to | side | rate | width\n| R | 0+00 | 1+00 | left | $2 | 5\n"
+}
+
+// Applies the forms in turn, and expects the figure to name every table that they used.
+fn check_chain(chain: [Text]) {
+  var script = "line 0+00 to 1+00\n{table("unused")}", expression = "first"
+  var used: List<Text> = ["first"]
+  if chain.any(form => form.contains("base")) { used.push("base") }
+  for at, form in chain {
+    used.push("t{at}")
+    expression = "({form.replace("T", "t{at}").replace("E", expression)})"
+  }
+
+  for name in used { script.add(table(name)) }
+  script.add(
+    `report "" for u in unused by id { show "A" = X show "B" = length(X) }`.replace("X", expression)
+  )
+
+  citation = used.map(name => "{name} R").join("; ")
+  details = outcome(script).lines().last_items(2).map(line => line.words().list().join(" "))
+  expect details == ["A 0+00 to 1+00 100 {citation}", "B 100 {citation}"]
+}
+
+test "a figure keeps its records through any two forms" {
+  for inner in forms {
+    for outer in forms { check_chain([inner, outer]) }
+  }
+}
+
+test "a figure keeps its records through a longer chain" (choices: List<u16>) {
+  check_chain(choices.first_items(8).map(choice => forms[Int(choice) % forms.size]))
+}
