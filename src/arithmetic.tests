@@ -15,6 +15,7 @@ test "values of one kind compare" {
 
 test "kinds don't mix" {
   expect outcome("print $1 + 1") == "s:1: `+` doesn't work on the amount $1.00 and the number 1"
+  expect outcome("print $1 + -1") == "s:1: `+` doesn't work on the amount $1.00 and the number -1"
   expect outcome("print $1 * $1")
     == "s:1: `*` doesn't work on the amount $1.00 and the amount $1.00"
   expect outcome(`print "7" == 7`) == "s:1: `==` doesn't work on the text \"7\" and the number 7"

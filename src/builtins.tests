@@ -29,12 +29,15 @@ test "rounding is to a unit or a cent, or to a step" {
   expect outcome("print round(2.5), round(-2.5), round($1 / 8), round($1 / 3), round($12, $5)")
     == "3 -3 $0.13 $0.33 $10.00"
   expect outcome("print round_up(17, 16.5), round_down($0.999), round_up(-1.5)") == "33 $0.99 -1"
-  expect outcome("print round(1, 0)") == "s:1: the step to round to has to be more than zero"
+  expect outcome("print round_down(-1.5), round_down(-$0.001)") == "-2 -$0.01"
+  expect outcome("print round(1, {each("0", "-1")})")
+    == "s:1: the step to round to has to be more than zero"
   expect outcome("print round($1, 2)") == "s:1: expected an amount of money, but found the number 2"
 }
 
 test "a text becomes a number only when the script says so" {
   expect outcome(`print number("1,250.5") * 2, number(3)`) == "2,501 3"
+  expect outcome(`print number("-12.5"), number("-5%")`) == "-12.5 -0.05"
   expect outcome(`print number("12A")`) == `s:1: expected a number, but found the text "12A"`
 }
 

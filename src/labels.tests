@@ -1,4 +1,4 @@
-import ./scripts { surveyed }
+import ./scripts { on_line, surveyed }
 
 test "an agreement counts only on its signer's land" {
   expect surveyed("print parcels - agreements matching owner")
@@ -20,4 +20,17 @@ test "the records that chose a stretch don't lend it their labels" {
     == "0+00 to 1+00 (parcels P-1) P-1 nothing []"
   expect surveyed("print (start(parcels) to end(parcels)).owner")
     == "there's no `owner` in a stretch with no record"
+}
+
+test "owners match exactly, apart from the spaces around them" {
+  tables = """
+    table p
+      | id | from | to   | owner
+      | P  | 0+00 | 3+00 | Ames
+    table a
+      | id | from | to   | owner
+      | A  | 0+00 | 1+00 | \u{a0}Ames\u{a0}
+      | B  | 1+00 | 2+00 | AMES
+    """
+  expect on_line("{tables}\nprint p - a matching owner") == "1+00 to 3+00 (p P)"
 }

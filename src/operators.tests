@@ -5,6 +5,10 @@ test "stations are a true distance apart" {
   expect on_line("print 80+00 == 85+00, 42+00@1 < 41+00@2") == "true true"
 }
 
+test "where two legs meet, a station by itself prints as the one ahead" {
+  expect on_line("print 80+00, end(1+00 to 80+00), 1+00 to 85+00") == "85+00 85+00 1+00 to 80+00"
+}
+
 test "a station moves by a true distance" {
   expect on_line("print 79+00 + 200, 43+00 - 400, 39+00 + 50") == "86+00 41+00@1 39+50"
   expect on_line("print {each("0+00 - 1", "120+00 + 1", "0+00 + 99999999999999999999")}")

@@ -41,3 +41,8 @@ test "a stretch across nothing but a jump has no length" {
     message: "a stretch has to end after it starts, but this is 2+00 to 5+00",
   }
 }
+
+test "a leg is written like the first one, and without a leg's number" {
+  leg = each(("3+000", "4+000"), ("3+00@2", "4+00"), ("3+00", "4+00@2"))
+  expect with_legs([("0+00", "2+00"), leg]) fails Mistake { .. }
+}

@@ -1,4 +1,5 @@
 import ./scripts { surveyed }
+import ./session
 
 fn by_owner(body: Str) -> Text {
   surveyed(`report "Owners" for land in parcels by owner { ` + body + " }")
@@ -160,4 +161,15 @@ test "a row doesn't name the records that picked another row's stretches" {
     Boyd
       L  10+00 to 50+00  4,200  parcels P-2; agreements A-2, A-3
     """)
+}
+
+test "a record's id can't break a report's lines" {
+  files = [
+    session.File { name: "t.csv", text: "id,from,to\n\"a\nb\",0+00,1+00\n" },
+    session.File {
+      name: "s",
+      text: `line 0+00 to 1+00 report "T" for s in t by id { show "L" = s }`,
+    },
+  ]
+  expect session.run(files).ends_with("\na\u{fffd}b\n  L  0+00 to 1+00  100  t a\u{fffd}b\n")
 }
