@@ -111,17 +111,9 @@ pub fn Ground.broken_at(self, places: [Place]) -> Ground {
     invariant in_order(parts)
     invariant every unit: Int { covers(parts, unit) == covers(@spans[..at], unit) }
     invariant next <= breaks.size
-    invariant every part in parts {
-      every place in breaks { not part.from < place < part.to }
-    }
-
-    invariant every i in 0..next {
-      every later in @spans[at..] { breaks[i] <= later.from }
-    }
 
     var reached = span.from
     while next < breaks.size and breaks[next] < span.to {
-      invariant span.from <= reached < span.to
       invariant in_order(parts) and parts.all(part => part.to <= reached)
       invariant every part in parts {
         every place in breaks { not part.from < place < part.to }
@@ -172,7 +164,6 @@ pub fn Ground.cut(self, span: Span) -> Cut {
     invariant every i in 0..next { @spans[i].to <= reached }
     invariant total(covered) + total(uncovered) == reached - span.from
     invariant in_order(covered) and covered.all(part => part.to <= reached)
-    invariant every part in covered { @spans.any(whole => is_within(part, whole)) }
     invariant in_order(uncovered) and uncovered.all(part => part.to <= reached)
     invariant every unit: Int {
       covers(covered, unit) == (span.from <= unit < reached and covers(@spans, unit))

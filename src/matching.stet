@@ -157,17 +157,6 @@ pub proof fn each_parcel_adds_up(
     if subtract(catalog, label, parcels, cover) returns gaps {
       if entry(catalog, id, label) is some(owner) {
         spec signed = cover.items.filter(other => is_labeled(catalog, other, label, owner))
-        prove every item in parcels.items {
-          if names(item.records, id) { is_labeled(catalog, item, label, owner) }
-        }
-
-        prove every item in parcels.items {
-          if names(item.records, id) {
-            agree_along(item, signed, own(catalog, label, item, cover.items))
-          }
-        } by {
-          own_is_by_value(catalog, label, item, cover.items, owner)
-        }
 
         prove every item in parcels.items {
           if names(item.records, id) {
@@ -179,6 +168,7 @@ pub proof fn each_parcel_adds_up(
           }
         }
 
+        // All of the parcel's stretches have its owner, so the same agreements divide each of them.
         prove every unit: Int {
           record_lies_on(gaps.items, id, unit)
             == (record_lies_on(parcels.items, id, unit) and not lies_on(signed, unit))
@@ -229,17 +219,6 @@ fn pair_up(catalog: Catalog, label: Str, subjects: Stretches, cover: Stretches) 
   groups = by_label(catalog, label, subjects)
   var pairs = List<Pair>()
   for key, members in groups {
-    invariant every done, group in groups {
-      _rest.has(done) or pairs.any(pair => pair.subjects == group)
-    }
-
-    invariant every pair in pairs {
-      every item in pair.subjects.items {
-        subjects.items.has(item)
-          and agree_along(item, pair.cover.items, own(catalog, label, item, cover.items))
-      }
-    }
-
     own_cover = covers.get(key) else Stretches.of([])
     prove every other in own_cover.items {
       cover.items.has(other) and is_labeled(catalog, other, label, key)

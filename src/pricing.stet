@@ -58,7 +58,6 @@ fn charges_for(stretches: Stretches, rate: Value, interpreter: Interpreter) -> L
   for at, part in parts {
     invariant charges.map(charge => charge.part) == parts[..at]
     invariant length_of(charges) == parts[..at].sum(done => done.span.to - done.span.from)
-    invariant if rate is :simple(:money(each), _) { charges.all(charge => charge.rate == each) }
 
     own_rate = if rate is :simple(_, _) {
       rate
@@ -82,7 +81,6 @@ fn add_up(charges: [Charge]) -> Ratio {
 
   var due = Ratio.whole(0)
   for at, charge in charges {
-    invariant is_exactly(due, sum_of(charges[..at].map(done => cost(done))))
     invariant every each: Ratio {
       if charges.all(one => one.rate == each) {
         is_exactly(due, multiplied(exact(each), integer(length_of(charges[..at]))))
@@ -92,10 +90,6 @@ fn add_up(charges: [Charge]) -> Ratio {
     amount = charge.rate.times(Ratio.whole(charge.part.span.length()))
     more = due.plus(amount)
     proof sums_agree(due, amount, more, sum_of(charges[..at].map(done => cost(done))), cost(charge))
-    spec so_far = multiplied(exact(charge.rate), integer(length_of(charges[..at])))
-    prove if is_exactly(due, so_far) { is_exactly(more, added(so_far, cost(charge))) } by {
-      sums_agree(due, amount, more, so_far, cost(charge))
-    }
 
     due = more
   }

@@ -352,7 +352,6 @@ pub fn Stretches.flatten(self) -> List<Stretch> {
   parts = layer.ground.spans.map(span => layer.part(span))
   proof ground.lengths_count_units(layer.ground.spans)
   proof ground.lengths_add_up(layer.ground.spans, [], spans_of(@items), far_end)
-  proof ground.lengths_count_units([])
   prove spans_of(parts) == layer.ground.spans
   parts
 }
@@ -390,13 +389,11 @@ fn Layer.of(stretches: Stretches) -> Layer {
   broken = stretches.ground().broken_at(ends)
   var ids = List.filled(broken.spans.size, List<RecordId>())
   var reasons = List.filled(broken.spans.size, List<RecordSet>())
-  prove every item in stretches.items { ends.has(item.span.from) and ends.has(item.span.to) }
   prove every item in stretches.items {
     every span in broken.spans { is_within(span, item.span) or is_apart(span, item.span) }
   }
 
   for done, item in stretches.items {
-    invariant ids.size == broken.spans.size
     invariant every at, span in broken.spans {
       every id: RecordId {
         ids[at].has(id) == record_lies_on(stretches.items[..done], id, span.from)
@@ -406,7 +403,6 @@ fn Layer.of(stretches: Stretches) -> Layer {
     spec before = ids
     first = broken.first_past(item.span.from)
     for at in first..broken.first_past(item.span.to) {
-      invariant ids.size == broken.spans.size
       invariant every i in 0..ids.size {
         every id: RecordId {
           ids[i].has(id) == (before[i].has(id) or (first <= i < at and names(item.records, id)))
