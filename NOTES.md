@@ -5,6 +5,7 @@ SPEC.md is a short brief. These are the choices made where it's silent that the 
 
 - **Does an agreement count on someone else's parcel?** The script decides. `parcels - agreements` looks only at the ground, and `parcels - agreements matching owner` counts an agreement only on its signer's land.
 - **How is a repeated station written on purpose?** With the number of its leg, as in `41+00@2`. The bare station is refused even if only one reading would make sense in its record.
+- **Should a gap name the agreements that end it?** It doesn't. A figure leaves out the stretches on the right of a `-`, and those that `where` or `a.parcels` dropped, though a change to one could change it.
 - **How are amounts rounded?** Only where the script says so. A report refuses an amount with a fraction of a cent.
 
 ## Rules that must always hold
@@ -30,7 +31,7 @@ SPEC.md is a short brief. These are the choices made where it's silent that the 
 - `round` takes halves away from zero. `round_up` goes to the greater value and `round_down` to the lesser, even below zero.
 - Two quotes in a row stand for one inside a text.
 - A report's rows are in the order in which they first appear along the line. Records are named in the order in which they were listed.
-- A total adds up its rows, so ground that's listed under two owners counts for each.
-- A figure's records are those of the stretches that were measured or counted, the labels that were read, and the conditions of the `if`s that chose it. That includes an `if` that chose stretches, a list or a function, the test by which `where` or `group` picked a stretch, and the records behind its stations or the distance that it was widened by. The stretches on the right of a `-`, and those that `where` or `a.parcels` leaves out, aren't named. A constant has none, and a measure of nothing has only those that chose or placed it.
+- A total adds up its rows, so ground that's listed under two owners counts for each. With `matching`, such ground can be covered for one and a gap for the other.
+- A figure's records are those of the stretches that were measured or counted, the labels that were read, and the conditions of the `if`s that chose it. That includes an `if` that chose stretches, a list or a function, the test by which `where` or `group` picked a stretch, and the records behind its stations or the distance that it was widened by. A constant has none, and a measure of nothing has only those that chose or placed it.
 - A label is read only from the records that lie on a stretch, and `print` names only those.
 - Expressions nest 200 deep as written, and 1,000 deep as evaluated, which allows a few hundred levels of recursion. A list is printed only if it nests at most 200 deep.
