@@ -38,3 +38,8 @@ test "two rates for the same ground are refused, until the script chooses" {
   expect surveyed("{both} print price(both, s => s.rate)").starts_with("`rate` is the amount $2.00")
   expect surveyed(both + ` print price(both, s => max(values(s, "rate")))`) == "$300.00"
 }
+
+test "`values` doesn't take a misspelled label for one with no values" {
+  expect surveyed(`print sum(values(agreements, "Rate")) + $100`)
+    == "no table has a label named `Rate`. Write it as `rate`"
+}
