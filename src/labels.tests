@@ -34,3 +34,26 @@ test "owners match exactly, apart from the spaces around them" {
     """
   expect on_line("{tables}\nprint p - a matching owner") == "1+00 to 3+00 (p P)"
 }
+
+// Each way for a script to read a label, with `LABEL` in its place.
+const readings: List<Text> = [
+  "print (agreements & 20+00 to 50+00).LABEL",
+  "print parcels & agreements matching LABEL",
+  "print parcels - agreements matching LABEL",
+  `print values(agreements, "LABEL")`,
+  `report "T" for s in parcels by LABEL { show "Length" = s }`,
+]
+
+test "however a label is read, it's refused by name unless a table has it" (changes: List<u8>) {
+  var drawn = copy "owner".bytes
+  for at, change in changes.first_items(5) {
+    if change % 2 == 1 { drawn[at] = "owner_OWNER"[Int(change) % 11] }
+  }
+
+  for label in [drawn.utf8_lossy(), "from", "to"] {
+    for reading in readings {
+      answer = surveyed(reading.replace("LABEL", label))
+      expect answer.contains("`{label}`") == (label != "owner")
+    }
+  }
+}
