@@ -89,7 +89,7 @@ In a table, `$1,250.00` is money and `40%` is a number. Every other cell is text
 | `price(a, rate)` | The length times an amount, or times `rate(part)` for each part. Overlapping ground is paid for once. |
 | `flatten(a)` | The same ground with no overlaps. Each part has all the records that lie on it. |
 | `group(a, f)`, `runs(a)` | A list of groups: by what `f` gives, or by unbroken ground. |
-| `values(a, "rate")` | A list of the different values that the records have for a label. |
+| `values(a, "rate")` | A list of the different values that the records have for a label. It's refused if no table has that label. |
 | `where(x, f)`, `map(x, f)`, `count(x)`, `sum(x, f)`, `sum(list)` | These go through a list, or through stretches one at a time, overlapping or not. |
 | `min(x, y)`, `max(x, y)`, `min(list)`, `max(list)` | The least or the greatest. |
 | `round(x)`, `round_up(x)`, `round_down(x)` | A whole number or a whole cent, or with a second argument a multiple of that. |

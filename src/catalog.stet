@@ -64,7 +64,7 @@ fn Catalog.add_header(edit self, name: Str, take columns: List<Text>) {
   @tables.push(Header { name, columns })
 
   // After a dot, a word has to be a table's name or a label, and not both.
-  clash = @tables.first_where(table => @tables.any(other => other.columns.has(table.name)))
+  clash = @tables.first_where(table => @has_column(table.name))
   if clash is some(table) {
     fail Mistake { message: "`{table.name}` names both a table and a column" }
   }
@@ -104,6 +104,23 @@ fn required_cell(row: [Text], columns: [Text], name: Str) -> Text {
   cell = unicode.trim(row[columns.find(name) else panic("the header was checked")])
   if cell.is_empty() { fail Mistake { message: "this row's `{name}` is blank" } }
   cell
+}
+
+// Refuses a name that no record could have a value for, as it's most likely misspelled.
+pub fn Catalog.check_label(self, label: Str) {
+  if label is "from" | "to" {
+    fail Mistake {
+      message: "`{label}` isn't a label: use `start(…)` or `end(…)` for a stretch's ends",
+    }
+  }
+
+  if @has_column(label) { return }
+  hint = if @has_column(to_name(label)) { ". Write it as `{to_name(label)}`" } else { "" }
+  fail Mistake { message: "no table has a label named `{label}`{hint}" }
+}
+
+fn Catalog.has_column(self, name: Str) -> Bool {
+  not name.is_empty() and @tables.any(table => table.columns.has(name))
 }
 
 // What a record's row says in the column with this name.

@@ -71,6 +71,7 @@ fn Picker.pick(edit self, take item: Stretch, verdict: Value) -> Stretch {
 
 // Returns each different value that the records behind the stretches have for a label.
 pub fn values(stretches: Stretches, label: Str, catalog: Catalog) -> Value {
+  catalog.check_label(label)
   var holders = Map<Scalar, List<RecordId>>()
   for id in stretches.records().ids {
     if catalog.cell(id, label) is some(scalar) { holders.get_or_insert(scalar, []).push(id) }

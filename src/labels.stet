@@ -10,16 +10,11 @@ import ./value { Value }
 pub fn select(catalog: Catalog, value: Value, name: Str) -> Value {
   :stretches(stretches, reasons) = value
     else fail Mistake { message: "`.{name}` needs stretches, but found {value.described()}" }
-  if name is "from" | "to" {
-    fail Mistake {
-      message: "`{name}` isn't a label: use `start(…)` or `end(…)` for a stretch's ends",
-    }
-  }
-
   if catalog.narrow(stretches.items, name) is some(narrowed) {
     return Value.of_stretches(narrowed).because_of(reasons)
   }
 
+  catalog.check_label(name)
   holders = stretches.records().ids.filter(id => catalog.cell(id, name) is not none)
   :simple(
     catalog.label(stretches.items, name),
@@ -39,6 +34,7 @@ pub fn apply_matching(
 
   subjects = left.as_stretches()
   cover = right.as_stretches()
+  catalog.check_label(label)
   parts = if operator == :overlay {
     matching.overlay(catalog, label, subjects, cover)
   } else {
