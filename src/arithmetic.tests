@@ -22,3 +22,18 @@ test "kinds don't mix" {
   expect outcome("print if 1 then 2 else 3")
     == "s:1: expected true or false, but found the number 1"
 }
+
+test "numbers in a table's cells aren't ordered or added as if they were words" {
+  easements = """
+    line 0+00 to 1+00
+    table easements
+      | id  | from | to   | width | workspace
+      | E-1 | 0+00 | 1+00 | 50    | 25
+      | E-2 | 0+00 | 1+00 | 100   | 25
+    """
+  advice = "are texts: to calculate with them, use `number(…)`"
+  expect outcome("{easements}\nprint max(values(easements, \"width\"))")
+    == "s:6: \"100\" and \"50\" {advice}"
+  expect outcome("{easements}\nprint easements.map(e => number(e.width + e.workspace))")
+    == "s:6: \"50\" and \"25\" {advice}"
+}
