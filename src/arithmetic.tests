@@ -37,3 +37,20 @@ test "numbers in a table's cells aren't ordered or added as if they were words" 
   expect outcome("{easements}\nprint easements.map(e => number(e.width + e.workspace))")
     == "s:6: \"50\" and \"25\" {advice}"
 }
+
+test "texts that hold numbers give the numbers' answer, or are refused" (a: i16, b: i16) {
+  comparisons = ["X < Y", "X <= Y", "X > Y", "X >= Y"]
+  figures = ["number(X + Y)", "number(min(X, Y))", "number(max([X, Y]))"]
+  for (x, y) in [("{a}", "{b}"), ("{a}.5", "{b}"), ("{a}", "{a}.0")] {
+    for form in comparisons[..] + figures {
+      answer = outcome("print " + form.replace("X", "\"{x}\"").replace("Y", "\"{y}\""))
+      expect answer == outcome("print " + form.replace("X", x).replace("Y", y))
+        or answer.ends_with("use `number(…)`")
+    }
+  }
+}
+
+test "other texts are ordered and joined as they're spelled" {
+  expect outcome(`print "P-10" < "P-9", "20261231" < "20270101", "007" == "7", "007" + "-" + "12"`)
+    == "true true false 007-12"
+}
