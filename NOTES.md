@@ -27,6 +27,7 @@ SPEC.md is a short brief. These are the choices made where it's silent that the 
 - Where two legs meet, a stretch prints the station on its own side. A station by itself prints as the one ahead.
 - A station in a function or a branch is looked up when that's evaluated. Those in tables are all looked up at once.
 - A number in a script has no commas, and `1,250` is refused. In a cell, commas may set off thousands.
+- Texts are ordered by their spelling, and `+` joins them. If both hold numbers, joining them is refused, and so is ordering them where the numbers would go another way.
 - A plain 0 also counts as money, since that's what a sum of no payments gives.
 - `round` takes halves away from zero. `round_up` goes to the greater value and `round_down` to the lesser, even below zero.
 - Two quotes in a row stand for one inside a text.

@@ -4,7 +4,7 @@ import ./pipeline { Pipeline }
 import ./problem { Mistake }
 import ./ratio { Ratio, added, exact, inverse, multiplied, opposite, sum_of, sums_agree }
 import ./route { Place }
-import ./scalar { Scalar, has_size, quantity, size_of }
+import ./scalar { Scalar, has_size, quantity, read_number, size_of }
 import ./syntax { Operator }
 
 pub fn calculate(operator: Operator, left: Scalar, right: Scalar, pipeline: Pipeline) -> Scalar {
@@ -16,6 +16,12 @@ pub fn calculate(operator: Operator, left: Scalar, right: Scalar, pipeline: Pipe
       :times => has_size(result, multiplied(exact(a), exact(b)))
       :divided_by => has_size(result, multiplied(exact(a), inverse(exact(b))))
       else => true
+    }
+  }
+
+  if (left, right) is (:text(a), :text(b)) and is_misleading(operator, a, b) {
+    fail Mistake {
+      message: "\"{a}\" and \"{b}\" are texts: to calculate with them, use `number(…)`",
     }
   }
 
@@ -36,6 +42,15 @@ pub fn calculate(operator: Operator, left: Scalar, right: Scalar, pipeline: Pipe
   }
 
   answer else fail mismatch(operator, left.described(), right.described())
+}
+
+// A plain number in a cell is text. As texts, 100 would be less than 50, and 50 + 25 would be 5025.
+fn is_misleading(operator: Operator, left: Str, right: Str) -> Bool {
+  if operator is not :plus | :less | :at_most | :greater | :at_least { return false }
+
+  a = read_number(left) else return false
+  b = read_number(right) else return false
+  operator == :plus or a.compare(b) != order_of(left, right)
 }
 
 pub fn sum(terms: [Scalar], pipeline: Pipeline) -> Scalar {
