@@ -24,3 +24,7 @@ test "a mistake is reported on its line" {
     ..,
   }
 }
+
+test "a comment doesn't hide the row after a lone carriage return" {
+  expect described("# signed in May\r| A-2 | 1+00 | 2+00\n") == "row: A-2 | 1+00 | 2+00 end:"
+}
