@@ -28,3 +28,19 @@ test "a mistake is reported on its line" {
 test "a comment doesn't hide the row after a lone carriage return" {
   expect described("# signed in May\r| A-2 | 1+00 | 2+00\n") == "row: A-2 | 1+00 | 2+00 end:"
 }
+
+type LineEnd = lf | crlf | cr
+
+test "a script has the same tokens on the same lines, however they end" (
+  lines: List<(u8, LineEnd)>,
+) {
+  samples = ["# note", "| a | 1+00", `print "a" # note`, "let x = 1", " "]
+  var plain = "", mixed = ""
+  for (choice, ending) in lines {
+    line = samples[Int(choice) % samples.size]
+    plain.add("{line}\n")
+    mixed.add(line + ["\n", "\r\n", "\r"][Int(ending)])
+  }
+
+  expect read(mixed, 0) == read(plain, 0)
+}
