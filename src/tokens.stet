@@ -22,8 +22,10 @@ const symbols = `=> == != <= >= < > = + - * / & ( ) [ ] { } , .`
 
 // The last token is always an `end`, on the line of the one before it.
 pub fn read(script: Str, file: Size) -> List<Token> {
+  // Editors show a lone CR as a line break, so a comment mustn't run on past one.
+  plain = script.replace("\r\n", "\n").replace("\r", "\n")
   var found = List<Token>()
-  for index, line in script.lines() {
+  for index, line in plain.lines() {
     at = SourceLine { file, number: index + 1 }
     var input = scan.new(line, scan.Comments { line: "#" })
     while input.skip_to_token() is some(first) {
