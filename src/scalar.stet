@@ -101,3 +101,8 @@ test "a cell is money or a percentage only if it's plainly one" {
   text = each("007", "12.5", "$12,50", "$5 at closing", "slope 5%", "$", "%", "--5%")
   expect Scalar.of_cell(text) == :text(text)
 }
+
+test "a decimal comma isn't taken for one that sets off thousands" {
+  text = each("$0,125", "0,500%")
+  expect Scalar.of_cell(text) == :text(text)
+}
