@@ -106,3 +106,14 @@ test "a decimal comma isn't taken for one that sets off thousands" {
   text = each("$0,125", "0,500%")
   expect Scalar.of_cell(text) == :text(text)
 }
+
+test "a number with commas is read just when that's how it's written" (first: u8, rest: u16) {
+  for lead in ["{first}", "0{first}", "0"] {
+    for group in ["{rest}", (rest % 1000).zero_pad(3)] {
+      text = "{lead},{group}"
+      whole = (lead + group).to_int() else panic("they're digits")
+      expect read_number(text)
+        == if whole.with_commas() == text { Ratio.whole(whole) } else { none }
+    }
+  }
+}
