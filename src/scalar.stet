@@ -85,11 +85,11 @@ pub fn read_money(text: Str) -> Ratio? {
   read_grouped(try text.strip_prefix("$"))
 }
 
-// Commas have to set off thousands. Otherwise $12,50 would be read as $1,250.
+// Commas have to set off thousands. Otherwise $12,50 would be read as $1,250, and $0,125 as $125.
 fn read_grouped(text: Str) -> Ratio? {
   plain = text.replace(",", "")
   number = try Ratio.read(plain)
-  if plain != text and plain.with_commas() != text { return none }
+  if plain != text and (text.starts_with("0") or plain.with_commas() != text) { return none }
   number
 }
 
