@@ -1,4 +1,5 @@
 // A figure names the records behind it, however many steps lie between them.
+import tasks
 import ./scripts { outcome }
 
 // Each form makes the whole line out of `E`, which is the expression so far, and `T`, which is a
@@ -80,4 +81,25 @@ test "a figure keeps its records through any two forms" {
 
 test "a figure keeps its records through a longer chain" (choices: List<u16>) {
   check_chain(choices.first_items(8).map(choice => forms[Int(choice) % forms.size]))
+}
+
+const crowd = 2000
+
+// Each table has that many records, one for each station.
+fn crowded(name: Str) -> Text {
+  var text = "table {name}\n| id | from | to | rate\n"
+  for n in 0..crowd { text.add("| {n} | {n}+00 | {n + 1}+00 | $2\n") }
+  text
+}
+
+// The tables take a few megabytes. A copy of one table's ids for each record of another takes 32.
+fn in_little_memory(script: Str) -> Text {
+  job = "line 0+00 to {crowd}+00\n{crowded("parcels")}{crowded("agreements")}{script}"
+  tasks.isolated(limits: tasks.Limits { memory: 16 << 20 }, () => outcome(job))
+}
+
+test "the terms of a sum share the records behind one rate" {
+  average = "let average = price(agreements, a => a.rate) / length(agreements)"
+  expect in_little_memory("{average} print length(parcels) * average") == "$400,000.00"
+  expect in_little_memory("{average} print sum(parcels, p => length(p) * average)") == "$400,000.00"
 }
