@@ -103,3 +103,44 @@ test "the terms of a sum share the records behind one rate" {
   expect in_little_memory("{average} print length(parcels) * average") == "$400,000.00"
   expect in_little_memory("{average} print sum(parcels, p => length(p) * average)") == "$400,000.00"
 }
+
+// Each is about one parcel, `p`, and has all the agreements behind it.
+const figures_with_a_table: List<Text> = [
+  "length(p) * one",
+  "length(p) * one * other_one",
+  "max(length(p), one)",
+  "if one > 0 then length(p) else 0",
+  "price(p, s => $1 * one) / $1",
+  "length(p & corridor)",
+  "length(p & picked)",
+  "length(widen(p, one - 1))",
+  "length(p) * min(count(agreements), 1)",
+]
+
+// Each works out `F` for every parcel, and comes to 100 for each.
+const ways_through_parcels: List<Text> = [
+  "sum(parcels, p => F)",
+  "sum(parcels.map(p => [F]), sum)",
+  "price(parcels, p => $0.01 * (F)) / $1",
+  "length(parcels.where(p => (F) > 0))",
+  "sum(parcels.group(p => F), length)",
+]
+
+test "no figure needs a copy of a table for each record of another" {
+  set_time_limit(120s)
+  shared = """
+    let one = count(agreements) / {crowd}
+    let other_one = count(parcels) / {crowd}
+    let corridor = start(agreements) to end(agreements)
+    let picked = agreements.where(a => one > 0)
+    """
+  total = each(ways_through_parcels).replace("F", each(figures_with_a_table))
+  expect in_little_memory("{shared}\nprint {total}") == "200,000"
+}
+
+test "the records behind a test don't pile up as stretches are used again" {
+  step = each("flatten(x + x)", "line & (x + x)", "x.where(s => length(x) > 0)")
+  again = "fn again(n, x) = if n == 0 then x else again(n - 1, {step})"
+  first = "(parcels & 0+00 to 1+00).where(p => p.rate > $0)"
+  expect in_little_memory("{again} print length(again(20, {first}))") == "100"
+}
