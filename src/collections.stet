@@ -4,7 +4,8 @@ import ./catalog { Catalog }
 import ./interpreter { Interpreter }
 import ./pipeline { Pipeline }
 import ./problem { Mistake }
-import ./record_set { RecordId, RecordSet, union_of }
+import ./reasons { Reasons }
+import ./record_set { RecordId, RecordSet }
 import ./scalar { Scalar }
 import ./stretches { Stretch, Stretches }
 import ./syntax { Operator }
@@ -19,71 +20,61 @@ pub fn items_of(collection: Value) -> List<Value> {
 }
 
 pub fn map(collection: Value, function: Value, interpreter: Interpreter) -> List<Value> {
-  items_of(collection).map(item => interpreter.call(function, [item]).because_of(item.records()))
+  items = items_of(collection)
+  var answers = List<Value>()
+  for at, answer in interpreter.call_each(function, items) {
+    answers.push(answer.because_of(items[at].records()))
+  }
+
+  answers
 }
 
 pub fn filter(collection: Value, function: Value, interpreter: Interpreter) -> Value {
-  if collection is :stretches(stretches, _) {
-    var picker = Picker {}
-    kept = stretches.items.filter_map(item => {
-      verdict = interpreter.call(function, [Value.of_stretch(item)])
-      if verdict.as_truth() { picker.pick(item, verdict) } else { none }
-    })
-
-    return Value.of_stretches(Stretches.of(kept))
+  items = items_of(collection)
+  verdicts = interpreter.call_each(function, items)
+  var kept = List<Size>()
+  for at, verdict in verdicts {
+    if verdict.as_truth() { kept.push(at) }
   }
 
-  Value.of_list(items_of(collection).filter_map(item => {
-    verdict = interpreter.call(function, [item])
-    if verdict.as_truth() { item.citing(verdict) } else { none }
-  }))
+  if collection is :stretches(stretches, _) {
+    Value.of_stretches(Stretches.of(kept.map(at => picked(stretches.items[at], verdicts[at]))))
+  } else {
+    Value.of_list(kept.map(at => items[at].citing(verdicts[at])))
+  }
 }
 
 pub fn group(stretches: Stretches, function: Value, interpreter: Interpreter) -> Value {
-  var groups = Map<Scalar, List<Stretch>>(), picker = Picker {}
-  for item in stretches.items {
-    key = interpreter.call(function, [Value.of_stretch(item)])
-    groups.get_or_insert(key.as_scalar(), []).push(picker.pick(item, key))
+  keys = interpreter.call_each(function, stretches.items.map(item => Value.of_stretch(item)))
+  var groups = Map<Scalar, List<Stretch>>()
+  for at, key in keys {
+    groups.get_or_insert(key.as_scalar(), []).push(picked(stretches.items[at], key))
   }
 
   Value.of_list(groups.map((_, members) => Value.of_stretches(Stretches.of(members))))
 }
 
-// Gives each stretch the records behind its own test, so that one owner's row doesn't name
-// another's wetlands. Every test may use one figure with thousands of records behind it, such as an
-// average, so the stretches share that set: it's all of the last test's, or all but the stretch's
-// own.
-type Picker { tested: RecordSet = RecordSet(), others: RecordSet = RecordSet() }
-
-fn Picker.pick(edit self, take item: Stretch, verdict: Value) -> Stretch {
-  tested = verdict.records()
-  if tested.ids == @tested.ids {
-    item.reasons.push(@tested)
-    return item
-  }
-
-  others = tested.filter(id => not item.records.has(id))
-  if others.ids != @others.ids { @others = others }
-  item.reasons.extend([@others, item.records.filter(id => tested.has(id))])
-  @tested = tested
-  item
+// Gives a stretch the records behind its own test, so that one owner's row doesn't name another's
+// wetlands.
+fn picked(item: Stretch, verdict: Value) -> Stretch {
+  Stretch { ..item, reasons: item.reasons.union(verdict.records()) }
 }
 
 // Returns each different value that the records behind the stretches have for a label.
 pub fn values(stretches: Stretches, label: Str, catalog: Catalog) -> Value {
   catalog.check_label(label)
   var holders = Map<Scalar, List<RecordId>>()
-  for id in stretches.records().ids {
+  for id in stretches.records.ids {
     if catalog.cell(id, label) is some(scalar) { holders.get_or_insert(scalar, []).push(id) }
   }
 
-  found = holders.map((scalar, ids) => Value.simple(scalar, RecordSet.of(ids)))
+  found = holders.map((scalar, ids) => Value.simple(scalar, Reasons.of(RecordSet.of(ids))))
   Value.of_list(found).because_of(stretches.reasons())
 }
 
 pub fn sum(figures: [Value], pipeline: Pipeline) -> Value {
   total = arithmetic.sum(figures.map(figure => figure.as_scalar()), pipeline)
-  :simple(total, union_of(figures.map(figure => figure.records())))
+  :simple(total, Reasons.of_all(figures.map(figure => figure.records())))
 }
 
 // Returns the least of the values if `beats` is `<`, and the greatest if it's `>`.

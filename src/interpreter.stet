@@ -5,7 +5,7 @@ import ./labels
 import ./operators
 import ./pipeline { Pipeline }
 import ./problem { Mistake, Problem }
-import ./record_set { RecordSet }
+import ./reasons { Reasons }
 import ./report { render }
 import ./syntax { Action, Binding, Expression, Form, Leg, Operator, Statement }
 import ./value { Scope, Value }
@@ -93,7 +93,7 @@ fn Interpreter.evaluate_form(self, form: Form, scope: Scope) -> Value {
     :selection(inner, name) => labels.select(@catalog, @evaluate(inner, scope), name)
     :list(items) => Value.of_list(@evaluate_all(items, scope))
     :block(bindings, answer) => @evaluate(answer, @bind_all(bindings, scope))
-    :function(function) => :function(function, scope, RecordSet())
+    :function(function) => :function(function, scope, Reasons())
     :call(callee, arguments) => @call(@evaluate(callee, scope), @evaluate_all(arguments, scope))
   }
 }
@@ -103,7 +103,7 @@ fn Interpreter.evaluate_all(self, expressions: [Expression], scope: Scope) -> Li
 }
 
 fn Interpreter.global(self, name: Str) -> Value {
-  if Builtin.from_name(name) is some(builtin) { return :builtin(builtin, RecordSet()) }
+  if Builtin.from_name(name) is some(builtin) { return :builtin(builtin, Reasons()) }
   @globals.get(name) else fail Mistake { message: "`{name}` isn't defined" }
 }
 
@@ -155,4 +155,17 @@ pub fn Interpreter.call(self, callee: Value, arguments: [Value]) -> Value {
   var scope = copy outer
   for at, name in function.parameters { scope = scope.binding(name, arguments[at]) }
   @evaluate(function.body, scope).citing(callee)
+}
+
+// Calls a function on each item. If every call works out the same figure from a whole table, the
+// answers keep one list of that table's records between them.
+pub fn Interpreter.call_each(self, callee: Value, items: [Value]) -> List<Value> {
+  var answers = List<Value>()
+  for item in items {
+    var answer = @call(callee, [item])
+    if answers.last() is some(last) { answer = answer.shared_with(last) }
+    answers.push(answer)
+  }
+
+  answers
 }

@@ -2,7 +2,7 @@
 import ./catalog { Catalog }
 import ./matching
 import ./problem { Mistake }
-import ./record_set { RecordSet }
+import ./reasons { Reasons }
 import ./syntax { Operator }
 import ./value { Value }
 
@@ -15,10 +15,10 @@ pub fn select(catalog: Catalog, value: Value, name: Str) -> Value {
   }
 
   catalog.check_label(name)
-  holders = stretches.records().ids.filter(id => catalog.cell(id, name) is not none)
+  holders = stretches.records.filter(id => catalog.cell(id, name) is not none)
   :simple(
     catalog.label(stretches.items, name),
-    RecordSet.of(holders).union(stretches.reasons()).union(reasons),
+    Reasons.of(holders).union(stretches.reasons()).union(reasons),
   )
 }
 

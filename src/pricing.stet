@@ -3,12 +3,12 @@ import ./interpreter { Interpreter }
 import ./ratio {
   Fraction, Ratio, added, exact, integer, is_exactly, multiplied, sum_of, sums_agree,
 }
-import ./record_set { RecordSet, union_of }
+import ./reasons { Reasons }
 import ./stretches { Stretch, Stretches, units_under }
 import ./value { Value }
 
 // A part of the ground, with the amount for each unit of it and the records behind that.
-data Charge { part: Stretch, rate: Ratio, behind_rate: RecordSet }
+data Charge { part: Stretch, rate: Ratio, behind_rate: Reasons }
 
 spec fn cost(charge: Charge) -> Fraction {
   multiplied(exact(charge.rate), integer(charge.part.span.to - charge.part.span.from))
@@ -28,7 +28,7 @@ pub fn price(stretches: Stretches, rate: Value, interpreter: Interpreter) -> Val
 
   charges = charges_for(stretches, rate, interpreter)
   due = add_up(charges)
-  :simple(:money(due), union_of(charges.map(charge => charge.behind_rate)))
+  :simple(:money(due), Reasons.of_all(charges.map(charge => charge.behind_rate)))
 }
 
 // At any rates, the price is the exact sum of the charges, which are for the flattened ground.
@@ -55,17 +55,17 @@ fn charges_for(stretches: Stretches, rate: Value, interpreter: Interpreter) -> L
 
   var charges = List<Charge>()
   parts = stretches.flatten()
+  rates = if rate is :simple(_, _) {
+    parts.map(_ => copy rate)
+  } else {
+    interpreter.call_each(rate, parts.map(part => Value.of_stretch(part)))
+  }
+
   for at, part in parts {
     invariant charges.map(charge => charge.part) == parts[..at]
     invariant length_of(charges) == parts[..at].sum(done => done.span.to - done.span.from)
 
-    own_rate = if rate is :simple(_, _) {
-      rate
-    } else {
-      interpreter.call(rate, [Value.of_stretch(part)])
-    }
-
-    charges.push(Charge { part, rate: own_rate.as_money(), behind_rate: own_rate.records() })
+    charges.push(Charge { part, rate: rates[at].as_money(), behind_rate: rates[at].records() })
   }
 
   charges

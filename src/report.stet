@@ -6,7 +6,6 @@ import ./interpreter { Interpreter }
 import ./pipeline { Pipeline }
 import ./problem { Mistake, Problem }
 import ./ratio { Ratio, exact, integer, sum_of }
-import ./record_set { union_of }
 import ./scalar { Scalar, has_size, size_of }
 import ./stretches { units_under }
 import ./syntax { Column, Report }
@@ -143,12 +142,12 @@ fn details(rows: [Row], interpreter: Interpreter) -> Text {
 // Each line has a title, stations, a figure and records.
 fn detail_lines(cell: Cell, interpreter: Interpreter) -> List<List<Text>> {
   :stretches(stretches, reasons) = cell.value else {
-    records = interpreter.catalog.cite(cell.value.records())
+    records = interpreter.catalog.cite(cell.value.records().joined())
     return [[cell.title, "", cell.figure.written(interpreter.pipeline), records]]
   }
 
   if stretches.items.is_empty() {
-    return [[cell.title, "none", "0", interpreter.catalog.cite(reasons)]]
+    return [[cell.title, "none", "0", interpreter.catalog.cite(reasons.joined())]]
   }
 
   // With overlaps flattened, the lengths here add up to the one in the summary.
@@ -158,7 +157,7 @@ fn detail_lines(cell: Cell, interpreter: Interpreter) -> List<List<Text>> {
       if at == 0 { cell.title } else { "" },
       interpreter.pipeline.written(part.span),
       part.span.length().with_commas(),
-      interpreter.catalog.cite(union_of([part.records, reasons] + part.reasons)),
+      interpreter.catalog.cite(part.records.union(part.reasons.union(reasons).joined())),
     ])
   }
 

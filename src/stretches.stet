@@ -1,18 +1,20 @@
 // The language's main value: stretches of the line, each with the records behind it. Stretches may
 // overlap, as two agreements for the same ground do, but no unit is ever measured twice.
 import ./ground { Ground, Span, covers, far_end, holds, is_within, units_before }
-import ./record_set { RecordId, RecordSet, names, union_of }
+import ./reasons { Reasons }
+import ./record_set { RecordId, RecordSet, names }
 import ./route { Place }
 
 // `records` lie on the stretch, and give it its labels. `reasons` are behind the tests that picked
-// it out from others, and are only named. They aren't joined until then, since many stretches may
-// share a large set.
-pub data Stretch { span: Span, records: RecordSet, reasons: List<RecordSet> = [] }
+// it out from others, and are only named.
+pub data Stretch { span: Span, records: RecordSet, reasons: Reasons = Reasons() }
 
 pub type Stretches {
   pub readonly items: List<Stretch>,
   // How far the items up to each index reach, so that a search can skip those that end too early.
   reach: List<Place>,
+  // Those of all the items. They're listed once, for every figure that uses them to share.
+  pub readonly records: RecordSet,
 }
   claim every i in 0..@items.size {
     every j in i..@items.size { @items[i].span.from <= @items[j].span.from }
@@ -68,7 +70,8 @@ pub fn Stretches.of(take items: List<Stretch>) -> Stretches {
     reach.push(furthest)
   }
 
-  Stretches { items, reach }
+  records = records_of(items)
+  Stretches { items, reach, records }
 }
 
 pub fn Stretches.ground(self) -> Ground {
@@ -96,15 +99,12 @@ pub fn Stretches.extent(self) -> Span? {
   Span { from: (try @items.first()).span.from, to: try @items.map(item => item.span.to).max() }
 }
 
-pub fn Stretches.records(self) -> RecordSet {
-  if @items is [only] { return only.records }
-  RecordSet.of(@items.flat_map(item => copy item.records.ids.value))
+fn records_of(items: [Stretch]) -> RecordSet {
+  if items is [only] { return only.records }
+  RecordSet.of(items.flat_map(item => copy item.records.ids.value))
 }
 
-pub fn Stretches.reasons(self) -> RecordSet {
-  // Sorting puts the uses of a shared set side by side, where they cost nothing to join.
-  union_of(@items.flat_map(item => copy item.reasons).sorted_by(set => set.ids.size))
-}
+pub fn Stretches.reasons(self) -> Reasons { Reasons.of_all(@items.map(item => item.reasons)) }
 
 // Returns the stretches that share any ground with `others`. A report works on one owner at a time,
 // and this keeps it from going through every agreement for each of them.
@@ -367,7 +367,7 @@ pub spec fn has_records_of(part: Stretch, items: [Stretch]) -> Bool {
 
 // Stretches pressed flat: for each span of the ground, the records and reasons of all that lie on
 // it.
-type Layer { ground: Ground, records: List<RecordSet>, reasons: List<List<RecordSet>> }
+type Layer { ground: Ground, records: List<RecordSet>, reasons: List<Reasons> }
   claim @records.size == @ground.spans.size
 
 fn Layer.of(stretches: Stretches) -> Layer {
@@ -388,7 +388,7 @@ fn Layer.of(stretches: Stretches) -> Layer {
   ends = stretches.items.map(item => item.span.from) + stretches.items.map(item => item.span.to)
   broken = stretches.ground().broken_at(ends)
   var ids = List.filled(broken.spans.size, List<RecordId>())
-  var reasons = List.filled(broken.spans.size, List<RecordSet>())
+  var reasons = List.filled(broken.spans.size, List<Reasons>())
   prove every item in stretches.items {
     every span in broken.spans { is_within(span, item.span) or is_apart(span, item.span) }
   }
@@ -410,11 +410,15 @@ fn Layer.of(stretches: Stretches) -> Layer {
       }
 
       ids[at].extend(item.records.ids.value)
-      reasons[at].extend(item.reasons)
+      if not item.reasons.is_empty() { reasons[at].push(item.reasons) }
     }
   }
 
-  Layer { ground: broken, records: ids.map(list => RecordSet.of(list)), reasons }
+  Layer {
+    ground: broken,
+    records: ids.map(list => RecordSet.of(list)),
+    reasons: reasons.map(list => Reasons.of_all(list)),
+  }
 }
 
 // Whether all along `span`, the layer has just the ground and the records of `cover`.
@@ -455,7 +459,7 @@ fn Layer.over(self, item: Stretch, cover: ProofOnly<List<Stretch>>) -> List<Stre
     Stretch {
       span,
       records: item.records.union(over.records),
-      reasons: item.reasons + over.reasons.filter(set => not item.reasons.has(set)),
+      reasons: item.reasons.union(over.reasons),
     }
   })
 

@@ -5,7 +5,8 @@ import ./ground { Span }
 import ./pipeline { Pipeline }
 import ./problem { Mistake }
 import ./ratio { Ratio }
-import ./record_set { RecordId, RecordSet, names, union_of }
+import ./reasons { Reasons, includes }
+import ./record_set { RecordId, RecordSet }
 import ./scalar { Scalar }
 import ./stretches { Stretch, Stretches }
 import ./syntax { Function }
@@ -14,11 +15,11 @@ import ./syntax { Function }
 // condition that chose it. A report names them, but no label is read from them, since they needn't
 // lie on its ground.
 pub type Value =
-  | simple(Scalar, reasons: RecordSet)
-  | stretches(Frozen<Stretches>, reasons: RecordSet)
-  | list(Frozen<List<Value>>, reasons: RecordSet)
-  | function(Frozen<Function>, Scope, reasons: RecordSet)
-  | builtin(Builtin, reasons: RecordSet)
+  | simple(Scalar, reasons: Reasons)
+  | stretches(Frozen<Stretches>, reasons: Reasons)
+  | list(Frozen<List<Value>>, reasons: Reasons)
+  | function(Frozen<Function>, Scope, reasons: Reasons)
+  | builtin(Builtin, reasons: Reasons)
 
 // The local names that an expression can see, innermost first.
 pub type Scope = empty | nested(Frozen<Local>)
@@ -34,12 +35,12 @@ pub fn Scope.find(self, name: Str) -> Value? {
   if local.name == name { local.meaning } else { local.outer.find(name) }
 }
 
-pub fn Value.of(take scalar: Scalar) -> Value { :simple(scalar, RecordSet()) }
+pub fn Value.of(take scalar: Scalar) -> Value { :simple(scalar, Reasons()) }
 
-pub fn Value.of_list(take items: List<Value>) -> Value { :list(Frozen.of(items), RecordSet()) }
+pub fn Value.of_list(take items: List<Value>) -> Value { :list(Frozen.of(items), Reasons()) }
 
 pub fn Value.of_stretches(take stretches: Stretches) -> Value {
-  :stretches(Frozen.of(stretches), RecordSet())
+  :stretches(Frozen.of(stretches), Reasons())
 }
 
 pub fn Value.of_stretch(take stretch: Stretch) -> Value {
@@ -51,7 +52,7 @@ pub fn Value.of_span(span: Span) -> Value {
   Value.of_stretch(Stretch { span, records: RecordSet() })
 }
 
-pub fn Value.reasons(self) -> RecordSet {
+pub fn Value.reasons(self) -> Reasons {
   match self {
     :simple(_, reasons) | :stretches(_, reasons) | :list(_, reasons) => reasons
     :function(_, _, reasons) | :builtin(_, reasons) => reasons
@@ -59,29 +60,38 @@ pub fn Value.reasons(self) -> RecordSet {
 }
 
 // All the records behind this value: its reasons, and those of whatever is in it.
-pub fn Value.records(self) -> RecordSet {
+pub fn Value.records(self) -> Reasons {
   max_depth 200  // This keeps the recursion on the stack.
 
   match self {
-    :stretches(stretches, reasons) => stretches.records().union(stretches.reasons()).union(reasons)
-    :list(items, reasons) => union_of(items.map(item => item.records())).union(reasons)
+    :stretches(stretches, reasons) =>
+      Reasons.of(stretches.records).union(stretches.reasons()).union(reasons)
+    :list(items, reasons) => Reasons.of_all(items.map(item => item.records())).union(reasons)
     :simple(_, _) | :function(_, _, _) | :builtin(_, _) => @reasons()
   }
 }
 
-pub fn Value.because_of(take self, more: RecordSet) -> Value {
+pub fn Value.because_of(take self, more: Reasons) -> Value {
   claim every id: RecordId {
-    names(result.reasons(), id) == (names((old self).reasons(), id) or names(more, id))
+    includes(result.reasons(), id) == (includes((old self).reasons(), id) or includes(more, id))
   }
 
-  if more.ids.is_empty() { return self }
+  reasons = @reasons().union(more)
+  @with_reasons(reasons)
+}
 
+pub fn Value.shared_with(take self, other: Value) -> Value {
+  reasons = @reasons().shared_with(other.reasons())
+  @with_reasons(reasons)
+}
+
+fn Value.with_reasons(take self, take reasons: Reasons) -> Value {
   match take self {
-    :simple(scalar, reasons) => :simple(scalar, reasons.union(more))
-    :stretches(stretches, reasons) => :stretches(stretches, reasons.union(more))
-    :list(items, reasons) => :list(items, reasons.union(more))
-    :function(function, scope, reasons) => :function(function, scope, reasons.union(more))
-    :builtin(builtin, reasons) => :builtin(builtin, reasons.union(more))
+    :simple(scalar, _) => :simple(scalar, reasons)
+    :stretches(stretches, _) => :stretches(stretches, reasons)
+    :list(items, _) => :list(items, reasons)
+    :function(function, scope, _) => :function(function, scope, reasons)
+    :builtin(builtin, _) => :builtin(builtin, reasons)
   }
 }
 

@@ -144,3 +144,7 @@ test "the records behind a test don't pile up as stretches are used again" {
   first = "(parcels & 0+00 to 1+00).where(p => p.rate > $0)"
   expect in_little_memory("{again} print length(again(20, {first}))") == "100"
 }
+
+test "calls that each read a whole table's label keep one list of its records" {
+  expect in_little_memory("print count(parcels.where(p => p.rate == agreements.rate))") == "2,000"
+}
