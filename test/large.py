@@ -59,6 +59,16 @@ result = run(
 )
 assert result.stdout == "100,000\n", result.stderr
 
+# A row's work mustn't grow with the whole table when that's on the left of `&`.
+result = run(
+    f"""line {legs}
+    report "Owners" for land in parcels by owner {{
+      total "Signed" = agreements & land matching owner
+    }}""",
+    "parcels.csv", "agreements.csv",
+)
+assert result.stdout.splitlines()[3 + OWNERS].split() == ["Total", "80,000,000"], result.stderr
+
 for script in [
     "print " + "(" * 100_000,
     "print " + "-" * 100_000 + "1",
