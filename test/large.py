@@ -24,11 +24,11 @@ def write_table(name, start, end):
             file.write(f"{n},{stations},Owner {n % OWNERS},$2.50\n")
 
 
-def run(script, *tables):
+def run(script, *tables, seconds=120):
     with open("job", "w") as file:
         file.write(script)
     command = [os.environ["PROGRAM"], "job", *tables]
-    return subprocess.run(command, capture_output=True, text=True, timeout=120)
+    return subprocess.run(command, capture_output=True, text=True, timeout=seconds)
 
 
 write_table("parcels", 0, 1000)
@@ -68,6 +68,17 @@ result = run(
     "parcels.csv", "agreements.csv",
 )
 assert result.stdout.splitlines()[3 + OWNERS].split() == ["Total", "80,000,000"], result.stderr
+
+# The same goes for any way of setting one parcel against a table, with the table on either side.
+for parts, each_length in [
+    ("p & agreements", 800),
+    ("agreements & p", 800),
+    ("p - agreements", 200),
+]:
+    for label in ["", "matching owner"]:
+        script = f"line {legs} print sum(parcels, p => length({parts} {label}))"
+        result = run(script, "parcels.csv", "agreements.csv", seconds=60)
+        assert result.stdout == f"{PARCELS * each_length:,}\n", (parts, label, result.stderr)
 
 for script in [
     "print " + "(" * 100_000,
