@@ -23,6 +23,7 @@ SPEC.md is a short brief. These are the choices made where it's silent that the 
 - An id is used once in its table. A parcel that the line crosses twice needs two ids.
 - Labels match exactly, apart from spaces around them, so "Ames" and "AMES" are different owners.
 - A blank cell is no label. Where another record on the same stretch has that label, its value is read.
+- `matching` needs its label on each stretch that shares ground with the other side, and on all that are on the left of a `-`.
 - A table and a column can't share a name, and a script's top-level names can't replace a built-in function.
 - Where two legs meet, a stretch prints the station on its own side. A station by itself prints as the one ahead.
 - A station in a function or a branch is looked up when that's evaluated. Those in tables are all looked up at once.

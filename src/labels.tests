@@ -57,3 +57,16 @@ test "however a label is read, it's refused by name unless a table has it" (chan
     }
   }
 }
+
+test "`&` needs the label only where the two sides meet, but a gap always does" {
+  unowned = "(parcels + 100+00 to 101+00)"
+  expect surveyed("print length({unowned} & agreements matching owner)") == "3,800"
+
+  refused = each(
+    "{unowned} - agreements",
+    "{unowned} & widen(agreements, 0, 9000)",
+    "widen(agreements, 0, 9000) & {unowned}",
+  )
+  expect surveyed("print {refused} matching owner")
+    == "there's no `owner` in a stretch with no record"
+}

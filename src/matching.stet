@@ -87,14 +87,33 @@ pub fn overlay(catalog: Catalog, label: Str, subjects: Stretches, cover: Stretch
     }
   }
 
-  claim if succeeds { all_are_labeled(catalog, label, subjects.items) }
+  // A stretch with no label is refused wherever its label could matter.
+  claim if succeeds {
+    every item in subjects.items {
+      every unit: Int {
+        if holds(item.span, unit) and lies_on(cover.items, unit) {
+          any value: Scalar { is_labeled(catalog, item, label, value) }
+        }
+      }
+    }
+  }
+
   claim if all_are_labeled(catalog, label, subjects.items)
       and all_are_labeled(catalog, label, cover.items) {
     succeeds
   }
 
   var parts = List<Stretch>()
-  pairs = pair_up(catalog, label, subjects, cover)
+  near = subjects.meeting(cover)
+  pairs = pair_up(catalog, label, near, cover)
+  prove every item in subjects.items {
+    every unit: Int {
+      if holds(item.span, unit) and lies_on(own(catalog, label, item, cover.items), unit) {
+        lies_on(cover.items, unit) and pairs.any(pair => pair.subjects.items.has(item))
+      }
+    }
+  }
+
   for at, pair in pairs {
     invariant every part in parts {
       every unit: Int {

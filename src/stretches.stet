@@ -113,6 +113,10 @@ pub fn Stretches.touching(self, others: Stretches) -> Stretches {
     if lies_on(others.items, unit) { lies_on(result.items, unit) == lies_on(@items, unit) }
   }
 
+  claim every unit: Int {
+    if lies_on(others.items, unit) { depth(result.items, unit) == depth(@items, unit) }
+  }
+
   claim every item in result.items { @items.has(item) }
   claim every item in @items {
     every other in others.items { result.items.has(item) or is_apart(item.span, other.span) }
@@ -128,6 +132,10 @@ pub fn Stretches.touching(self, others: Stretches) -> Stretches {
   var found = List<Stretch>(), next = 0
   for at, span in spans {
     invariant every item in found { @items.has(item) }
+    invariant every unit: Int {
+      if covers(spans, unit) { depth(found, unit) == depth(@items[..next], unit) }
+    }
+
     invariant every i in 0..next {
       found.has(@items[i]) or every any_span in spans { is_apart(@items[i].span, any_span) }
     }
@@ -136,8 +144,19 @@ pub fn Stretches.touching(self, others: Stretches) -> Stretches {
       every done in spans[..at] { done.to <= @items[i].span.from }
     }
 
+    spec skipped_from = next
     next = max(next, @reach.partition_point(end => end <= span.from))
+    prove every unit: Int {
+      if covers(spans, unit) { depth(found, unit) == depth(@items[..next], unit) }
+    } by {
+      misses_add_no_depth(@items, skipped_from, next, unit)
+    }
+
     while next < @items.size and @items[next].span.from < span.to {
+      invariant every unit: Int {
+        if covers(spans, unit) { depth(found, unit) == depth(@items[..next], unit) }
+      }
+
       if @items[next].span.to > span.from { found.push(@items[next]) }
       next += 1
     }
@@ -151,7 +170,37 @@ pub fn Stretches.touching(self, others: Stretches) -> Stretches {
     }
   }
 
+  prove every unit: Int {
+    if covers(spans, unit) { depth(found, unit) == depth(@items, unit) }
+  } by {
+    misses_add_no_depth(@items, next, @items.size, unit)
+  }
+
   Stretches.of(found)
+}
+
+proof fn misses_add_no_depth(items: [Stretch], from: Int, to: Int, unit: Int) {
+  require 0 <= from <= to <= items.size
+  require every i in from..to { not holds(items[i].span, unit) }
+  claim depth(items[..to], unit) == depth(items[..from], unit)
+
+  if from < to { misses_add_no_depth(items, from, to - 1, unit) }
+}
+
+// The same as `touching`, in a time that goes by whichever side has fewer stretches.
+pub fn Stretches.meeting(self, others: Stretches) -> Stretches {
+  claim every unit: Int {
+    if lies_on(others.items, unit) { depth(result.items, unit) == depth(@items, unit) }
+  }
+
+  claim every item in result.items { @items.has(item) }
+  claim every item in @items {
+    every unit: Int {
+      if holds(item.span, unit) and lies_on(others.items, unit) { result.items.has(item) }
+    }
+  }
+
+  if @items.size > others.items.size { @touching(others) } else { @touching(others.touching(self)) }
 }
 
 pub spec fn is_apart(a: Span, b: Span) -> Bool { a.to <= b.from or b.to <= a.from }
@@ -244,30 +293,34 @@ pub fn Stretches.overlay(self, cover: Stretches) -> Stretches {
     depth(result.items, unit) == if lies_on(cover.items, unit) { depth(@items, unit) } else { 0 }
   }
 
-  near = cover.touching(self)
+  subjects = @meeting(cover)
+  near = cover.touching(subjects)
   layer = Layer.of(near)
   prove every unit: Int {
     every id: RecordId {
-      if lies_on(@items, unit) {
+      if lies_on(subjects.items, unit) {
         record_lies_on(near.items, id, unit) == record_lies_on(cover.items, id, unit)
       }
     }
   }
 
-  prove every item in @items { stands_for(layer, cover.items, item.span) }
+  prove every item in subjects.items { stands_for(layer, cover.items, item.span) }
   var parts = List<Stretch>()
-  for at, item in @items {
+  for at, item in subjects.items {
     invariant every unit: Int {
-      lies_on(parts, unit) == (lies_on(@items[..at], unit) and covers(layer.ground.spans, unit))
+      lies_on(parts, unit)
+        == (lies_on(subjects.items[..at], unit) and covers(layer.ground.spans, unit))
     }
 
     invariant every part in parts {
       every unit: Int {
-        if holds(part.span, unit) { @items.any(one => is_overlaid(part, one, cover.items, unit)) }
+        if holds(part.span, unit) {
+          subjects.items.any(one => is_overlaid(part, one, cover.items, unit))
+        }
       }
     }
 
-    invariant every one in @items[..at] {
+    invariant every one in subjects.items[..at] {
       every unit: Int {
         if holds(one.span, unit) and lies_on(cover.items, unit) {
           parts.any(part => is_overlaid(part, one, cover.items, unit))
@@ -276,7 +329,8 @@ pub fn Stretches.overlay(self, cover: Stretches) -> Stretches {
     }
 
     invariant every unit: Int {
-      depth(parts, unit) == if lies_on(cover.items, unit) { depth(@items[..at], unit) } else { 0 }
+      depth(parts, unit)
+        == if lies_on(cover.items, unit) { depth(subjects.items[..at], unit) } else { 0 }
     }
 
     parts.append(layer.over(item, proof_only(cover.items)))
