@@ -2,7 +2,7 @@
 // and a text isn't equal or unequal to one.
 import ./pipeline { Pipeline }
 import ./problem { Mistake }
-import ./ratio { Ratio, added, exact, inverse, multiplied, opposite, sum_of, sums_agree }
+import ./ratio { Ratio, added, exact, integer, inverse, multiplied, opposite, sum_of, sums_agree }
 import ./route { Place }
 import ./scalar { Scalar, has_size, quantity, read_number, size_of }
 import ./syntax { Operator }
@@ -17,6 +17,11 @@ pub fn calculate(operator: Operator, left: Scalar, right: Scalar, pipeline: Pipe
       :divided_by => has_size(result, multiplied(exact(a), inverse(exact(b))))
       else => true
     }
+  }
+
+  // One station minus another is the true distance between them.
+  claim if operator == :minus and (left, right) is (:place(to), :place(from)) {
+    succeeds and result is :number(distance) and exact(distance) == integer(to - from)
   }
 
   if (left, right) is (:text(a), :text(b)) and is_misleading(operator, a, b) {

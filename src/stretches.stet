@@ -553,6 +553,17 @@ pub fn Stretches.widen(self, back: Size, ahead: Size, line_length: Size) -> Stre
         and @items.any(item => item.span.from - back <= unit < item.span.to + ahead))
   }
 
+  // Each stretch keeps its own records, so widening never gives one owner another's ground.
+  claim every records: RecordSet {
+    every unit: Int {
+      lies_with(result.items, records, unit)
+        == (0 <= unit < line_length
+          and @items.any(
+            item => item.records == records and item.span.from - back <= unit < item.span.to + ahead
+          ))
+    }
+  }
+
   Stretches.of(@items.map(item => {
     span = Span { from: max(item.span.from - back, 0), to: min(item.span.to + ahead, line_length) }
     Stretch { ..item, span }
