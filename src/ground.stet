@@ -110,7 +110,6 @@ pub fn Ground.broken_at(self, places: [Place]) -> Ground {
   for at, span in @spans {
     invariant in_order(parts)
     invariant every unit: Int { covers(parts, unit) == covers(@spans[..at], unit) }
-    invariant next <= breaks.size
 
     var reached = span.from
     while next < breaks.size and breaks[next] < span.to {

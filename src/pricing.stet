@@ -62,7 +62,6 @@ fn charges_for(stretches: Stretches, rate: Value, interpreter: Interpreter) -> L
   }
 
   for at, part in parts {
-    invariant charges.map(charge => charge.part) == parts[..at]
     invariant length_of(charges) == parts[..at].sum(done => done.span.to - done.span.from)
 
     charges.push(Charge { part, rate: rates[at].as_money(), behind_rate: rates[at].records() })

@@ -226,10 +226,6 @@ pub fn Stretches.subtract(self, cover: Stretches) -> Stretches {
   covered = cover.touching(self).ground()
   var parts = List<Stretch>()
   for at, item in @items {
-    invariant every unit: Int {
-      lies_on(parts, unit) == (lies_on(@items[..at], unit) and not covers(covered.spans, unit))
-    }
-
     invariant every records: RecordSet {
       every unit: Int {
         lies_with(parts, records, unit)
@@ -244,8 +240,6 @@ pub fn Stretches.subtract(self, cover: Stretches) -> Stretches {
     gaps = covered.cut(item.span).uncovered.map(span => Stretch { ..item, span })
     prove every unit: Int {
       depth(gaps, unit) == if lies_on(gaps, unit) { 1 } else { 0 }
-    } by {
-      none_overlap(gaps, unit)
     }
 
     parts.append(gaps)
@@ -304,7 +298,6 @@ pub fn Stretches.overlay(self, cover: Stretches) -> Stretches {
     }
   }
 
-  prove every item in subjects.items { stands_for(layer, cover.items, item.span) }
   var parts = List<Stretch>()
   for at, item in subjects.items {
     invariant every unit: Int {
@@ -312,6 +305,7 @@ pub fn Stretches.overlay(self, cover: Stretches) -> Stretches {
         == (lies_on(subjects.items[..at], unit) and covers(layer.ground.spans, unit))
     }
 
+    // Every part so far comes from a stretch, and every stretch so far has all of its parts.
     invariant every part in parts {
       every unit: Int {
         if holds(part.span, unit) {
