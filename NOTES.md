@@ -4,9 +4,13 @@
 SPEC.md is a short brief. These are the choices made where it's silent that the owner should look at.
 
 - **Does an agreement count on someone else's parcel?** The script decides. `parcels - agreements` looks only at the ground, and `parcels - agreements matching owner` counts an agreement only on its signer's land.
+- **Should `matching` reach back over a chain?** It doesn't. In `parcels - agreements - easements matching owner`, only the easements are matched, so a neighbor's agreement can hide a gap. Such a chain could be refused without parentheses, but that would also refuse `parcels - wetlands - agreements matching owner`.
+- **Should a blank cell borrow another record's value?** It does, where both lie on one stretch. An agreement with no owner, once overlaid on a parcel, counts as that parcel's owner's. It could be refused instead.
+- **Should dates be understood?** They're texts, which are in order only if they're written as 2027-01-08. So `"3/1/2026" > "1/8/2027"` is true, and an expired agreement could pass for a live one.
+- **Should ground that no parcel lies on be reported?** Only if the script asks, by `line - parcels`. A report by owner says nothing of it.
 - **How is a repeated station written on purpose?** With the number of its leg, as in `41+00@2`. The bare station is refused even if only one reading would make sense in its record.
-- **Should a gap name the agreements that end it?** It doesn't. A figure leaves out the stretches on the right of a `-`, and those that `where` or `a.parcels` dropped, though a change to one could change it.
-- **How are amounts rounded?** Only where the script says so. A report refuses an amount with a fraction of a cent.
+- **Should a gap name the agreements that end it?** It doesn't. A figure leaves out the stretches on the right of a `-`, and those that `where` or `a.parcels` dropped, though a change to one could change it. So `price(land - wetlands, $1)` names no wetland, and an owner's "Gaps none" names no record at all.
+- **How are amounts rounded?** Only where the script says so. A report refuses an amount with a fraction of a cent. Other numbers print exactly, so a total of unrounded shares can be a fraction with thousands of digits.
 
 ## Rules that must always hold
 1. A length is the true distance on the ground, in whole units, whatever the markers do on the way.
@@ -24,10 +28,11 @@ SPEC.md is a short brief. These are the choices made where it's silent that the 
 - Labels match exactly, apart from spaces around them, so "Ames" and "AMES" are different owners.
 - A blank cell is no label. Where another record on the same stretch has that label, its value is read.
 - `matching` needs its label on each stretch that shares ground with the other side, and on all that are on the left of a `-`.
-- A table and a column can't share a name, and a script's top-level names can't replace a built-in function.
+- A table and a column can't share a name, and a script's top-level names can't replace a built-in function. A `let` in a function or a report may hide an earlier name.
+- A label keeps only the ASCII letters, digits and underscores of its heading, so `Dueño` is `due_o`, and a column headed `#` has no name and must be empty.
 - Where two legs meet, a stretch prints the station on its own side. A station by itself prints as the one ahead.
 - A station in a function or a branch is looked up when that's evaluated. Those in tables are all looked up at once.
-- A number in a script has no commas, and `1,250` is refused. In a cell, commas may set off thousands.
+- A number in a script has no commas, and `1,250` is refused. In a cell, commas may set off thousands, and `$12,50` or `$0,125` is text.
 - Texts are ordered by their spelling, and `+` joins them. If both hold numbers, joining them is refused, and so is ordering them where the numbers would go another way.
 - A plain 0 also counts as money, since that's what a sum of no payments gives.
 - `round` takes halves away from zero. `round_up` goes to the greater value and `round_down` to the lesser, even below zero.

@@ -74,7 +74,7 @@ A `#` starts a comment, except in a text or a table's row. A statement may run o
 | `10+00 to 20+00` | A stretch with no record behind it. |
 | `a & b` | The parts of `a` that `b` lies on, with the records of both. |
 | `a - b` | The parts of `a` that `b` doesn't lie on. |
-| `a & b matching owner`, `a - b matching owner` | The same, but each stretch of `a` meets only those of `b` with the same `owner`. |
+| `a & b matching owner`, `a - b matching owner` | The same, but each stretch of `a` meets only those of `b` with the same `owner`. It applies to the last operator alone, so for two tables write `a - (b + c) matching owner`. |
 | `a + b` | The stretches of both. |
 | `a.owner` | A label. It's refused if the records behind `a` disagree, or one of its stretches has none. |
 | `a.parcels` | What `a` has from that table alone, as in `a.parcels.owner`. |
@@ -95,27 +95,29 @@ In a table, `$1,250.00` is money and `40%` is a number. Every other cell is text
 | `round(x)`, `round_up(x)`, `round_down(x)` | A whole number or a whole cent, or with a second argument a multiple of that. |
 | `number(text)`, `refuse("why")` | The number in a text, and a way to stop with your own message. |
 
+After `&` or `-`, one record may be in several parts, and `count` and `sum` go through each. To pay a bonus once for each agreement, pick whole ones: `sum(agreements.where(a => length(a & land matching owner) > 0), a => a.bonus)`.
+
 ## What's proved, and what's tested
 
 Proved, for every line and all stretches, whenever the calculation finishes:
-- A station's place is its true distance: the earlier legs' lengths, plus the way into its own. It's accepted if it can mean just one place, and refused otherwise. The marker and leg that are chosen for printing a place mean that place and no other.
+- A station's place is its true distance: the earlier legs' lengths, plus the way into its own. It's accepted if it can mean just one place, and refused otherwise. The marker and leg that are chosen for printing a place mean that place and no other. One station minus another is the true distance between them.
 - `length` is the number of units that lie under at least one stretch. `start` and `end` are the ends of all that ground.
 - `a & b` lies on just the ground that both do, and `a - b` on just the rest of `a`. Their lengths add up to the length of `a`.
 - The same holds for each parcel of `a` by itself, even where it overlaps others, unless it's in `b` too. A gap has just the records of the stretch that it came from, a covered part has those and the records that cover it there, and no part is repeated.
 - With `matching owner`, a parcel has a gap just where none of its own owner's agreements lies, and is covered just where one does, with the same records as above. Its two lengths add up to its own. It's never refused if every stretch has one owner.
 - A label that's read is the value of some record behind each stretch, and no record behind them has another.
-- Widening reaches just the ground within the distances given. `flatten` keeps the same ground and leaves no overlaps. Each part has just the records that lie on it, and the parts' lengths add up to the true length.
+- Widening reaches just the ground within the distances given, and each stretch keeps its records. `flatten` keeps the same ground and leaves no overlaps. Each part has just the records that lie on it, and the parts' lengths add up to the true length.
 - `+ - * /` and `sum` are exact on numbers and money.
 - `price` is the exact sum of each flattened part's length times its rate. At one rate, that's the rate times the true length.
 - In a report, the figure for stretches is their true length, a row's amount is a whole number of cents, and a total is the exact sum of its column's figures.
 - The command prints no results until the whole run has ended without a refusal.
 
 Those proofs are about the operations, and stop short of the text on either side. Only tested:
-- Reading scripts, tables and the text of stations, and running a script, which includes finding its mistakes and handing the right values to the proved operations, such as what a rate function gave for each part.
+- Reading scripts, tables and the text of stations, and running a script, which includes finding its mistakes and handing the right values to the proved operations, such as what a rate function gave for each part, and which stretches go in which row.
 - Writing stations, numbers and reports. On generated lines with up to 60 records in each table and a rate for each, every line of a report is compared with a model that walks the line a unit at a time.
 - Which records a figure names. They're followed through every pair of some three dozen forms of expression, and through longer generated chains.
-- That `matching` repeats no part, which kinds of value may be mixed and what kind they give, and comparing, rounding, `where`, `group`, `runs` and `values`.
+- That `matching` repeats no part, which kinds of value may be mixed and what kind they give, and comparing, rounding, moving a station by a distance, `a + b`, `a.parcels`, `where`, `map`, `count`, `min`, `max`, `group`, `runs` and `values`.
 - That damaged or deeply nested scripts don't crash the program.
-- Size: a report on 300,000 records and 50,000 owners takes about two seconds and 600 MB. Work that's the same for every row, such as widening all the wetlands, belongs in a `let` before the report. A value that has a whole table behind it, such as `start(parcels) to end(parcels)`, names that whole table in each row that uses it.
+- Size: a report on 300,000 records and 50,000 owners takes about two seconds and 600 MB. Work that's the same for every row, such as widening all the wetlands, belongs in a `let` before the report. A value that has a whole table behind it, such as `start(parcels) to end(parcels)`, names that whole table in each row that uses it. Records that run the whole line slow every row: with one of them, 100,000 rows take 8 seconds, and with one for each owner, 10,000 rows take 26.
 
 Checked at run time: indexes, overflow, and that reducing a fraction leaves no remainder. A failed check stops the program, with no report.
