@@ -148,3 +148,7 @@ test "the records behind a test don't pile up as stretches are used again" {
 test "calls that each read a whole table's label keep one list of its records" {
   expect in_little_memory("print count(parcels.where(p => p.rate == agreements.rate))") == "2,000"
 }
+
+test "`where` keeps no records for the stretches that it drops" {
+  expect in_little_memory("print count(parcels.where(p => length(parcels - p) == 0))") == "0"
+}
