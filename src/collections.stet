@@ -31,16 +31,19 @@ pub fn map(collection: Value, function: Value, interpreter: Interpreter) -> List
 
 pub fn filter(collection: Value, function: Value, interpreter: Interpreter) -> Value {
   items = items_of(collection)
-  verdicts = interpreter.call_each(function, items)
-  var kept = List<Size>()
-  for at, verdict in verdicts {
-    if verdict.as_truth() { kept.push(at) }
+  var kept = List<(Size, Value)>()
+  for at, item in items {
+    var verdict = interpreter.call(function, [item])
+    if not verdict.as_truth() { continue }
+    if kept.last() is some((_, last)) { verdict = verdict.shared_with(last) }
+    kept.push((at, verdict))
   }
 
   if collection is :stretches(stretches, _) {
-    Value.of_stretches(Stretches.of(kept.map(at => picked(stretches.items[at], verdicts[at]))))
+    chosen = kept.map(((at, verdict)) => picked(stretches.items[at], verdict))
+    Value.of_stretches(Stretches.of(chosen))
   } else {
-    Value.of_list(kept.map(at => items[at].citing(verdicts[at])))
+    Value.of_list(kept.map(((at, verdict)) => items[at].citing(verdict)))
   }
 }
 
