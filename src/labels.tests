@@ -70,3 +70,48 @@ test "`&` needs the label only where the two sides meet, but a gap always does" 
   expect surveyed("print {refused} matching owner")
     == "there's no `owner` in a stretch with no record"
 }
+
+// Ames's agreement runs 400 onto Boyd's parcel, and Boyd's own easement covers just its last 400.
+const neighbors = """
+  table parcels
+    | id  | from  | to    | owner
+    | P-1 | 0+00  | 10+00 | Ames
+    | P-2 | 10+00 | 20+00 | Boyd
+  table agreements
+    | id  | from | to    | owner
+    | A-1 | 0+00 | 14+00 | Ames
+  table easements
+    | id  | from  | to    | owner
+    | E-1 | 16+00 | 20+00 | Boyd
+  table wetlands
+    | id  | from  | to
+    | W-1 | 10+00 | 11+00
+  """
+
+fn among_neighbors(expression: Str) -> Text { on_line("{neighbors}\nprint {expression}") }
+
+test "`matching` after an `&` or `-` that has none is refused" {
+  chain = each(
+    "parcels - agreements - easements",
+    "parcels - agreements & easements",
+    "parcels - wetlands - agreements",
+  )
+  expect among_neighbors("{chain} matching owner")
+    == "s:14: `matching` applies to one operator, and an earlier `-` here has none: give that its "
+      + "own, or use parentheses, as in `a - (b + c) matching owner` or `(a - b) - c matching owner`"
+}
+
+test "a chain is accepted if it says what's matched" {
+  both = each(
+    "parcels - (agreements + easements) matching owner",
+    "parcels - agreements matching owner - easements matching owner",
+  )
+  expect among_neighbors(both) == "10+00 to 16+00 (parcels P-2)"
+
+  dry = each(
+    "(parcels - wetlands) - agreements matching owner",
+    "parcels - agreements matching owner - wetlands",
+  )
+  expect among_neighbors(dry) == "11+00 to 20+00 (parcels P-2)"
+  expect among_neighbors("length(parcels) - length(parcels & agreements matching owner)") == "1,000"
+}
