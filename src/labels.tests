@@ -115,3 +115,44 @@ test "a chain is accepted if it says what's matched" {
   expect among_neighbors(dry) == "11+00 to 20+00 (parcels P-2)"
   expect among_neighbors("length(parcels) - length(parcels & agreements matching owner)") == "1,000"
 }
+
+type Sign = overlay | plus | minus
+data Link { sign: Sign, operand: u8, is_matched: Bool, follows_parenthesis: Bool }
+
+const operands: List<Text> = ["agreements", "easements", "(agreements - wetlands)", "1+00 to 19+00"]
+
+fn Link.written(self) -> Text {
+  operand = operands[Int(@operand) % operands.size]
+  suffix = if @is_matched { " matching owner" } else { "" }
+  match @sign {
+    :overlay => " & {operand}{suffix}"
+    :minus => " - {operand}{suffix}"
+    :plus => " + {operand}"
+  }
+}
+
+test "a chain is refused just when `matching` follows an `&` or `-` with none" (links: List<Link>) {
+  var chain = "parcels", has_unmatched = false, is_unclear = false
+  for link in links.first_items(6) {
+    if link.follows_parenthesis {
+      chain = "({chain})"
+      has_unmatched = false
+    }
+
+    chain.add(link.written())
+    if link.sign != :plus {
+      if link.is_matched and has_unmatched { is_unclear = true }
+      if not link.is_matched { has_unmatched = true }
+    }
+
+    expect among_neighbors(chain).contains("use parentheses") == is_unclear
+  }
+}
+
+test "in a chain that ends in `matching`, Ames's agreement never counts on Boyd's land" {
+  step = [" - agreements", " & agreements", " - easements", " & easements", " - wetlands"]
+  matched = ["", " matching owner"]
+  chain = "parcels{each(step)}{each(matched)}{each(step)}{each(matched)} matching owner"
+  script = "{neighbors}\nprint ({chain}) & 10+00 to 20+00"
+  expect on_line(script) == on_line(script.replace("14+00", "10+00"))
+}
