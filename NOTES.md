@@ -4,7 +4,6 @@
 SPEC.md is a short brief. These are the choices made where it's silent that the owner should look at.
 
 - **Does an agreement count on someone else's parcel?** The script decides. `parcels - agreements` looks only at the ground, and `parcels - agreements matching owner` counts an agreement only on its signer's land.
-- **Should `matching` reach back over a chain?** It doesn't. In `parcels - agreements - easements matching owner`, only the easements are matched, so a neighbor's agreement can hide a gap. Such a chain could be refused without parentheses, but that would also refuse `parcels - wetlands - agreements matching owner`.
 - **Should a blank cell borrow another record's value?** It does, where both lie on one stretch. An agreement with no owner, once overlaid on a parcel, counts as that parcel's owner's. It could be refused instead.
 - **Should dates be understood?** They're texts, which are in order only if they're written as 2027-01-08. So `"3/1/2026" > "1/8/2027"` is true, and an expired agreement could pass for a live one.
 - **Should ground that no parcel lies on be reported?** Only if the script asks, by `line - parcels`. A report by owner says nothing of it.
@@ -28,6 +27,7 @@ SPEC.md is a short brief. These are the choices made where it's silent that the 
 - Labels match exactly, apart from spaces around them, so "Ames" and "AMES" are different owners.
 - A blank cell is no label. Where another record on the same stretch has that label, its value is read.
 - `matching` needs its label on each stretch that shares ground with the other side, and on all that are on the left of a `-`.
+- A run of `&`, `+` and `-` whose `matching` is unclear is refused as the script is read, even in a function that's never called. A call's argument, a list's item and each part of an `if` are runs of their own.
 - A table and a column can't share a name, and a script's top-level names can't replace a built-in function. A `let` in a function or a report may hide an earlier name.
 - A label keeps only the ASCII letters, digits and underscores of its heading, so `Dueño` is `due_o`, and a column headed `#` has no name and must be empty.
 - Where two legs meet, a stretch prints the station on its own side. A station by itself prints as the one ahead.

@@ -74,7 +74,7 @@ A `#` starts a comment, except in a text or a table's row. A statement may run o
 | `10+00 to 20+00` | A stretch with no record behind it. |
 | `a & b` | The parts of `a` that `b` lies on, with the records of both. |
 | `a - b` | The parts of `a` that `b` doesn't lie on. |
-| `a & b matching owner`, `a - b matching owner` | The same, but each stretch of `a` meets only those of `b` with the same `owner`. It applies to the last operator alone, so for two tables write `a - (b + c) matching owner`. |
+| `a & b matching owner`, `a - b matching owner` | The same, but each stretch of `a` meets only those of `b` with the same `owner`. It applies to one operator, and is refused if an earlier `&` or `-` in the same run of `&`, `+` and `-` has no `matching` of its own. Parentheses begin a new run, so write `a - (b + c) matching owner` to match both tables, or `(a - b) - c matching owner` to match `c` alone. |
 | `a + b` | The stretches of both. |
 | `a.owner` | A label. It's refused if the records behind `a` disagree, or one of its stretches has none. |
 | `a.parcels` | What `a` has from that table alone, as in `a.parcels.owner`. |

@@ -3,7 +3,7 @@ import ./scripts { on_line, surveyed }
 test "an agreement counts only on its signer's land" {
   expect surveyed("print parcels - agreements matching owner")
     == "0+00 to 4+00 (parcels P-1), 10+00 to 20+00 (parcels P-2), 70+00 to 90+00 (parcels P-3)"
-  expect surveyed("print parcels & 0+00 to 15+00 & agreements matching owner")
+  expect surveyed("print (parcels & 0+00 to 15+00) & agreements matching owner")
     == "4+00 to 10+00 (parcels P-1; agreements A-1)"
 }
 
@@ -154,5 +154,9 @@ test "in a chain that ends in `matching`, Ames's agreement never counts on Boyd'
   matched = ["", " matching owner"]
   chain = "parcels{each(step)}{each(matched)}{each(step)}{each(matched)} matching owner"
   script = "{neighbors}\nprint ({chain}) & 10+00 to 20+00"
-  expect on_line(script) == on_line(script.replace("14+00", "10+00"))
+  answer = on_line(script)
+
+  // Some chains match the wetland, which has no owner, just where the agreement lies on it.
+  expect answer == on_line(script.replace("14+00", "10+00"))
+    or answer == "s:14: there's no `owner` in wetlands W-1"
 }

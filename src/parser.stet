@@ -181,8 +181,19 @@ fn Parser.expressions_until(edit self, closing: Str) -> List<Expression> {
   items
 }
 
+// One operator in a run of `&`, `+` and `-`, and whether `matching` follows its right side.
+data Link { at: SourceLine, operator: Operator, is_matched: Bool }
+
 // Parses as far as the first operator that's below this level.
 fn Parser.expression(edit self, level: Int = 0) -> Expression {
+  var run = List<Link>()
+  expression = @operations(level, edit run)
+  check_run(run)
+  expression
+}
+
+// Does the work of `expression`, and adds each `&`, `+` and `-` to the run in the order written.
+fn Parser.operations(edit self, level: Int, edit run: List<Link>) -> Expression {
   max_depth 200  // This keeps the recursion on the stack.
 
   var left = @operand()
@@ -191,7 +202,15 @@ fn Parser.expression(edit self, level: Int = 0) -> Expression {
 
     at = @line()
     @next += 1
-    right = @expression(operator.level + 1)
+    right = if operator is :overlay | :plus | :minus {
+      position = run.size
+      side = @operations(operator.level + 1, edit run)
+      run.insert(position, Link { at, operator, is_matched: @sees("matching") })
+      side
+    } else {
+      @expression(operator.level + 1)
+    }
+
     left = if operator is :overlay | :minus and @eat("matching") {
       Expression { at, form: :matching(operator, left, right, @token(:word, "a label")) }
     } else {
@@ -200,6 +219,18 @@ fn Parser.expression(edit self, level: Int = 0) -> Expression {
   }
 
   left
+}
+
+// `a - b - c matching owner` reads as if it matched `b` too, but a neighbor's `b` would hide a gap.
+fn check_run(run: [Link]) {
+  unmatched = run.find_where(link => link.operator != :plus and not link.is_matched) else return
+  matched = run[unmatched..].first_where(link => link.is_matched) else return
+  fail Problem {
+    at: matched.at,
+    message: "`matching` applies to one operator, and an earlier `{run[unmatched].operator.symbol}` "
+      + "here has none: give that its own, or use parentheses, as in `a - (b + c) matching owner` "
+      + "or `(a - b) - c matching owner`",
+  }
 }
 
 fn Parser.operand(edit self) -> Expression {

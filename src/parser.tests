@@ -36,3 +36,29 @@ test "a syntax error says what was expected" {
     ..,
   }
 }
+
+test "a run with an unclear `matching` is refused on that operator's line" {
+  run = each(
+    "a - b\n- c matching x",
+    "a & b\n+ c & d matching x",
+    "a - b\n+ c matching x",
+    "a - b + c\n& d matching x - e",
+    "a - b matching x - c\n& d matching x",
+  )
+  expect parse("fn never_called() = {run}", 0) fails Problem {
+    at: SourceLine { number: 2, .. },
+    ..,
+  }
+}
+
+test "`matching` is judged only by the earlier operators of its own run" {
+  run = each(
+    "a + b & c matching x",
+    "a - b & c matching x matching x",
+    "a - b matching x & c",
+    "a - f(b & c matching x)",
+    "[a - b, c - d matching x]",
+    "if n - 1 > 0 then a - b else a - c matching x",
+  )
+  expect parse("print {run}", 0).size == 1
+}
