@@ -54,3 +54,32 @@ test "other texts are ordered and joined as they're spelled" {
   expect outcome(`print "P-10" < "P-9", "20261231" < "20270101", "007" == "7", "007" + "-" + "12"`)
     == "true true false 007-12"
 }
+
+// Boyd's agreement is live on 8 January 2027, and Ames's has expired.
+fn with_expiry(expired: Str, live: Str, script: Str) -> Text {
+  outcome("""
+    line 0+00 to 20+00
+    table parcels
+      | id  | from  | to    | owner
+      | P-1 | 0+00  | 10+00 | Ames
+      | P-2 | 10+00 | 20+00 | Boyd
+    table agreements
+      | id  | from  | to    | owner | expires
+      | A-1 | 0+00  | 10+00 | Ames  | {expired}
+      | A-2 | 10+00 | 20+00 | Boyd  | {live}
+    {script}
+    """)
+}
+
+test "an expired agreement doesn't pass for a live one" {
+  gaps = `print parcels - agreements.where(a => a.expires >= "1/8/2027") matching owner`
+  expect with_expiry("3/1/2026", "6/30/2028", gaps)
+    == `s:10: "3/1/2026" and "1/8/2027" can't be put in order: `
+      + "if they're dates, write both like 2027-01-08"
+
+  script = gaps.replace("1/8/2027", "2027-01-08")
+    + ` print min(values(agreements, "expires")), max("Ames", "Boyd")`
+    + ` print "3/1/2026" == "3/1/2026", "P-1" < "P-2", "12.5" < "13.5"`
+  expect with_expiry("2026-03-01", "2028-06-30", script)
+    == "0+00 to 10+00 (parcels P-1)\n2026-03-01 Boyd\ntrue true true"
+}
