@@ -83,3 +83,68 @@ test "an expired agreement doesn't pass for a live one" {
   expect with_expiry("2026-03-01", "2028-06-30", script)
     == "0+00 to 10+00 (parcels P-1)\n2026-03-01 Boyd\ntrue true true"
 }
+
+type Year = Int where 1990 <= it <= 2040
+type Month = Int where 1 <= it <= 12
+type Day = Int where 1 <= it <= 28
+data Date { year: Year, month: Month, day: Day }
+
+// Ways to write the date with its parts set apart. Only the first is the form that's accepted.
+fn Date.spellings(self) -> List<Text> {
+  (mm, dd) = (@month.zero_pad(2), @day.zero_pad(2))
+  name = "JanFebMarAprMayJunJulAugSepOctNovDec"[3 * @month - 3..3 * @month]
+  [
+    "{@year}-{mm}-{dd}",
+    "{@month}/{@day}/{@year}",
+    "{dd}.{mm}.{@year}",
+    "{mm}-{dd}-{@year}",
+    "{@year}-{@month}-{@day}",
+    "{@year}/{mm}/{dd}",
+    "{(@year % 100).zero_pad(2)}-{mm}-{dd}",
+    "{name} {@day}, {@year}",
+    "{dd}{name}{@year}",
+    " {@year}-{mm}-{dd}",
+    in_wide_digits("{@month}/{@day}/{@year}"),
+  ]
+}
+
+fn in_wide_digits(take text: Text) -> Text {
+  for digit, wide in "０１２３４５６７８９".char_list() { text = text.replace("{digit}", "{wide}") }
+  text
+}
+
+test "dates are put in calendar order, or refused with both texts" (a: Date, b: Date) {
+  first = (a.year, a.month, a.day)
+  second = (b.year, b.month, b.day)
+  for i, x in a.spellings() {
+    for j, y in b.spellings() {
+      for (form, by_calendar) in [
+        ("X < Y", first < second),
+        ("X <= Y", first <= second),
+        ("X > Y", first > second),
+        ("X >= Y", first >= second),
+        ("min(X, Y) == X", first <= second),
+        ("max([X, Y]) == X", first >= second),
+      ] {
+        answer = outcome("print " + form.replace("X", "\"{x}\"").replace("Y", "\"{y}\""))
+        is_refused = ["\"{x}\"", "\"{y}\"", "like 2027-01-08"].all(part => answer.contains(part))
+        expect answer == "{by_calendar}" or (is_refused and (i, j) != (0, 0))
+      }
+    }
+  }
+}
+
+test "a text with two runs of digits isn't ordered, unless both are dates or both numbers" {
+  several =
+    each("3/2026", "T2N R3W", "12.5", "1,250", "2027-01-08", "2027-01-08 9:00", "2027-01-080")
+  other = each("", "never", "March 2026", "2027-1-8")
+  comparison = each("\"{several}\" < \"{other}\"", "\"{other}\" >= \"{several}\"")
+  expect outcome("print {comparison}").ends_with("write both like 2027-01-08")
+  expect outcome(`print "2027-01-08" < "2028"`).ends_with("write both like 2027-01-08")
+}
+
+test "dates in any form can still be told apart, joined, or picked from a list of one" {
+  expect outcome(`let d = "3/1/2026" print d == "2026-03-01", d != "1/8/2027", d + "?", min([d])`)
+    == "false true 3/1/2026? 3/1/2026"
+  expect outcome(`print "March 2026" > "January 2027", "1,250" < "1,300.5"`) == "true true"
+}
