@@ -5,7 +5,6 @@ SPEC.md is a short brief. These are the choices made where it's silent that the 
 
 - **Does an agreement count on someone else's parcel?** The script decides. `parcels - agreements` looks only at the ground, and `parcels - agreements matching owner` counts an agreement only on its signer's land.
 - **Should a blank cell borrow another record's value?** It does, where both lie on one stretch. An agreement with no owner, once overlaid on a parcel, counts as that parcel's owner's. It could be refused instead.
-- **Should dates be understood?** They're texts, which are in order only if they're written as 2027-01-08. So `"3/1/2026" > "1/8/2027"` is true, and an expired agreement could pass for a live one.
 - **Should ground that no parcel lies on be reported?** Only if the script asks, by `line - parcels`. A report by owner says nothing of it.
 - **How is a repeated station written on purpose?** With the number of its leg, as in `41+00@2`. The bare station is refused even if only one reading would make sense in its record.
 - **Should a gap name the agreements that end it?** It doesn't. A figure leaves out the stretches on the right of a `-`, and those that `where` or `a.parcels` dropped, though a change to one could change it. So `price(land - wetlands, $1)` names no wetland, and an owner's "Gaps none" names no record at all.
@@ -19,6 +18,7 @@ SPEC.md is a short brief. These are the choices made where it's silent that the 
 5. Ground where records overlap is measured and priced once.
 6. Amounts are exact, and a report's totals are the sums of the rows that it prints.
 7. Every figure in a report names the records behind it, and a script with a mistake prints no report at all.
+8. Dates whose day, month and year are set apart are put in calendar order or refused.
 
 ## Other rules that a user would notice
 - Markers count up within a leg, and are never negative. A line can be at most 2^56 units long.
@@ -34,6 +34,7 @@ SPEC.md is a short brief. These are the choices made where it's silent that the 
 - A station in a function or a branch is looked up when that's evaluated. Those in tables are all looked up at once.
 - A number in a script has no commas, and `1,250` is refused. In a cell, commas may set off thousands, and `$12,50` or `$0,125` is text.
 - Texts are ordered by their spelling, and `+` joins them. If both hold numbers, joining them is refused, and so is ordering them where the numbers would go another way.
+- Digits in any script count toward a text's runs of digits, but the form 2027-01-08 has only 0 to 9. `min` and `max` compare each item with the best so far, so a list of one is never refused.
 - A plain 0 also counts as money, since that's what a sum of no payments gives.
 - `round` takes halves away from zero. `round_up` goes to the greater value and `round_down` to the lesser, even below zero.
 - Two quotes in a row stand for one inside a text.

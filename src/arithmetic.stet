@@ -1,5 +1,6 @@
 // What the operators do to simple values. Kinds never mix silently: money isn't added to a number,
 // and a text isn't equal or unequal to one.
+import unicode
 import ./pipeline { Pipeline }
 import ./problem { Mistake }
 import ./ratio { Ratio, added, exact, integer, inverse, multiplied, opposite, sum_of, sums_agree }
@@ -24,11 +25,7 @@ pub fn calculate(operator: Operator, left: Scalar, right: Scalar, pipeline: Pipe
     succeeds and result is :number(distance) and exact(distance) == integer(to - from)
   }
 
-  if (left, right) is (:text(a), :text(b)) and is_misleading(operator, a, b) {
-    fail Mistake {
-      message: "\"{a}\" and \"{b}\" are texts: to calculate with them, use `number(…)`",
-    }
-  }
+  if (left, right) is (:text(a), :text(b)) { check_texts(operator, a, b) }
 
   answer: Scalar? = match operator {
     :plus => add(left, right, pipeline)
@@ -49,13 +46,36 @@ pub fn calculate(operator: Operator, left: Scalar, right: Scalar, pipeline: Pipe
   answer else fail mismatch(operator, left.described(), right.described())
 }
 
-// A plain number in a cell is text. As texts, 100 would be less than 50, and 50 + 25 would be 5025.
-fn is_misleading(operator: Operator, left: Str, right: Str) -> Bool {
-  if operator is not :plus | :less | :at_most | :greater | :at_least { return false }
+// Numbers and dates in cells are texts. As texts, 100 would be less than 50, 50 + 25 would be 5025,
+// and 3/1/2026 would come after 1/8/2027.
+fn check_texts(operator: Operator, left: Str, right: Str) {
+  if operator is not :plus | :less | :at_most | :greater | :at_least { return }
 
-  a = read_number(left) else return false
-  b = read_number(right) else return false
-  operator == :plus or a.compare(b) != order_of(left, right)
+  if read_number(left) is some(a) and read_number(right) is some(b) {
+    if operator == :plus or a.compare(b) != order_of(left, right) {
+      fail Mistake {
+        message: "\"{left}\" and \"{right}\" are texts: to calculate with them, use `number(…)`",
+      }
+    }
+  } else if operator != :plus and not are_ordered_by_spelling(left, right) {
+    fail Mistake {
+      message: "\"{left}\" and \"{right}\" can't be put in order: "
+        + "if they're dates, write both like 2027-01-08",
+    }
+  }
+}
+
+fn are_ordered_by_spelling(left: Str, right: Str) -> Bool {
+  (is_iso_date(left) and is_iso_date(right)) or (digit_runs(left) < 2 and digit_runs(right) < 2)
+}
+
+// Whether it's written like 2027-01-08.
+fn is_iso_date(text: Str) -> Bool {
+  text.bytes.map(byte => if byte.is_digit() { '0' } else { byte }) == "0000-00-00".bytes
+}
+
+fn digit_runs(text: Str) -> Int {
+  text.char_list().split_where(c => not unicode.is_digit(c)).count(run => not run.is_empty())
 }
 
 pub fn sum(terms: [Scalar], pipeline: Pipeline) -> Scalar {

@@ -84,7 +84,7 @@ pub fn sum(figures: [Value], pipeline: Pipeline) -> Value {
 pub fn extreme(candidates: [Value], beats: Operator, pipeline: Pipeline) -> Value {
   [first, ..] = candidates else fail Mistake { message: "an empty list has no least or greatest" }
   var best = first.as_scalar()
-  for candidate in candidates {
+  for candidate in candidates[1..] {
     scalar = candidate.as_scalar()
     if arithmetic.calculate(beats, scalar, best, pipeline) == :truth(true) { best = scalar }
   }
