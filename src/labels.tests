@@ -160,3 +160,35 @@ test "in a chain that ends in `matching`, Ames's agreement never counts on Boyd'
   expect answer == on_line(script.replace("14+00", "10+00"))
     or answer == "s:14: there's no `owner` in wetlands W-1"
 }
+
+// A-2 has a blank owner. A-3 has a blank rate, and lies inside A-1.
+fn with_blanks(script: Str) -> Text {
+  on_line("""
+    table parcels
+      | id  | from  | to    | owner
+      | P-1 | 0+00  | 10+00 | Ames
+      | P-2 | 10+00 | 20+00 | Boyd
+    table agreements
+      | id  | from  | to    | owner | rate
+      | A-1 | 0+00  | 10+00 | Ames  | $2.00
+      | A-2 | 10+00 | 20+00 |       | $3.00
+      | A-3 | 4+00  | 6+00  | Ames  |
+    {script}
+    """)
+}
+
+test "a blank cell doesn't take another record's value" {
+  expect with_blanks("let listed = agreements & parcels print parcels - listed matching owner")
+    == "s:10: there's no `owner` in agreements A-2"
+  expect with_blanks("print price(agreements, s => s.rate)")
+    == "s:10: there's no `rate` in agreements A-3"
+}
+
+test "records with a blank can be picked out, or left out" {
+  script = `print agreements.where(a => count(values(a, "rate")) == 0) `
+    + `let rated = agreements.where(a => count(values(a, "rate")) > 0) `
+    + "print price(parcels & rated, s => s.rate) "
+    + "print (parcels & agreements & 10+00 to 20+00).parcels.owner "
+    + `print values(flatten(agreements), "rate")`
+  expect with_blanks(script) == "4+00 to 6+00 (agreements A-3)\n$5,000.00\nBoyd\n[$2.00, $3.00]"
+}
