@@ -131,11 +131,19 @@ pub spec fn entry(catalog: Catalog, id: RecordId, label: Str) -> Scalar? {
   if at < record.cells.size { record.cells[at] } else { none }
 }
 
-// Whether some record behind the stretch has this value for the label, and none has another.
+// Whether a record's table has a column with this name, even if the record leaves it blank.
+spec fn has_cell(catalog: Catalog, id: RecordId, label: Str) -> Bool {
+  catalog.records.get(id) is some(record)
+    and catalog.tables.get(record.table) is some(header)
+    and header.columns.has(label)
+}
+
+// Whether some record behind the stretch has this value for the label, and so does every other one
+// whose table has that column.
 pub spec fn is_labeled(catalog: Catalog, item: Stretch, label: Str, value: Scalar) -> Bool {
   item.records.ids.any(id => entry(catalog, id, label) == value)
     and item.records.ids.all(
-      id => entry(catalog, id, label) is none or entry(catalog, id, label) == value
+      id => not has_cell(catalog, id, label) or entry(catalog, id, label) == value
     )
 }
 

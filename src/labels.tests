@@ -192,3 +192,23 @@ test "records with a blank can be picked out, or left out" {
     + `print values(flatten(agreements), "rate")`
   expect with_blanks(script) == "4+00 to 6+00 (agreements A-3)\n$5,000.00\nBoyd\n[$2.00, $3.00]"
 }
+
+test "wherever a label is needed, a blank behind the stretch is refused by name" {
+  // Each has A-2 behind it, and a parcel that has an owner.
+  both = each(
+    "agreements & parcels",
+    "parcels & agreements",
+    "flatten(parcels + agreements)",
+    "widen(parcels & agreements, 1) - 0+00 to 11+00",
+  )
+  reading = each(
+    "print s.owner",
+    "print price(s, part => if part.owner == \"Boyd\" then $1 else $2)",
+    "print s & parcels matching owner",
+    "print s - parcels matching owner",
+    "print parcels & s matching owner",
+    "print parcels - s matching owner",
+    `report "T" for land in s by owner { show "Length" = land }`,
+  )
+  expect with_blanks("let s = {both} {reading}") == "s:10: there's no `owner` in agreements A-2"
+}
