@@ -4,7 +4,6 @@
 SPEC.md is a short brief. These are the choices made where it's silent that the owner should look at.
 
 - **Does an agreement count on someone else's parcel?** The script decides. `parcels - agreements` looks only at the ground, and `parcels - agreements matching owner` counts an agreement only on its signer's land.
-- **Should a blank cell borrow another record's value?** It does, where both lie on one stretch. An agreement with no owner, once overlaid on a parcel, counts as that parcel's owner's. It could be refused instead.
 - **Should ground that no parcel lies on be reported?** Only if the script asks, by `line - parcels`. A report by owner says nothing of it.
 - **How is a repeated station written on purpose?** With the number of its leg, as in `41+00@2`. The bare station is refused even if only one reading would make sense in its record.
 - **Should a gap name the agreements that end it?** It doesn't. A figure leaves out the stretches on the right of a `-`, and those that `where` or `a.parcels` dropped, though a change to one could change it. So `price(land - wetlands, $1)` names no wetland, and an owner's "Gaps none" names no record at all.
@@ -19,13 +18,13 @@ SPEC.md is a short brief. These are the choices made where it's silent that the 
 6. Amounts are exact, and a report's totals are the sums of the rows that it prints.
 7. Every figure in a report names the records behind it, and a script with a mistake prints no report at all.
 8. Dates whose day, month and year are set apart are put in calendar order or refused.
+9. A blank cell is never read as another record's value.
 
 ## Other rules that a user would notice
 - Markers count up within a leg, and are never negative. A line can be at most 2^56 units long.
 - A record has to have some length. A point, or a record that spans nothing but a jump, is refused.
 - An id is used once in its table. A parcel that the line crosses twice needs two ids.
 - Labels match exactly, apart from spaces around them, so "Ames" and "AMES" are different owners.
-- A blank cell is no label. Where another record on the same stretch has that label, its value is read.
 - `matching` needs its label on each stretch that shares ground with the other side, and on all that are on the left of a `-`.
 - A run of `&`, `+` and `-` whose `matching` is unclear is refused as the script is read, even in a function that's never called. A call's argument, a list's item and each part of an `if` are runs of their own.
 - A table and a column can't share a name, and a script's top-level names can't replace a built-in function. A `let` in a function or a report may hide an earlier name.

@@ -78,10 +78,12 @@ A `#` starts a comment, except in a text or a table's row. A statement may run o
 | `a - b` | The parts of `a` that `b` doesn't lie on. |
 | `a & b matching owner`, `a - b matching owner` | The same, but each stretch of `a` meets only those of `b` with the same `owner`. It applies to one operator, and is refused if an earlier `&` or `-` in the same run of `&`, `+` and `-` has no `matching` of its own. Parentheses begin a new run, so write `a - (b + c) matching owner` to match both tables, or `(a - b) - c matching owner` to match `c` alone. |
 | `a + b` | The stretches of both. |
-| `a.owner` | A label. It's refused if the records behind `a` disagree, or one of its stretches has none. |
+| `a.owner` | A label. It's refused if the records behind `a` disagree, one of them has a blank in that column, or one of its stretches has none. A record whose table has no such column is passed over. The same goes for `matching` and `by`. |
 | `a.parcels` | What `a` has from that table alone, as in `a.parcels.owner`. |
 
 In a table, `$1,250.00` is money and `40%` is a number. Every other cell is text, so write `number(s.width)` to calculate with it. A heading such as `Owner name` is the label `owner_name`.
+
+A blank cell is never read as another record's value. `values` passes over blanks, so `agreements.where(a => count(values(a, "rate")) == 0)` picks out the records with a blank rate, and `> 0` picks the rest.
 
 | Function | Gives |
 |-|-|
@@ -107,7 +109,7 @@ Proved, for every line and all stretches, whenever the calculation finishes:
 - `a & b` lies on just the ground that both do, and `a - b` on just the rest of `a`. Their lengths add up to the length of `a`.
 - The same holds for each parcel of `a` by itself, even where it overlaps others, unless it's in `b` too. A gap has just the records of the stretch that it came from, a covered part has those and the records that cover it there, and no part is repeated.
 - With `matching owner`, a parcel has a gap just where none of its own owner's agreements lies, and is covered just where one does, with the same records as above. Its two lengths add up to its own. It's never refused if every stretch has one owner.
-- A label that's read is the value of some record behind each stretch, and no record behind them has another.
+- A label that's read is the value of some record behind each stretch, and no record behind them has another, or a blank in that column.
 - Widening reaches just the ground within the distances given, and each stretch keeps its records. `flatten` keeps the same ground and leaves no overlaps. Each part has just the records that lie on it, and the parts' lengths add up to the true length.
 - `+ - * /` and `sum` are exact on numbers and money.
 - `price` is the exact sum of each flattened part's length times its rate. At one rate, that's the rate times the true length.

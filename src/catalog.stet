@@ -154,12 +154,27 @@ pub fn Catalog.cell(self, id: RecordId, label: Str) -> read Scalar? {
   record.cells[try @tables[record.table].columns.find(label)]
 }
 
+fn Catalog.is_blank(self, id: RecordId, label: Str) -> Bool {
+  claim result == (has_cell(self, id, label) and entry(self, id, label) is none)
+
+  record = @records[id]
+  @tables[record.table].columns.find(label) is some(at) and record.cells[at] is none
+}
+
 // Returns the one value that all of these stretches have for a label. It never picks between
-// records that disagree, since that could pay the wrong rate or the wrong person.
+// records that disagree, or fills in a blank, since that could pay the wrong rate or the wrong
+// person.
 pub fn Catalog.label(self, items: [Stretch], label: Str) -> Scalar {
   claim if succeeds { items.all(item => is_labeled(self, item, label, result)) }
   claim if fails and not items.is_empty() {
     every value: Scalar { not items.all(item => is_labeled(self, item, label, value)) }
+  }
+
+  for item in items {
+    if item.records.ids.any(id => @is_blank(id, label)) {
+      blanks = item.records.filter(id => @is_blank(id, label))
+      fail Mistake { message: "there's no `{label}` in {@cite(blanks)}" }
+    }
   }
 
   var found: (RecordId, Scalar)? = none
