@@ -58,17 +58,32 @@ test "however a label is read, it's refused by name unless a table has it" (chan
   }
 }
 
-test "`&` needs the label only where the two sides meet, but a gap always does" {
+test "every stretch on the left needs the label, and on the right, those that meet the left" {
   unowned = "(parcels + 100+00 to 101+00)"
-  expect surveyed("print length({unowned} & agreements matching owner)") == "3,800"
+  expect surveyed("print length(agreements & {unowned} matching owner)") == "3,800"
 
   refused = each(
     "{unowned} - agreements",
+    "{unowned} & agreements",
     "{unowned} & widen(agreements, 0, 9000)",
     "widen(agreements, 0, 9000) & {unowned}",
   )
   expect surveyed("print {refused} matching owner")
     == "there's no `owner` in a stretch with no record"
+}
+
+test "a parcel with a blank owner is refused, though no agreement lies on it" {
+  script = """
+    table parcels
+      | id  | from  | to    | owner
+      | P-1 | 0+00  | 10+00 | Ames
+      | P-2 | 15+00 | 20+00 |
+    table agreements
+      | id  | from | to    | owner
+      | A-1 | 0+00 | 10+00 | Ames
+    print parcels & agreements matching owner
+    """
+  expect on_line(script) == "s:8: there's no `owner` in parcels P-2"
 }
 
 // Ames's agreement runs 400 onto Boyd's parcel, and Boyd's own easement covers just its last 400.
