@@ -87,17 +87,8 @@ pub fn overlay(catalog: Catalog, label: Str, subjects: Stretches, cover: Stretch
     }
   }
 
-  // A stretch with no label is refused wherever its label could matter.
-  claim if succeeds {
-    every item in subjects.items {
-      every unit: Int {
-        if holds(item.span, unit) and lies_on(cover.items, unit) {
-          any value: Scalar { is_labeled(catalog, item, label, value) }
-        }
-      }
-    }
-  }
-
+  // A stretch with no single label is refused, even if nothing lies on it.
+  claim if succeeds { all_are_labeled(catalog, label, subjects.items) }
   claim if all_are_labeled(catalog, label, subjects.items)
       and all_are_labeled(catalog, label, cover.items) {
     succeeds
