@@ -25,7 +25,7 @@ SPEC.md is a short brief. These are the choices made where it's silent that the 
 - A record has to have some length. A point, or a record that spans nothing but a jump, is refused.
 - An id is used once in its table. A parcel that the line crosses twice needs two ids.
 - Labels match exactly, apart from spaces around them, so "Ames" and "AMES" are different owners.
-- `matching` needs its label on each stretch that shares ground with the other side, and on all that are on the left of a `-`.
+- `matching` needs its label on each stretch that shares ground with the other side, and on all that are on its left.
 - A run of `&`, `+` and `-` whose `matching` is unclear is refused as the script is read, even in a function that's never called. A call's argument, a list's item and each part of an `if` are runs of their own.
 - A table and a column can't share a name, and a script's top-level names can't replace a built-in function. A `let` in a function or a report may hide an earlier name.
 - A label keeps only the ASCII letters, digits and underscores of its heading, so `Dueño` is `due_o`, and a column headed `#` has no name and must be empty.

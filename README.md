@@ -108,7 +108,7 @@ Proved, for every line and all stretches, whenever the calculation finishes:
 - `length` is the number of units that lie under at least one stretch. `start` and `end` are the ends of all that ground.
 - `a & b` lies on just the ground that both do, and `a - b` on just the rest of `a`. Their lengths add up to the length of `a`.
 - The same holds for each parcel of `a` by itself, even where it overlaps others, unless it's in `b` too. A gap has just the records of the stretch that it came from, a covered part has those and the records that cover it there, and no part is repeated.
-- With `matching owner`, a parcel has a gap just where none of its own owner's agreements lies, and is covered just where one does, with the same records as above. Its two lengths add up to its own. It's never refused if every stretch has one owner.
+- With `matching owner`, a parcel has a gap just where none of its own owner's agreements lies, and is covered just where one does, with the same records as above. Its two lengths add up to its own. It's always refused if a stretch on the left has no single owner, and never if every stretch has one.
 - A label that's read is the value of some record behind each stretch, and no record behind them has another, or a blank in that column.
 - Widening reaches just the ground within the distances given, and each stretch keeps its records. `flatten` keeps the same ground and leaves no overlaps. Each part has just the records that lie on it, and the parts' lengths add up to the true length.
 - `+ - * /` and `sum` are exact on numbers and money.
@@ -122,6 +122,6 @@ Those proofs are about the operations, and stop short of the text on either side
 - Which records a figure names. They're followed through every pair of some three dozen forms of expression, and through longer generated chains.
 - That `matching` repeats no part, which kinds of value may be mixed and what kind they give, and comparing, rounding, moving a station by a distance, `a + b`, `a.parcels`, `where`, `map`, `count`, `min`, `max`, `group`, `runs` and `values`.
 - That damaged or deeply nested scripts don't crash the program.
-- Size: a report on 300,000 records and 50,000 owners takes about two seconds and 600 MB. Work that's the same for every row, such as widening all the wetlands, belongs in a `let` before the report. A value that has a whole table behind it, such as `start(parcels) to end(parcels)`, names that whole table in each row that uses it. Records that run the whole line slow every row: with one of them, 100,000 rows take 8 seconds, and with one for each owner, 10,000 rows take 26.
+- Size: a report on 300,000 records and 50,000 owners takes about two seconds and 600 MB. Work that's the same for every row, such as widening all the wetlands, belongs in a `let` before the report. `a & land matching owner` is quick if `a` is a table, or was picked from one by `where`. Anything else, such as `agreements + easements`, is checked whole for each row, which takes seconds at 10,000 rows and minutes at 100,000, so put it on the right of the `&`. A value that has a whole table behind it, such as `start(parcels) to end(parcels)`, names that whole table in each row that uses it. Records that run the whole line slow every row: with one of them, 100,000 rows take 8 seconds, and with one for each owner, 10,000 rows take 26.
 
 Checked at run time: indexes, overflow, and that reducing a fraction leaves no remainder. A failed check stops the program, with no report.

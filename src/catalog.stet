@@ -1,6 +1,7 @@
 // The records that a script has listed, such as parcels and agreements, and their labels.
 import printf
 import unicode
+import ./filled { FilledCells, is_filled }
 import ./pipeline { Pipeline }
 import ./problem { Mistake }
 import ./record_set { RecordId, RecordSet }
@@ -14,7 +15,17 @@ data Header { name: Text, columns: List<Text> }
 // A cell is none if it's blank, or is one of the record's stations.
 data Record { table: Size, id: Text, cells: List<Scalar?> }
 
-pub type Catalog { tables: List<Header> = [], records: List<Record> = [] }
+pub type Catalog {
+  tables: List<Header> = [],
+  records: List<Record> = [],
+  // One for each column of each table. Stretches share these, so comparing two copies is quick.
+  pub readonly filled: List<Frozen<FilledCells>> = [],
+}
+  claim every cells in @filled {
+    every id: RecordId {
+      if is_filled(cells, id) { entry(self, id, cells.label) is not none }
+    }
+  }
 
 pub fn Catalog.new() -> Catalog { Catalog {} }
 
@@ -33,6 +44,7 @@ pub fn Catalog.add_table(edit self, table: Table, pipeline: Pipeline) -> Stretch
   columns = table.header.cells.map(cell => to_name(cell))
   @add_header(table.name, columns) catch e { fail e.on(table.header.at) }
 
+  first = @records.size
   var items = List<Stretch>(), lines_by_id = Map<Text, Int>()
   for row in table.rows {
     items.push(@add_record(row.cells, pipeline) catch e { fail e.on(row.at) })
@@ -45,7 +57,24 @@ pub fn Catalog.add_table(edit self, table: Table, pipeline: Pipeline) -> Stretch
     lines_by_id[id] = row.at.number
   }
 
-  Stretches.of(items)
+  for label in columns { @filled.push(Frozen.of(@filled_cells(label, first))) }
+  Stretches.of(items).noting(@filled)
+}
+
+// Looks through a column of the latest table, whose records begin at `first`.
+fn Catalog.filled_cells(self, label: Str, first: RecordId) -> FilledCells {
+  require @records[first..].all(record => record.table == @tables.size - 1)
+  claim every id: RecordId {
+    if is_filled(result, id) { entry(self, id, result.label) is not none }
+  }
+
+  at = @tables[@tables.size - 1].columns.find(label) else panic("it's one of the table's columns")
+  var blanks = List<RecordId>()
+  for id in first..@records.size {
+    if @records[id].cells[at] is none { blanks.push(id) }
+  }
+
+  FilledCells { label, first, end: @records.size, blanks: RecordSet.of(blanks) }
 }
 
 fn Catalog.add_header(edit self, name: Str, take columns: List<Text>) {
@@ -147,6 +176,12 @@ pub spec fn is_labeled(catalog: Catalog, item: Stretch, label: Str, value: Scala
     )
 }
 
+pub spec fn all_are_labeled(catalog: Catalog, label: Str, items: [Stretch]) -> Bool {
+  every item in items {
+    any value: Scalar { is_labeled(catalog, item, label, value) }
+  }
+}
+
 pub fn Catalog.cell(self, id: RecordId, label: Str) -> read Scalar? {
   claim result == entry(self, id, label)
 
@@ -213,6 +248,23 @@ pub fn Catalog.label(self, items: [Stretch], label: Str) -> Scalar {
   (_, value) = found
     else fail Mistake { message: "there are no stretches here to read `{label}` from" }
   value
+}
+
+// Refuses a stretch that has no single value for the label. A report may ask this of a whole table
+// for every row, so it doesn't go through stretches that are known to fill the column.
+pub fn Catalog.check_labeled(self, stretches: Stretches, label: Str) {
+  claim succeeds == all_are_labeled(self, label, stretches.items)
+
+  if stretches.filled.any(cells => cells.label == label and @filled.has(cells)) {
+    prove every item in stretches.items {
+      entry(self, item.records.ids[0], label) is some(value)
+        and is_labeled(self, item, label, value)
+    }
+
+    return
+  }
+
+  for item in stretches.items { _ = @label([item], label) }
 }
 
 fn Catalog.disagreement(self, label: Str, one: RecordId, other: RecordId) -> Mistake {

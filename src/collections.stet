@@ -41,7 +41,7 @@ pub fn filter(collection: Value, function: Value, interpreter: Interpreter) -> V
 
   if collection is :stretches(stretches, _) {
     chosen = kept.map(((at, verdict)) => picked(stretches.items[at], verdict))
-    Value.of_stretches(Stretches.of(chosen))
+    Value.of_stretches(Stretches.of(chosen).noting(interpreter.catalog.filled))
   } else {
     Value.of_list(kept.map(((at, verdict)) => items[at].citing(verdict)))
   }

@@ -227,3 +227,20 @@ test "wherever a label is needed, a blank behind the stretch is refused by name"
   )
   expect with_blanks("let s = {both} {reading}") == "s:10: there's no `owner` in agreements A-2"
 }
+
+test "what `where` picks is refused on the left of `&` just if a blank is among it" {
+  keeps_blank = each(false, true)
+  ids = if keeps_blank { `a.id != "A-3"` } else { `a.id != "A-2"` }
+  picked = each("agreements", "(agreements + parcels)", "agreements.where(a => true)")
+  script =
+    "let s = {picked}.where(a => {ids}) print length(s & (parcels & 0+00 to 1+00) matching owner)"
+  expect with_blanks(script)
+    == if keeps_blank { "s:10: there's no `owner` in agreements A-2" } else { "100" }
+}
+
+test "a stretch on the left of `&` whose records disagree is refused, wherever it lies" {
+  expect surveyed("print (parcels & agreements) & (parcels & 0+00 to 5+00) matching owner")
+    .starts_with(
+      "`owner` is the text \"Boyd\" in parcels P-2, but the text \"Ames\" in agreements A-1"
+    )
+}

@@ -1,6 +1,6 @@
 // `&` and `-` with `matching`. Each stretch on the left meets only those on the right that have the
 // same label, so an agreement counts only on its signer's land.
-import ./catalog { Catalog, entry, is_labeled }
+import ./catalog { Catalog, all_are_labeled, entry, is_labeled }
 import ./ground { holds }
 import ./record_set { RecordId, RecordSet, names }
 import ./scalar { Scalar }
@@ -14,12 +14,6 @@ spec fn own(catalog: Catalog, label: Str, item: Stretch, cover: [Stretch]) -> [S
   cover.filter(other => any value: Scalar {
     is_labeled(catalog, item, label, value) and is_labeled(catalog, other, label, value)
   })
-}
-
-spec fn all_are_labeled(catalog: Catalog, label: Str, items: [Stretch]) -> Bool {
-  every item in items {
-    any value: Scalar { is_labeled(catalog, item, label, value) }
-  }
 }
 
 pub fn subtract(catalog: Catalog, label: Str, subjects: Stretches, cover: Stretches) -> Stretches {
@@ -97,6 +91,7 @@ pub fn overlay(catalog: Catalog, label: Str, subjects: Stretches, cover: Stretch
   var parts = List<Stretch>()
   near = subjects.meeting(cover)
   pairs = pair_up(catalog, label, near, cover)
+  catalog.check_labeled(subjects, label)
   prove every item in subjects.items {
     every unit: Int {
       if holds(item.span, unit) and lies_on(own(catalog, label, item, cover.items), unit) {

@@ -1,5 +1,6 @@
 // The language's main value: stretches of the line, each with the records behind it. Stretches may
 // overlap, as two agreements for the same ground do, but no unit is ever measured twice.
+import ./filled { FilledCells, is_one_filled }
 import ./ground { Ground, Span, covers, far_end, holds, is_within, units_before }
 import ./reasons { Reasons }
 import ./record_set { RecordId, RecordSet, names }
@@ -15,7 +16,12 @@ pub type Stretches {
   reach: List<Place>,
   // Those of all the items. They're listed once, for every figure that uses them to share.
   pub readonly records: RecordSet,
+  // Columns in which each item is known to have just one cell, which isn't blank.
+  pub readonly filled: List<Frozen<FilledCells>> = [],
 }
+  claim every cells in @filled {
+    every item in @items { is_one_filled(cells, item.records) }
+  }
   claim every i in 0..@items.size {
     every j in i..@items.size { @items[i].span.from <= @items[j].span.from }
   }
@@ -72,6 +78,14 @@ pub fn Stretches.of(take items: List<Stretch>) -> Stretches {
 
   records = records_of(items)
   Stretches { items, reach, records }
+}
+
+// The same stretches, with a note of which of these columns they all fill.
+pub fn Stretches.noting(take self, columns: [Frozen<FilledCells>]) -> Stretches {
+  claim result.items == old @items
+
+  @filled = columns.filter(cells => @items.all(item => cells.has_one(item.records)))
+  self
 }
 
 pub fn Stretches.ground(self) -> Ground {

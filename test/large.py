@@ -69,6 +69,24 @@ result = run(
 )
 assert result.stdout.splitlines()[3 + OWNERS].split() == ["Total", "80,000,000"], result.stderr
 
+# Nor when `where` has picked it out from a table in which every other owner is blank.
+with open("agreements.csv") as file, open("drafts.csv", "w") as drafts:
+    drafts.write(next(file))
+    for row in file:
+        drafts.write(row)
+        drafts.write("draft " + row.split("Owner")[0] + ",\n")
+result = run(
+    f"""line {legs}
+    let owned = drafts.where(a => count(values(a, "owner")) > 0)
+    table later
+      | id | from | to | owner
+    report "Owners" for land in parcels by owner {{
+      total "Signed" = owned & land matching owner
+    }}""",
+    "parcels.csv", "drafts.csv", seconds=60,
+)
+assert result.stdout.splitlines()[3 + OWNERS].split() == ["Total", "80,000,000"], result.stderr
+
 # The same goes for any way of setting one parcel against a table, with the table on either side.
 for parts, each_length in [
     ("p & agreements", 800),
