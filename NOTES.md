@@ -1,13 +1,7 @@
 # Notes
 
 ## Open questions about the spec
-SPEC.md is a short brief. These are the choices made where it's silent that the owner should look at.
-
-- **Does an agreement count on someone else's parcel?** The script decides. `parcels - agreements` looks only at the ground, and `parcels - agreements matching owner` counts an agreement only on its signer's land.
-- **Should ground that no parcel lies on be reported?** Only if the script asks, by `line - parcels`. A report by owner says nothing of it.
-- **How is a repeated station written on purpose?** With the number of its leg, as in `41+00@2`. The bare station is refused even if only one reading would make sense in its record.
-- **Should a gap name the agreements that end it?** It doesn't. A figure leaves out the stretches on the right of a `-`, and those that `where` or `a.parcels` dropped, though a change to one could change it. So `price(land - wetlands, $1)` names no wetland, and an owner's "Gaps none" names no record at all.
-- **How are amounts rounded?** Only where the script says so. A report refuses an amount with a fraction of a cent. Other numbers print exactly, so a total of unrounded shares can be a fraction with thousands of digits.
+- **Should a text in the form 2027-01-08 have to be a real date?** It needn't be. Only its shape is looked at, so `2026-31-01`, with the day before the month, is ordered as if its month were 31.
 
 ## Rules that must always hold
 1. A length is the true distance on the ground, in whole units, whatever the markers do on the way.
@@ -21,6 +15,11 @@ SPEC.md is a short brief. These are the choices made where it's silent that the 
 9. A blank cell is never read as another record's value.
 
 ## Other rules that a user would notice
+- The script chooses whether to use `matching`. `parcels - agreements` looks only at the ground, and `parcels - agreements matching owner` counts an agreement only on its signer's land.
+- Ground that no parcel lies on is reported only if the script asks, by `line - parcels`. A report by owner says nothing of it.
+- A repeated station is written with `@` and its leg, as in `41+00@2`. The bare station is refused even if only one reading would make sense in its record.
+- A figure doesn't name what `-`, `where` or `a.parcels` left out. So `price(land - wetlands, $1)` names no wetland, and an owner's "Gaps none" names no record at all.
+- Nothing is rounded unless the script says so. A report refuses an amount with a fraction of a cent. Other numbers print exactly, so a total of unrounded shares can be a fraction with thousands of digits.
 - Markers count up within a leg, and are never negative. A line can be at most 2^56 units long.
 - A record has to have some length. A point, or a record that spans nothing but a jump, is refused.
 - An id is used once in its table. A parcel that the line crosses twice needs two ids.
@@ -32,8 +31,8 @@ SPEC.md is a short brief. These are the choices made where it's silent that the 
 - Where two legs meet, a stretch prints the station on its own side. A station by itself prints as the one ahead.
 - A station in a function or a branch is looked up when that's evaluated. Those in tables are all looked up at once.
 - A number in a script has no commas, and `1,250` is refused. In a cell, commas may set off thousands, and `$12,50` or `$0,125` is text.
-- Texts are ordered by their spelling, and `+` joins them. If both hold numbers, joining them is refused, and so is ordering them where the numbers would go another way.
-- Digits in any script count toward a text's runs of digits, but the form 2027-01-08 has only 0 to 9. `min` and `max` compare each item with the best so far, so a list of one is never refused.
+- `+` joins texts. If both hold numbers, joining them is refused, and so is ordering them where the numbers would go another way.
+- Digits of any writing system count toward a text's runs of digits, but the form 2027-01-08 has only 0 to 9. `min` and `max` compare each item with the best so far, so a list of one is never refused.
 - A plain 0 also counts as money, since that's what a sum of no payments gives.
 - `round` takes halves away from zero. `round_up` goes to the greater value and `round_down` to the lesser, even below zero.
 - Two quotes in a row stand for one inside a text.

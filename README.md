@@ -121,6 +121,7 @@ Those proofs are about the operations, and stop short of the text on either side
 - Writing stations, numbers and reports. On generated lines with up to 60 records in each table and a rate for each, every line of a report is compared with a model that walks the line a unit at a time.
 - Which records a figure names. They're followed through every pair of some three dozen forms of expression, and through longer generated chains.
 - That `matching` repeats no part, which kinds of value may be mixed and what kind they give, and comparing, rounding, moving a station by a distance, `a + b`, `a.parcels`, `where`, `map`, `count`, `min`, `max`, `group`, `runs` and `values`.
+- That a chain with an unclear `matching` is refused, and that dates are put in calendar order or refused. Both are tried on generated cases.
 - That damaged or deeply nested scripts don't crash the program.
 - Size: a report on 300,000 records and 50,000 owners takes about two seconds and 600 MB. Work that's the same for every row, such as widening all the wetlands, belongs in a `let` before the report. `a & land matching owner` is quick if `a` is a table, or was picked from one by `where`. Anything else, such as `agreements + easements`, is checked whole for each row, which takes seconds at 10,000 rows and minutes at 100,000, so put it on the right of the `&`. A value that has a whole table behind it, such as `start(parcels) to end(parcels)`, names that whole table in each row that uses it. Records that run the whole line slow every row: with one of them, 100,000 rows take 8 seconds, and with one for each owner, 10,000 rows take 26.
 
