@@ -109,6 +109,8 @@ pub fn Ground.broken_at(self, places: [Place]) -> Ground {
   var parts = List<Span>(), next = 0
   for at, span in @spans {
     invariant in_order(parts)
+
+    // Breaking the spans so far has neither lost nor added ground.
     invariant every unit: Int { covers(parts, unit) == covers(@spans[..at], unit) }
 
     var reached = span.from

@@ -314,6 +314,7 @@ pub fn Stretches.overlay(self, cover: Stretches) -> Stretches {
 
   var parts = List<Stretch>()
   for at, item in subjects.items {
+    // The parts lie on just the ground that the stretches so far share with the layer.
     invariant every unit: Int {
       lies_on(parts, unit)
         == (lies_on(subjects.items[..at], unit) and covers(layer.ground.spans, unit))
