@@ -1,7 +1,9 @@
 # Notes
 
 ## Open questions about the spec
-- **Should a text in the form 2027-01-08 have to be a real date?** It needn't be. Only its shape is looked at, so `2026-31-01`, with the day before the month, is ordered as if its month were 31.
+- **Is a record one item in `agreements + abandoned.agreements`?** It is, so that its bonus is paid once. `agreements + agreements` still has each record twice, cut or not.
+- **Is `R1` one item when a later reroute has cut it in two?** It is, though it has no record, since only `&`, `-` and `flatten` go part by part.
+- **Should `abandoned` hold the records of a table that's further down the script?** It doesn't. It has the tables listed so far, so `let gone = abandoned` belongs after the last of them.
 
 ## Rules that must always hold
 1. A length is the true distance on the ground, in whole units, whatever the markers do on the way.
@@ -13,6 +15,10 @@
 7. Every figure in a report names the records behind it, and a script with a mistake prints no report at all.
 8. Dates whose day, month and year are set apart are put in calendar order or refused.
 9. A blank cell is never read as another record's value.
+10. A reroute never moves a record or lends it new ground. Its parts on the line and its abandoned parts are together just the ground that it was listed on.
+11. Abandoned ground never meets the line's, and what different reroutes abandoned is never joined.
+12. A record that a reroute has cut counts once, except in what `&`, `-` and `flatten` give.
+13. A script with no reroute and no `after_reroute` column prints what it would if the language had no reroutes, and as quickly. So it may use `reroute` and `abandoned` as names of its own.
 
 ## Other rules that a user would notice
 - The script chooses whether to use `matching`. `parcels - agreements` looks only at the ground, and `parcels - agreements matching owner` counts an agreement only on its signer's land.
@@ -20,7 +26,7 @@
 - A repeated station is written with `@` and its leg, as in `41+00@2`. The bare station is refused even if only one reading would make sense in its record.
 - A figure doesn't name what `-`, `where` or `a.parcels` left out. So `price(land - wetlands, $1)` names no wetland, and an owner's "Gaps none" names no record at all.
 - Nothing is rounded unless the script says so. A report refuses an amount with a fraction of a cent. Other numbers print exactly, so a total of unrounded shares can be a fraction with thousands of digits.
-- Markers count up within a leg, and are never negative. A line can be at most 2^56 units long.
+- Markers count up within a leg, and are never negative. A line can be at most 2^56 units long, counting its abandoned ground and one unit for each reroute.
 - A record has to have some length. A point, or a record that spans nothing but a jump, is refused.
 - An id is used once in its table. A parcel that the line crosses twice needs two ids.
 - Labels match exactly, apart from spaces around them, so "Ames" and "AMES" are different owners.
@@ -28,7 +34,11 @@
 - A run of `&`, `+` and `-` whose `matching` is unclear is refused as the script is read, even in a function that's never called. A call's argument, a list's item and each part of an `if` are runs of their own.
 - A table and a column can't share a name, and a script's top-level names can't replace a built-in function. A `let` in a function or a report may hide an earlier name.
 - A label keeps only the ASCII letters, digits and underscores of its heading, so `Dueño` is `due_o`, and a column headed `#` has no name and must be empty.
-- Where two legs meet, a stretch prints the station on its own side. A station by itself prints as the one ahead.
+- Where two legs meet, a stretch prints the station on its own side. A station by itself prints as the one ahead, or at the end of the line as the one behind.
+- A tie-in point keeps every station that it had, even on a leg that's otherwise wholly abandoned, until a later reroute abandons the ground on both sides of it.
+- A reroute's name is a top-level name, and has to be spelled exactly, with the same capitals, after `@` and in `after_reroute`. Its leg has no number. `after_reroute` is also a label like any other.
+- A cut record comes where its first part does, for `map` and `group`. `widen` extends each of its parts, even onto new ground, and `runs` puts each part in the run that it lies in.
+- `widen`, `start`, `end` and `runs` refuse stretches if any one of them is abandoned.
 - A station in a function or a branch is looked up when that's evaluated. Those in tables are all looked up at once.
 - A number in a script has no commas, and `1,250` is refused. In a cell, commas may set off thousands, and `$12,50` or `$0,125` is text.
 - `+` joins texts. If both hold numbers, joining them is refused, and so is ordering them where the numbers would go another way.

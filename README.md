@@ -67,7 +67,7 @@ A `#` starts a comment, except in a text or a table's row. A statement may run o
 
 **Numbers and money** are exact: `16.5`, `25%`, `1 / 3`, `$12.50`. They have `+ - * /` and `== != < <= > >=`, and they don't mix by accident, so `$1 + 1` is refused. There are also `"texts"`, `[lists]`, `true`, `false`, `and`, `or`, `not`, `if … then … else …` and functions such as `s => s.rate`. `x.f(y)` is another way to write `f(x, y)`.
 
-**Dates** are texts, and texts are ordered by their spelling. So write dates like `2027-01-08`, as in `agreements.where(a => a.expires >= "2027-01-08")`. `<`, `<=`, `>`, `>=`, `min` and `max` refuse two texts if either has two or more separate runs of digits, as `3/1/2026` does, unless both are in that form or both hold numbers. A date with one run of digits isn't noticed: "March 2026" is still ordered by its spelling, and comes after "January 2027".
+**Dates** are texts, and texts are ordered by their spelling. So write dates like `2027-01-08`, as in `agreements.where(a => a.expires >= "2027-01-08")`. `<`, `<=`, `>`, `>=`, `min` and `max` refuse two texts if either has two or more separate runs of digits, as `3/1/2026` does, unless both are in that form or both hold numbers. A date with one run of digits isn't noticed: "March 2026" is still ordered by its spelling, and comes after "January 2027". Only a date's shape is checked, so `2026-31-01`, with the day before the month, is ordered as if its month were 31.
 
 **Stretches.** Of the operators, `to` binds most tightly, then `&`, and then `+` and `-`.
 
