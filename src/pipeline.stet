@@ -41,12 +41,13 @@ pub fn Pipeline.locate(self, text: Str) -> Place {
   }
 
   station = @read(text)
-  @route.locate(station) catch e {
+  @route.locate(station, @route.stage()) catch e {
     fail Mistake {
       message: match e {
         :nowhere if station.leg is some(leg) => "station {text} isn't on leg {leg} of the line"
         :nowhere =>
           "station {text} isn't on the line: it's past an end, or the markers jump over it"
+        :abandoned(_) => "station {text} is on abandoned ground"
         :ambiguous(one, other) => "station {text} could mean more than one place: add its leg, as in {text}@{one} or {text}@{other}"
       },
     }
@@ -64,7 +65,7 @@ pub fn Pipeline.span(self, from: Place, to: Place) -> Span {
 }
 
 pub fn Pipeline.station_at(self, place: Place, side: Side) -> Text {
-  station = @route.station_at(place, side)
+  station = @route.station_at(place, side, @route.stage())
   size = 10.pow(@digits)
   marker = "{station.marker / size}+{(station.marker % size).zero_pad(@digits)}"
   if station.leg is some(leg) { "{marker}@{leg}" } else { marker }

@@ -1,37 +1,68 @@
-// The line and its distance markers. A reroute breaks the markers into legs: they count up steadily
+// The line and its distance markers. The markers are broken into legs: they count up steadily
 // within a leg, and may jump or repeat from one leg to the next. This is the only module that knows
 // about markers. The rest of the program works with places.
+import ./ground { Span }
+import ./reroute { Reroute }
 
-// A true distance from the start of the line.
+// A true distance from the start of the line. Places past its end are on abandoned ground.
 pub type Place = Size
 
 // What a marker reads, in units, so 12+50 is 1,250.
 pub type Marker = Size
 
+// How many reroutes have been made. The line as first declared is at stage 0.
+pub type Stage = Size
+
 // A marker as someone wrote it, with the number of its leg, counted from 1, if they gave one.
 pub data Station { marker: Marker, leg: Int? = none }
 
-pub data Leg { first: Marker, last: Marker, start: Place } where first < last
+// `start` is where the leg began at the stage when it was laid. Later reroutes don't change it.
+pub data Leg { first: Marker, last: Marker, start: Place, stage: Stage = 0 } where first < last
 
 pub fn Leg.length(self) -> Size { @last - @first }
 
 pub fn Leg.has(self, marker: Marker) -> Bool { @first <= marker <= @last }
 
-pub type Route { pub readonly legs: List<Leg> = [], pub readonly length: Size = 0 }
-  // However the markers jump, the legs lie end to end.
-  claim every at, leg in @legs { leg.start == distance_before(@legs, at) }
-  claim @length == distance_before(@legs, @legs.size)
-  claim every leg in @legs { leg.start + leg.length() <= @length }
+pub type Route {
+  // Those that were declared, and then one for each reroute's new ground.
+  pub readonly legs: List<Leg> = [],
+  pub readonly reroutes: List<Reroute> = [],
+  pub readonly length: Size = 0,
+}
+  claim @reroutes.size <= @legs.size
+
+  // However the markers jump, the declared legs lie end to end.
+  claim every at in 0..declared(self) {
+    @legs[at].stage == 0 and @legs[at].start == distance_before(@legs, at)
+  }
+  claim length_of(self, 0) == distance_before(@legs, declared(self))
+  claim every at in 0..declared(self) { @legs[at].start + @legs[at].length() <= length_of(self, 0) }
+
+spec fn declared(route: Route) -> Int { route.legs.size - route.reroutes.size }
 
 spec fn distance_before(legs: [Leg], at: Int) -> Int {
   if 0 <= at <= legs.size { legs[..at].sum(leg => leg.last - leg.first) } else { 0 }
+}
+
+spec fn length_of(route: Route, stage: Int) -> Int {
+  route.reroutes.get(stage)?.length_before else route.length
 }
 
 pub type BadLeg = not_forward | too_long
 
 pub fn Route.new() -> Route { Route {} }
 
+pub fn Route.stage(self) -> Stage { @reroutes.size }
+
+pub fn Route.length_at(self, stage: Stage) -> Size {
+  if stage < @stage() { @reroutes[stage].length_before } else { @length }
+}
+
+// How many legs had been laid by this stage.
+pub fn Route.legs_at(self, stage: Stage) -> Size { @legs.size - @reroutes.size + stage }
+
 pub fn Route.add_leg(edit self, first: Marker, last: Marker) {
+  require @reroutes.is_empty()
   claim succeeds == (first < last and old @length + (last - first) <= 1 << 56)
   claim if succeeds {
     @legs == old @legs + [Leg { first, last, start: old @length }]
@@ -43,59 +74,108 @@ pub fn Route.add_leg(edit self, first: Marker, last: Marker) {
   @length = length
 }
 
+// Abandons a span of the line, and lays a leg with these markers in its place.
+pub fn Route.add_reroute(edit self, replaced: Span, first: Marker, last: Marker) {
+  require replaced.to <= @length
+
+  if first >= last { fail BadLeg.not_forward }
+  furthest = @reroutes.last()?.abandoned.to else @length
+  end = Place.of(furthest + (last - first) + 1) else fail BadLeg.too_long
+  reroute = Reroute {
+    replaced,
+    laid: Span { from: replaced.from, to: replaced.from + (last - first) },
+    abandoned: Span { from: end - replaced.length(), to: end },
+    length_before: @length,
+  }
+
+  @legs.push(Leg { first, last, start: replaced.from, stage: @reroutes.size + 1 })
+  @reroutes.push(reroute)
+  @length = reroute.length_after()
+}
+
+// Where a place is after a reroute. The ground behind it stays put, and the ground ahead follows on
+// from the new ground.
+spec fn place_after(reroute: Reroute, place: Int) -> Int {
+  if place <= reroute.replaced.from {
+    place
+  } else if place >= reroute.replaced.to {
+    place - reroute.replaced.to + reroute.laid.to
+  } else {
+    place - reroute.replaced.from + reroute.abandoned.from
+  }
+}
+
+// Where a leg's marker is at a stage: where it was laid, and then as each reroute left it.
+spec fn place_of(route: Route, leg: Leg, marker: Int, stage: Int) -> Int {
+  if not leg.stage < stage <= route.reroutes.size { return leg.start + marker - leg.first }
+  place_after(route.reroutes[stage - 1], place_of(route, leg, marker, stage - 1))
+}
+
+fn Route.place_on(self, leg: Leg, marker: Marker, stage: Stage) -> Place {
+  var place: Place = leg.start + (marker - leg.first)
+  for next in leg.stage..stage { place = @reroutes[next].carry(place) }
+  place
+}
+
 // Whether the station could be read as a marker on the leg at this index.
-spec fn could_be_on(route: Route, station: Station, at: Int) -> Bool {
+spec fn could_be_on(route: Route, station: Station, stage: Int, at: Int) -> Bool {
   0 <= at < route.legs.size
+    and route.legs[at].stage <= stage
     and route.legs[at].first <= station.marker <= route.legs[at].last
     and (station.leg is none or station.leg is some(number) and number == at + 1)
 }
 
-// Whether the station could mean this place: the earlier legs' lengths, plus the way into its own.
-pub spec fn could_mean(route: Route, station: Station, place: Int) -> Bool {
+// Whether the station could mean this place, on the line or on abandoned ground.
+pub spec fn could_mean(route: Route, station: Station, stage: Int, place: Int) -> Bool {
   any at, leg in route.legs {
-    could_be_on(route, station, at)
-      and place == distance_before(route.legs, at) + station.marker - leg.first
+    could_be_on(route, station, stage, at) and place == place_of(route, leg, station.marker, stage)
   }
 }
 
-// `ambiguous` holds the numbers of two legs on which the station is at different places.
-pub type BadStation = nowhere | ambiguous(Int, Int)
+pub type BadStation =
+  | nowhere
+  | ambiguous(Int, Int)  // The numbers of two legs on which the station is at different places.
+  | abandoned(Size)      // The index of the reroute that abandoned it.
 
-pub fn Route.locate(self, station: Station) -> Place {
-  // A station is accepted only if it means one place, and refused only if it means none or several.
-  claim if succeeds { could_mean(self, station, result) and result <= @length }
+// Reads a station on the line as it was at this stage.
+pub fn Route.locate(self, station: Station, stage: Stage) -> Place {
+  require stage <= @reroutes.size
+
+  // A station is accepted only if it means one place, which is on the line. It's refused only if it
+  // means none, several, or one that's abandoned.
+  claim if succeeds {
+    could_mean(self, station, stage, result) and result <= length_of(self, stage)
+  }
+
   claim if succeeds {
     every other: Int {
-      if could_mean(self, station, other) { other == result }
+      if could_mean(self, station, stage, other) { other == result }
     }
   }
 
   claim if fails {
     every place: Int {
-      if could_mean(self, station, place) {
-        any other: Int { other != place and could_mean(self, station, other) }
+      if could_mean(self, station, stage, place) and place <= length_of(self, stage) {
+        any other: Int { other != place and could_mean(self, station, stage, other) }
       }
     }
   }
 
   var found: (Place, Int)? = none
-  for at, leg in @legs {
-    invariant if found is some((first_place, _)) {
-      could_mean(self, station, first_place) and first_place <= @length
-    }
-
+  for at, leg in @legs[..@legs_at(stage)] {
+    invariant if found is some((first_place, _)) { could_mean(self, station, stage, first_place) }
     invariant every done in 0..at {
-      if could_be_on(self, station, done) {
+      if could_be_on(self, station, stage, done) {
         found is some((first_place, _))
-          and first_place == @legs[done].start + station.marker - @legs[done].first
+          and first_place == place_of(self, @legs[done], station.marker, stage)
       }
     }
 
     if not leg.has(station.marker) { continue }
     if station.leg is some(number) and number != at + 1 { continue }
 
-    place = leg.start + (station.marker - leg.first)
-    prove could_mean(self, station, place)
+    place = @place_on(leg, station.marker, stage)
+    prove could_mean(self, station, stage, place)
     if found is some((earlier, earlier_leg)) {
       if earlier != place { fail BadStation.ambiguous(earlier_leg, at + 1) }
     } else {
@@ -104,33 +184,51 @@ pub fn Route.locate(self, station: Station) -> Place {
   }
 
   (place, _) = found else fail BadStation.nowhere
+  past_end = place - @length_at(stage)
+  if past_end > 0 { fail BadStation.abandoned(@abandoner(past_end)) }
   place
+}
+
+// Abandoned ground moves with the end of the line, so it always stays this far past it.
+fn Route.abandoner(self, past_end: Int) -> Size {
+  @reroutes.find_where(reroute => past_end < reroute.abandoned.to - reroute.length_after())
+    else panic("only a reroute puts a marker past the end")
+}
+
+// Returns the index of the leg that a unit of ground is on, and the marker at the unit's start.
+fn Route.source_of(self, unit: Place, stage: Stage) -> (Size, Marker) {
+  var traced = unit
+  for index in reverse 0..stage {
+    traced = @reroutes[index].trace_back(traced) else {
+      at = @legs_at(index)
+      return (at, @legs[at].first + (traced - @legs[at].start))
+    }
+  }
+
+  var at = 0
+  while at + 1 < @legs_at(0) and traced >= @legs[at + 1].start { at += 1 }
+  (at, @legs[at].first + (traced - @legs[at].start))
 }
 
 // Where two legs meet, a place has two stations: the one behind it and the one ahead of it.
 pub type Side = back | ahead
 
-// Returns the station of a place, with its leg only if the marker alone would be refused.
-pub fn Route.station_at(self, place: Place, side: Side) -> Station {
-  require not @legs.is_empty() and place <= @length
+// Returns the station of a place, with its leg only if it's abandoned or the marker alone would be
+// refused.
+pub fn Route.station_at(self, place: Place, side: Side, stage: Stage) -> Station {
+  require not @legs.is_empty() and stage <= @reroutes.size
 
-  // What's printed can be typed back in, and means the same place and no other.
-  claim could_mean(self, result, place)
-  claim every other: Int {
-    if could_mean(self, result, other) { other == place }
+  // What's printed for a place on the line can be typed back in, and means that place and no other.
+  claim if place <= length_of(self, stage) {
+    every other: Int { could_mean(self, result, stage, other) == (other == place) }
   }
 
-  var at = 0
-  while at + 1 < @legs.size and side.is_past(place, @legs[at + 1].start) { at += 1 }
+  length = @length_at(stage)
+  back = if place == length or (side == :back and place > 0) { 1 } else { 0 }
+  (at, start) = @source_of(place - back, stage)
+  marker = start + back
+  if place > length { return Station { marker, leg: at + 1 } }
 
-  marker = @legs[at].first + (place - @legs[at].start)
-  _ = @locate(Station { marker }) catch _ { return Station { marker, leg: at + 1 } }
+  _ = @locate(Station { marker }, stage) catch _ { return Station { marker, leg: at + 1 } }
   Station { marker }
-}
-
-fn Side.is_past(self, place: Place, joint: Place) -> Bool {
-  match self {
-    :back => place > joint
-    :ahead => place >= joint
-  }
 }
