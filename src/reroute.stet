@@ -22,6 +22,27 @@ pub fn Reroute.carry(self, place: Place) -> Place {
   @laid.to + (place - @replaced.to)
 }
 
+// Adds the parts that a span is in afterwards: what's behind the reroute, what's ahead of it, and
+// what it abandoned.
+pub fn Reroute.carry_span(self, span: Span, edit parts: List<Span>) {
+  if span.from < @replaced.from {
+    parts.push(Span { from: span.from, to: min(span.to, @replaced.from) })
+  }
+
+  if span.to > @replaced.to {
+    ahead = @laid.to - @replaced.to
+    parts.push(Span { from: max(span.from, @replaced.to) + ahead, to: span.to + ahead })
+  }
+
+  if span.from < @replaced.to and span.to > @replaced.from {
+    away = @abandoned.from - @replaced.from
+    parts.push(Span {
+      from: max(span.from, @replaced.from) + away,
+      to: min(span.to, @replaced.to) + away,
+    })
+  }
+}
+
 // Where a unit of ground was before, or none if it's new.
 pub fn Reroute.trace_back(self, unit: Place) -> Place? {
   if unit < @laid.from { return unit }

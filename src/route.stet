@@ -195,6 +195,21 @@ fn Route.abandoner(self, past_end: Int) -> Size {
     else panic("only a reroute puts a marker past the end")
 }
 
+// Returns the ground that a span lay on at a stage, as it's placed now, including what's abandoned.
+pub fn Route.parts_of(self, span: Span, stage: Stage) -> List<Span> {
+  require stage <= @reroutes.size and span.to <= @length_at(stage)
+
+  // Every record goes through every reroute, so the two lists are reused.
+  var parts: List<Span> = [span], carried = List<Span>()
+  for next in stage..@reroutes.size {
+    carried.clear()
+    for part in parts { @reroutes[next].carry_span(part, edit carried) }
+    swap(edit parts, edit carried)
+  }
+
+  parts
+}
+
 // Returns the index of the leg that a unit of ground is on, and the marker at the unit's start.
 fn Route.source_of(self, unit: Place, stage: Stage) -> (Size, Marker) {
   var traced = unit

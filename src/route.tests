@@ -92,6 +92,20 @@ test "abandoned ground lies past the end, and its stations have their leg" {
   expect route.station_at(12902, :back, 2) == Station { marker: 2500, leg: 1 }
 }
 
+fn parts(route: Route, from: Place, to: Place, stage: Stage) -> List<(Place, Place)> {
+  route.parts_of(Span { from, to }, stage).map(part => (part.from, part.to)).sorted()
+}
+
+test "a span keeps its own ground, and gains none" {
+  route = twice_more()
+  expect parts(route, 0, 1000, 0) == [(0, 1000)]
+  expect parts(route, 2500, 2600, 0) == [(1800, 1900)]
+  expect parts(route, 1000, 1600, 0) == [(11001, 11601)]
+  expect parts(route, 500, 3000, 0) == [(500, 1000), (1800, 2300), (11001, 11601), (12002, 12902)]
+  expect parts(route, 500, 3000, 1) == [(500, 1500), (1800, 2000), (11602, 12902)]
+  expect parts(route, 500, 3000, 2) == [(500, 3000)]
+}
+
 test "new ground has to run forward, and to fit" {
   var route = rerouted()
   expect route.add_reroute(Span { from: 0, to: 1 }, 5, each(4, 5)) fails :not_forward
