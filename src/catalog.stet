@@ -39,7 +39,7 @@ pub fn to_name(heading: Str) -> Text {
   spaced.lower_ascii().words().list().join("_")
 }
 
-// Adds a table's records, and returns a stretch for each.
+// Adds a table's records, and returns their parts that are on the line.
 pub fn Catalog.add_table(edit self, table: Table, pipeline: Pipeline) -> Stretches {
   columns = table.header.cells.map(cell => to_name(cell))
   @add_header(table.name, columns) catch e { fail e.on(table.header.at) }
@@ -47,7 +47,9 @@ pub fn Catalog.add_table(edit self, table: Table, pipeline: Pipeline) -> Stretch
   first = @records.size
   var items = List<Stretch>(), lines_by_id = Map<Text, Int>()
   for row in table.rows {
-    items.push(@add_record(row.cells, pipeline) catch e { fail e.on(row.at) })
+    for part in @add_record(row.cells, pipeline) catch e { fail e.on(row.at) } {
+      if not pipeline.is_abandoned(part.span) { items.push(part) }
+    }
 
     id = @records[@records.size - 1].id
     if lines_by_id.get(id) is some(earlier) {
@@ -99,8 +101,8 @@ fn Catalog.add_header(edit self, name: Str, take columns: List<Text>) {
   }
 }
 
-// Adds a record to the latest table.
-fn Catalog.add_record(edit self, row: [Text], pipeline: Pipeline) -> Stretch {
+// Adds a record to the latest table, and returns its parts, whether on the line or abandoned.
+fn Catalog.add_record(edit self, row: [Text], pipeline: Pipeline) -> List<Stretch> {
   table = @tables.size - 1
   columns = @tables[table].columns
   if row.size != columns.size {
@@ -123,10 +125,12 @@ fn Catalog.add_record(edit self, row: [Text], pipeline: Pipeline) -> Stretch {
     })
   }
 
-  from = pipeline.locate(required_cell(row, columns, "from"))
-  span = pipeline.span(from, pipeline.locate(required_cell(row, columns, "to")))
+  from = pipeline.locate_at(required_cell(row, columns, "from"), 0)
+  to = pipeline.locate_at(required_cell(row, columns, "to"), 0)
+  parts = pipeline.parts_of(from, to, 0)
   @records.push(Record { table, id: required_cell(row, columns, "id"), cells })
-  Stretch { span, records: RecordSet.of([@records.size - 1]) }
+  records = RecordSet.of([@records.size - 1])
+  parts.map(span => Stretch { span, records })
 }
 
 fn required_cell(row: [Text], columns: [Text], name: Str) -> Text {

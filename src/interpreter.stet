@@ -7,7 +7,9 @@ import ./pipeline { Pipeline }
 import ./problem { Mistake, Problem }
 import ./reasons { Reasons }
 import ./report { render }
-import ./syntax { Action, Binding, Expression, Form, Leg, Operator, Statement }
+import ./record_set { RecordSet }
+import ./stretches { Stretch, Stretches }
+import ./syntax { Action, Binding, Expression, Form, Leg, Operator, Reroute, Statement }
 import ./value { Scope, Value }
 
 pub type Interpreter {
@@ -35,7 +37,8 @@ pub fn Interpreter.run(edit self, statement: Statement) {
 fn Interpreter.act(edit self, action: Action) {
   match action {
     :define(binding) => @define(binding.name, @evaluate(binding.value, :empty))
-    :line(legs) => @declare_line(legs)
+    :line(legs, reroutes) => @declare_line(legs, reroutes)
+    :reroute(_) => fail Mistake { message: "a reroute has to come straight after `line`" }
     :records(table) => @define(table.name, Value.of_stretches(@catalog.add_table(table, @pipeline)))
     :report(report) => {
       text = render(report, self)
@@ -51,15 +54,28 @@ fn Interpreter.act(edit self, action: Action) {
   }
 }
 
-// Also defines `line` as the stretch from one end to the other.
-fn Interpreter.declare_line(edit self, legs: [Leg]) {
+// Also defines `line` as the stretch from one end to the other, and each reroute as its new ground.
+fn Interpreter.declare_line(edit self, legs: [Leg], reroutes: [Reroute]) {
   if @pipeline.is_declared() { fail Mistake { message: "the line is already declared" } }
 
   for leg in legs {
     @pipeline.add_leg(leg.first, leg.last) catch e { fail e.on(leg.at) }
   }
 
-  @define("line", Value.of_span(@pipeline.span(0, @pipeline.length())))
+  // The names are taken first, and get their values once the last reroute is made.
+  nothing = Value.of_stretches(Stretches.of([]))
+  @define("line", nothing)
+  for reroute in reroutes {
+    @define(reroute.name, nothing) catch e { fail e.on(reroute.at) }
+    @pipeline.add_reroute(reroute) catch e { fail e.on(reroute.at) }
+  }
+
+  @globals["line"] = Value.of_span(@pipeline.span(0, @pipeline.length()))
+  for index, reroute in reroutes {
+    parts = @pipeline.new_ground(index).map(span => Stretch { span, records: RecordSet() })
+    @globals[reroute.name] =
+      Value.of_stretches(Stretches.of(parts.filter(part => not @pipeline.is_abandoned(part.span))))
+  }
 }
 
 fn Interpreter.define(edit self, name: Str, take value: Value) {

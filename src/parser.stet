@@ -2,7 +2,8 @@
 import ./problem { Problem, SourceLine }
 import ./scalar { read_money, read_number }
 import ./syntax {
-  Action, Binding, Column, Expression, Form, Function, Leg, Operator, Report, Row, Statement, Table,
+  Action, Binding, Column, Expression, Form, Function, Leg, Operator, Report, Reroute, Row,
+  Statement, Table,
 }
 import ./tokens { Kind, Token }
 
@@ -78,6 +79,7 @@ fn Parser.action(edit self) -> Action {
   if @eat("fn") { return :define(@function()) }
   if @eat("table") { return :records(@table()) }
   if @eat("report") { return :report(@report()) }
+  if @eat("reroute") { return :reroute(@reroute()) }
   if @eat("print") {
     var values: List<Expression> = [@expression()]
     while @eat(",") { values.push(@expression()) }
@@ -87,7 +89,7 @@ fn Parser.action(edit self) -> Action {
   if @eat("line") {
     var legs: List<Leg> = [@leg()]
     while @eat(",") { legs.push(@leg()) }
-    return :line(legs)
+    return :line(legs, [])
   }
 
   fail @unexpected("a statement, such as `let` or `print`")
@@ -98,6 +100,15 @@ fn Parser.leg(edit self) -> Leg {
   first = @token(:station, "a station, such as 12+50")
   @skip("to")
   Leg { at, first, last: @token(:station, "a station, such as 12+50") }
+}
+
+fn Parser.reroute(edit self) -> Reroute {
+  at = @line()
+  name = @name()
+  @skip("replaces")
+  replaced = @leg()
+  @skip("with")
+  Reroute { at, name, replaced, markers: @leg() }
 }
 
 fn Parser.table(edit self) -> Table {

@@ -24,7 +24,7 @@ fn run_files(files: [File]) -> Text {
     if spreadsheet.is_spreadsheet(file.name) {
       sheets.push(spreadsheet.read(file.name, text, index))
     } else {
-      statements.append(parser.parse(text, index))
+      for statement in parser.parse(text, index) { add(edit statements, statement) }
     }
   }
 
@@ -33,7 +33,7 @@ fn run_files(files: [File]) -> Text {
     interpreter.run(statement)
 
     // A spreadsheet's stations mean nothing until there's a line, so it can be named in any order.
-    if statement.action is :line(_) {
+    if statement.action is :line(_, _) {
       for sheet in sheets { interpreter.run(sheet) }
     }
   }
@@ -43,4 +43,16 @@ fn run_files(files: [File]) -> Text {
   }
 
   interpreter.output
+}
+
+// The reroutes that come straight after `line` become part of it, even from another file.
+fn add(edit statements: List<Statement>, take statement: Statement) {
+  if statement.action is :reroute(reroute) and edit statements.last() is some(last) {
+    if edit last.action is :line(_, reroutes) {
+      reroutes.push(reroute)
+      return
+    }
+  }
+
+  statements.push(statement)
 }

@@ -43,6 +43,8 @@ pub data Binding { name: Text, value: Expression }
 
 pub data Leg { at: SourceLine, first: Text, last: Text }
 
+pub data Reroute { at: SourceLine, name: Text, replaced: Leg, markers: Leg }
+
 pub data Row { at: SourceLine, cells: List<Text> }
 
 pub data Table { name: Text, header: Row, rows: List<Row> }
@@ -66,6 +68,8 @@ pub data Statement { at: SourceLine, action: Action }
 pub type Action =
   | define(Binding)
   | print(List<Expression>)
-  | line(List<Leg>)
+  // The session gives it the reroutes that come straight after it.
+  | line(List<Leg>, List<Reroute>)
+  | reroute(Reroute)
   | records(Table)
   | report(Report)

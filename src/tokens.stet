@@ -7,7 +7,7 @@ pub type Kind =
   | symbol
   | number   // 12, 12.5 or 40%
   | money    // $12.50
-  | station  // 12+50 or 12+50@2
+  | station  // 12+50, 12+50@2 or 12+50@R1
   | text     // The token holds what's between the quotes.
   | row      // The token holds all of the line after its first `|`.
   | end
@@ -61,9 +61,9 @@ fn skip_figure(edit input: scan.Scanner) -> Kind {
   is_money = input.eat("$")
   if input.eat_while(digits).is_empty() { fail Mistake { message: "expected digits after `$`" } }
 
-  if not is_money and eat_digits_after(edit input, "+") {
-    _ = eat_digits_after(edit input, ".")  // This is refused later, with a better message.
-    _ = eat_digits_after(edit input, "@")
+  if not is_money and eat_after(edit input, "+", digits) {
+    _ = eat_after(edit input, ".", digits)  // This is refused later, with a better message.
+    if not eat_after(edit input, "@", digits) { _ = eat_after(edit input, "@", name_bytes) }
     return :station
   }
 
@@ -72,19 +72,19 @@ fn skip_figure(edit input: scan.Scanner) -> Kind {
     fail Mistake { message: "write a number without commas, and put a space between two numbers" }
   }
 
-  _ = eat_digits_after(edit input, ".")
+  _ = eat_after(edit input, ".", digits)
   if is_money { return :money }
   _ = input.eat("%")
   :number
 }
 
-// Consumes the mark and the digits after it, but only if there are some.
-fn eat_digits_after(edit input: scan.Scanner, mark: Str) -> Bool {
+// Consumes the mark and the wanted bytes after it, but only if there are some.
+fn eat_after(edit input: scan.Scanner, mark: Str, wanted: AsciiSet) -> Bool {
   after = input.rest.strip_prefix(mark) else return false
-  if after.skip(0, digits) == 0 { return false }
+  if after.skip(0, wanted) == 0 { return false }
 
   _ = input.eat(mark)
-  input.skip_while(digits)
+  input.skip_while(wanted)
   true
 }
 

@@ -1,0 +1,88 @@
+// Scripts with reroutes.
+import ./scripts { outcome }
+
+const declared = "line 0+00 to 42+00, 40+00 to 80+00"
+const first = "reroute R1 replaces 10+00 to 16+00 with 10+00 to 19+00"
+const second = "reroute R2 replaces 15+00@R1 to 25+00 with 100+00 to 103+00"
+
+// Runs a script after the first reroute. A refusal on the script's first line comes without its
+// place.
+fn after_r1(script: Str) -> Text {
+  outcome("{declared}\n{first}\n{script}").trim_prefix("s:3: ")
+}
+
+test "the line runs over the new ground, and a reroute's name is what's left of that" {
+  expect after_r1("print length(line), R1") == "8,500 10+00 to 19+00@R1"
+  expect after_r1("print 17+00@1 - 17+00@R1, 41+00@2 - 0+00, 9+00 + 300") == "300 4,600 12+00@R1"
+  expect after_r1("{second} print length(line), R1, R2")
+    == "7,500 10+00 to 15+00@R1 100+00 to 103+00"
+  expect after_r1("reroute R2 replaces 10+00 to 16+00@1 with 0+00 to 1+00 print R1, 19+00@R1")
+    == "nothing 16+00@1"
+}
+
+test "a reroute can replace either end of the line" {
+  expect outcome(
+    "line 0+000 to 2+000 reroute all replaces 0+000 to 2+000 with 5+000 to 5+500 "
+      + "print line, start(line), end(line), 2+000 - 0+000"
+  ) == "5+000 to 5+500 5+000 5+500 500"
+}
+
+test "a station on abandoned ground is refused, with the reroute that abandoned it" {
+  expect outcome(
+    "{declared} reroute creek replaces 10+00 to 16+00 with 10+00 to 13+00 print 15+00 - 0+00"
+  ) == "s:1: station 15+00 is on ground that creek abandoned"
+  expect after_r1("{second} print 12+00@1") == "station 12+00@1 is on ground that R1 abandoned"
+  expect after_r1("{second} print 16+00@1") == "station 16+00@1 is on ground that R2 abandoned"
+  expect after_r1("{second} print 15+50") == "station 15+50 is on ground that R1 and R2 abandoned"
+}
+
+test "a bare station is refused if it could also mean abandoned ground" {
+  expect after_r1("print 12+00 - 0+00")
+    == "station 12+00 could mean more than one place, counting ground that R1 abandoned: "
+      + "add its leg, as in 12+00@R1"
+  expect after_r1("print 16+00")
+    == "station 16+00 could mean more than one place: add its leg, as in 16+00@1 or 16+00@R1"
+}
+
+test "new ground goes by its reroute's name alone" {
+  leg = each("3", "r1", "R2")
+  expect after_r1("print 12+00@{leg}") == "station 12+00@{leg} isn't on leg {leg} of the line"
+}
+
+test "a reroute is refused anywhere but straight after the line" {
+  misplaced = "a reroute has to come straight after `line`"
+  expect outcome("{first}\n{declared}") == "s:1: {misplaced}"
+  expect after_r1("{each("let x = 1", "fn f() = 1", "print 1")} {second}") == misplaced
+  expect after_r1("table t\n| id | from | to\n{second}") == "s:5: {misplaced}"
+}
+
+test "both of a reroute's pairs have to run forward" {
+  expect after_r1("reroute R2 replaces 30+00 to {each("30+00", "29+00")} with 0+00 to 1+00")
+    .starts_with("a stretch has to end after it starts")
+  expect after_r1("reroute R2 replaces 30+00 to 31+00 with 1+00 to {each("1+00", "0+00")}")
+    .starts_with("a leg's markers have to count up")
+  expect after_r1("reroute R2 replaces 30+00 to 31+00 with 1+00@1 to 2+00")
+    == "new ground goes by its reroute's name, so leave out the `@` here"
+}
+
+test "a reroute needs a name of its own" {
+  rest = "replaces 30+00 to 31+00 with 0+00 to 1+00"
+  name = each("R1", "line")
+  expect after_r1("reroute {name} {rest}") == "`{name}` is already defined"
+  expect after_r1("reroute sum {rest}") == "`sum` is a built-in function, so choose another name"
+  expect after_r1("let R1 = 1") == "`R1` is already defined"
+  expect outcome("let R1 = 1\n{declared}\n{first}") == "s:3: `R1` is already defined"
+}
+
+test "a script with no reroute keeps the names that it had" {
+  expect outcome(
+    "{declared} let reroute = 1 let with = 2 let abandoned = 3 print reroute + with + abandoned"
+  ) == "6"
+}
+
+test "an old row stays on the ground that it was listed on" {
+  table =
+    "table t\n| id | from | to\n| a | 0+00 | 20+00\n| b | 11+00 | 12+00\n| c | 41+00@2 | 50+00\n"
+  expect after_r1("{table} print t, R1 - t")
+    == "0+00 to 10+00 (t a), 16+00@1 to 20+00 (t a), 41+00@2 to 50+00 (t c) 10+00 to 19+00@R1"
+}
