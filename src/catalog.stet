@@ -5,6 +5,7 @@ import ./filled { FilledCells, is_filled }
 import ./pipeline { Pipeline }
 import ./problem { Mistake }
 import ./record_set { RecordId, RecordSet }
+import ./route { Stage }
 import ./scalar { Scalar }
 import ./stretches { Stretch, Stretches }
 import ./syntax { Table }
@@ -125,12 +126,22 @@ fn Catalog.add_record(edit self, row: [Text], pipeline: Pipeline) -> List<Stretc
     })
   }
 
-  from = pipeline.locate_at(required_cell(row, columns, "from"), 0)
-  to = pipeline.locate_at(required_cell(row, columns, "to"), 0)
-  parts = pipeline.parts_of(from, to, 0)
+  stage = stage_of(row, columns, pipeline)
+  from = pipeline.locate_at(required_cell(row, columns, "from"), stage)
+  to = pipeline.locate_at(required_cell(row, columns, "to"), stage)
+  parts = pipeline.parts_of(from, to, stage)
   @records.push(Record { table, id: required_cell(row, columns, "id"), cells })
   records = RecordSet.of([@records.size - 1])
   parts.map(span => Stretch { span, records })
+}
+
+// A row is read on the line as first declared, unless it names a reroute.
+fn stage_of(row: [Text], columns: [Text], pipeline: Pipeline) -> Stage {
+  at = columns.find("after_reroute") else return 0
+  name = unicode.trim(row[at])
+  if name.is_empty() { return 0 }
+  pipeline.stage_after(name)
+    else fail Mistake { message: "`after_reroute` is `{name}`, but no reroute has that name" }
 }
 
 fn required_cell(row: [Text], columns: [Text], name: Str) -> Text {

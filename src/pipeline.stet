@@ -61,6 +61,9 @@ pub fn Pipeline.new_ground(self, index: Size) -> List<Span> {
   @route.parts_of(@route.reroutes[index].laid, index + 1)
 }
 
+// Returns the stage at which the reroute with this name left the line.
+pub fn Pipeline.stage_after(self, name: Str) -> Stage? { 1 + try @reroute_names.find(name) }
+
 pub fn Pipeline.locate(self, text: Str) -> Place { @locate_at(text, @route.stage()) }
 
 // Reads a station on the line as it was at this stage.
@@ -75,6 +78,10 @@ pub fn Pipeline.locate_at(self, text: Str, stage: Stage) -> Place {
 
   @route.locate(station, stage) catch e {
     fail match e {
+      :nowhere if station.leg is some(leg) and leg > @route.legs_at(stage) => Mistake {
+        message: "station {text} is on new ground, so this row needs that reroute, or a later one, "
+          + "in a column `after_reroute`",
+      }
       :nowhere if written.leg is some(leg) => off_leg(text, leg)
       :nowhere => Mistake {
         message: "station {text} isn't on the line: it's past an end, or the markers jump over it",
@@ -122,7 +129,7 @@ fn Pipeline.leg_number(self, leg: LegName) -> Int? {
   declared = @route.legs_at(0)
   match leg {
     :number(number) => if number <= declared { number } else { none }
-    :reroute(name) => declared + 1 + try @reroute_names.find(name)
+    :reroute(name) => declared + try @stage_after(name)
   }
 }
 

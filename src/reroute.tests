@@ -86,3 +86,37 @@ test "an old row stays on the ground that it was listed on" {
   expect after_r1("{table} print t, R1 - t")
     == "0+00 to 10+00 (t a), 16+00@1 to 20+00 (t a), 41+00@2 to 50+00 (t c) 10+00 to 19+00@R1"
 }
+
+// Prints a table of one row, after both reroutes.
+fn with_row(from: Str, to: Str, after: Str) -> Text {
+  table = "table t\n| id | from | to | After reroute\n| a | {from} | {to} | {after}\n"
+  after_r1("{second} {table} print t").trim_prefix("s:5: ")
+}
+
+test "a row is read on the line as the reroute that it names left it" {
+  expect with_row("5+00", "12+00", "") == "5+00 to 10+00 (t a)"
+  expect with_row("5+00", "12+00@R1", each("R1", "R2")) == "5+00 to 12+00@R1 (t a)"
+  expect with_row("5+00", "30+00", "R1") == "5+00 to 15+00@R1 (t a), 25+00 to 30+00 (t a)"
+  expect with_row("5+00", "30+00", "R2") == "5+00 to 30+00 (t a)"
+  expect with_row("17+00@R1", "22+00", "R1") == "nothing"
+}
+
+test "a row's stations are refused as they would have been then" {
+  expect with_row("5+00", "12+00", "R1").starts_with("station 12+00 could mean more than one place")
+  expect with_row("5+00", "12+00@1", "R1") == "station 12+00@1 is on ground that R1 abandoned"
+  expect with_row("5+00", "22+00", "R2") == "station 22+00 is on ground that R2 abandoned"
+  expect with_row("5+00", "101+00", "R1").starts_with("station 101+00 isn't on the line")
+  expect with_row("5+00", "12+00@R1", "").starts_with("station 12+00@R1 is on new ground")
+  expect with_row("14+00", "12+00", "")
+    == "a stretch has to end after it starts, but this is 14+00 to 12+00"
+}
+
+test "`after_reroute` has to name a reroute, even in a script with none" {
+  name = each("R3", "r1", "line", "1")
+  expect with_row("0+00", "1+00", name)
+    == "`after_reroute` is `{name}`, but no reroute has that name"
+
+  table = "{declared} table t\n| id | from | to | after_reroute\n| a | 0+00 | 1+00 |"
+  expect outcome("{table}\nprint t") == "0+00 to 1+00 (t a)"
+  expect outcome("{table} R1") == "s:3: `after_reroute` is `R1`, but no reroute has that name"
+}
