@@ -50,11 +50,11 @@ fn Builtin.work_out(self, arguments: [Value], interpreter: Interpreter) -> Value
   pipeline = interpreter.pipeline
   match self {
     :length => Value.of(:number(Ratio.whole(first.as_stretches().length())))
-    :start => Value.of(:place(extent(first).from))
-    :end => Value.of(:place(extent(first).to))
-    :widen => widen(first.as_stretches(), rest[0], rest[rest.size - 1], pipeline)
+    :start => Value.of(:place(extent(@on_line(first, pipeline)).from))
+    :end => Value.of(:place(extent(@on_line(first, pipeline)).to))
+    :widen => widen(@on_line(first, pipeline), rest[0], rest[rest.size - 1], pipeline)
     :flatten => Value.of_stretches(Stretches.of(first.as_stretches().flatten()))
-    :runs => Value.of_list(first.as_stretches().runs().map(run => Value.of_stretches(run)))
+    :runs => Value.of_list(@on_line(first, pipeline).runs().map(run => Value.of_stretches(run)))
     :group => collections.group(first.as_stretches(), rest[0], interpreter)
     :values => collections.values(first.as_stretches(), rest[0].as_text(), interpreter.catalog)
     :price => pricing.price(first.as_stretches(), rest[0], interpreter)
@@ -78,8 +78,22 @@ fn candidates(arguments: [Value]) -> List<Value> {
   if arguments is [only] { collections.items_of(only) } else { copy arguments }
 }
 
-fn extent(value: Value) -> Span {
-  value.as_stretches().extent()
+// Abandoned ground has no place on the line, so it has no ends there and nothing lies next to it.
+fn Builtin.on_line(self, value: Value, pipeline: Pipeline) -> Frozen<Stretches> {
+  claim if succeeds {
+    result.items.all(item => not pipeline.is_abandoned(item.span))
+  }
+
+  stretches = value.as_stretches()
+  if stretches.items.any(item => pipeline.is_abandoned(item.span)) {
+    fail Mistake { message: "`{@name}` doesn't work on abandoned ground" }
+  }
+
+  stretches
+}
+
+fn extent(stretches: Stretches) -> Span {
+  stretches.extent()
     else fail Mistake { message: "there are no stretches here, so they have no ends" }
 }
 

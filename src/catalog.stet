@@ -11,7 +11,11 @@ import ./stretches { Stretch, Stretches }
 import ./syntax { Table }
 import ./tokens { name_bytes }
 
-data Header { name: Text, columns: List<Text> }
+data Header {
+  name: Text,
+  columns: List<Text>,
+  abandoned: Frozen<Stretches> = Frozen.of(Stretches.of([])),
+}
 
 // A cell is none if it's blank, or is one of the record's stations.
 data Record { table: Size, id: Text, cells: List<Scalar?> }
@@ -21,6 +25,8 @@ pub type Catalog {
   records: List<Record> = [],
   // One for each column of each table. Stretches share these, so comparing two copies is quick.
   pub readonly filled: List<Frozen<FilledCells>> = [],
+  // The abandoned parts of all the records.
+  pub readonly abandoned: Frozen<Stretches> = Frozen.of(Stretches.of([])),
 }
   claim every cells in @filled {
     every id: RecordId {
@@ -46,10 +52,10 @@ pub fn Catalog.add_table(edit self, table: Table, pipeline: Pipeline) -> Stretch
   @add_header(table.name, columns) catch e { fail e.on(table.header.at) }
 
   first = @records.size
-  var items = List<Stretch>(), lines_by_id = Map<Text, Int>()
+  var items = List<Stretch>(), abandoned = List<Stretch>(), lines_by_id = Map<Text, Int>()
   for row in table.rows {
     for part in @add_record(row.cells, pipeline) catch e { fail e.on(row.at) } {
-      if not pipeline.is_abandoned(part.span) { items.push(part) }
+      if pipeline.is_abandoned(part.span) { abandoned.push(part) } else { items.push(part) }
     }
 
     id = @records[@records.size - 1].id
@@ -61,6 +67,8 @@ pub fn Catalog.add_table(edit self, table: Table, pipeline: Pipeline) -> Stretch
   }
 
   for label in columns { @filled.push(Frozen.of(@filled_cells(label, first))) }
+  @abandoned = Frozen.of(Stretches.of((copy @abandoned.items) + abandoned))
+  @tables[@tables.size - 1].abandoned = Frozen.of(Stretches.of(abandoned).noting(@filled))
   Stretches.of(items).noting(@filled)
 }
 
@@ -297,12 +305,16 @@ fn Catalog.disagreement(self, label: Str, one: RecordId, other: RecordId) -> Mis
 }
 
 // Keeps only what these stretches owe to one table. Returns none if there's no such table.
-pub fn Catalog.narrow(self, items: [Stretch], name: Str) -> Stretches? {
+pub fn Catalog.narrow(self, stretches: Frozen<Stretches>, name: Str) -> Frozen<Stretches>? {
   table = try @tables.find_where(one => one.name == name)
-  Stretches.of(items.filter_map(item => {
+
+  // A report may use `abandoned.agreements` in every row, as it would a table.
+  if stretches == @abandoned { return @tables[table].abandoned }
+
+  Frozen.of(Stretches.of(stretches.items.filter_map(item => {
     ids = item.records.ids.filter(id => @records[id].table == table)
     if ids.is_empty() { none } else { Stretch { ..item, records: RecordSet.of(ids) } }
-  }))
+  })))
 }
 
 // Names the records by table, as in "parcels P-1; agreements A-1, A-2".

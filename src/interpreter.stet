@@ -9,7 +9,7 @@ import ./reasons { Reasons }
 import ./report { render }
 import ./record_set { RecordSet }
 import ./stretches { Stretch, Stretches }
-import ./syntax { Action, Binding, Expression, Form, Leg, Operator, Reroute, Statement }
+import ./syntax { Action, Binding, Expression, Form, Leg, Operator, Reroute, Statement, Table }
 import ./value { Scope, Value }
 
 pub type Interpreter {
@@ -39,7 +39,7 @@ fn Interpreter.act(edit self, action: Action) {
     :define(binding) => @define(binding.name, @evaluate(binding.value, :empty))
     :line(legs, reroutes) => @declare_line(legs, reroutes)
     :reroute(_) => fail Mistake { message: "a reroute has to come straight after `line`" }
-    :records(table) => @define(table.name, Value.of_stretches(@catalog.add_table(table, @pipeline)))
+    :records(table) => @add_table(table)
     :report(report) => {
       text = render(report, self)
       if not @output.is_empty() { @output.add("\n") }
@@ -65,6 +65,10 @@ fn Interpreter.declare_line(edit self, legs: [Leg], reroutes: [Reroute]) {
   // The names are taken first, and get their values once the last reroute is made.
   nothing = Value.of_stretches(Stretches.of([]))
   @define("line", nothing)
+  if reroutes is [first, ..] {
+    @define("abandoned", nothing) catch e { fail e.on(first.at) }
+  }
+
   for reroute in reroutes {
     @define(reroute.name, nothing) catch e { fail e.on(reroute.at) }
     @pipeline.add_reroute(reroute) catch e { fail e.on(reroute.at) }
@@ -75,6 +79,13 @@ fn Interpreter.declare_line(edit self, legs: [Leg], reroutes: [Reroute]) {
     parts = @pipeline.new_ground(index).map(span => Stretch { span, records: RecordSet() })
     @globals[reroute.name] =
       Value.of_stretches(Stretches.of(parts.filter(part => not @pipeline.is_abandoned(part.span))))
+  }
+}
+
+fn Interpreter.add_table(edit self, table: Table) {
+  @define(table.name, Value.of_stretches(@catalog.add_table(table, @pipeline)))
+  if @pipeline.is_rerouted() {
+    @globals["abandoned"] = :stretches(@catalog.abandoned, Reasons())
   }
 }
 

@@ -10,9 +10,7 @@ import ./value { Value }
 pub fn select(catalog: Catalog, value: Value, name: Str) -> Value {
   :stretches(stretches, reasons) = value
     else fail Mistake { message: "`.{name}` needs stretches, but found {value.described()}" }
-  if catalog.narrow(stretches.items, name) is some(narrowed) {
-    return Value.of_stretches(narrowed).because_of(reasons)
-  }
+  if catalog.narrow(stretches, name) is some(narrowed) { return :stretches(narrowed, reasons) }
 
   catalog.check_label(name)
   holders = stretches.records.filter(id => catalog.cell(id, name) is not none)

@@ -14,6 +14,8 @@ pub fn Pipeline.new() -> Pipeline { Pipeline {} }
 
 pub fn Pipeline.is_declared(self) -> Bool { not @route.legs.is_empty() }
 
+pub fn Pipeline.is_rerouted(self) -> Bool { not @route.reroutes.is_empty() }
+
 pub fn Pipeline.length(self) -> Size { @route.length }
 
 pub fn Pipeline.is_abandoned(self, span: Span) -> Bool { span.to > @route.length }

@@ -67,7 +67,7 @@ test "both of a reroute's pairs have to run forward" {
 
 test "a reroute needs a name of its own" {
   rest = "replaces 30+00 to 31+00 with 0+00 to 1+00"
-  name = each("R1", "line")
+  name = each("R1", "line", "abandoned")
   expect after_r1("reroute {name} {rest}") == "`{name}` is already defined"
   expect after_r1("reroute sum {rest}") == "`sum` is a built-in function, so choose another name"
   expect after_r1("let R1 = 1") == "`R1` is already defined"
@@ -119,4 +119,49 @@ test "`after_reroute` has to name a reroute, even in a script with none" {
   table = "{declared} table t\n| id | from | to | after_reroute\n| a | 0+00 | 1+00 |"
   expect outcome("{table}\nprint t") == "0+00 to 1+00 (t a)"
   expect outcome("{table} R1") == "s:3: `after_reroute` is `R1`, but no reroute has that name"
+}
+
+// R1 abandons all of A-2 and some of A-1. R2 abandons the ground next to that.
+const records = """
+  table parcels
+    | id  | from | to    | owner
+    | P-1 | 0+00 | 30+00 | Ames
+  table agreements
+    | id  | from  | to    | owner | bonus
+    | A-1 | 0+00  | 20+00 | Ames  | $500
+    | A-2 | 11+00 | 12+00 | Ames  | $70
+    | A-3 | 25+00 | 30+00 | Ames  | $4
+
+  """
+
+// Runs a script after both reroutes and those tables. A refusal comes without its place.
+fn after_r2(script: Str) -> Text { after_r1("{second} {records}{script}").trim_prefix("s:11: ") }
+
+test "`abandoned` has each record's abandoned parts, and never joins two reroutes'" {
+  expect after_r2("print abandoned.agreements")
+    == "10+00@1 to 16+00@1 (agreements A-1), 11+00@1 to 12+00@1 (agreements A-2), "
+      + "16+00@1 to 20+00@1 (agreements A-1)"
+  expect after_r2("print flatten(abandoned.parcels)")
+    == "10+00@1 to 16+00@1 (parcels P-1), 16+00@1 to 25+00@1 (parcels P-1)"
+  expect after_r2("print (abandoned + R2).agreements") == after_r2("print abandoned.agreements")
+}
+
+test "abandoned ground is overlaid and priced like the line's, but never meets it" {
+  expect after_r2("print abandoned.parcels - abandoned.agreements matching owner")
+    == "20+00@1 to 25+00@1 (parcels P-1)"
+  expect after_r2("print price(abandoned.agreements, $2), line & abandoned") == "$2,000.00 nothing"
+  expect after_r2("print length(widen(line, 99999) & abandoned), length(abandoned - line)")
+    == "0 1,500"
+}
+
+test "`widen`, `start`, `end` and `runs` refuse abandoned ground" {
+  (name, rest) = each(("widen", ", 0"), ("start", ""), ("end", ""), ("runs", ""))
+  expect after_r2("print {name}({each("abandoned", "line + abandoned.parcels")}{rest})")
+    == "`{name}` doesn't work on abandoned ground"
+}
+
+test "`abandoned` has the tables listed so far, and only in a script with a reroute" {
+  expect after_r1("print abandoned {records} print length(abandoned)") == "nothing\n600"
+  expect outcome("{declared} print abandoned") == "s:1: `abandoned` isn't defined"
+  expect after_r1("table abandoned\n| id | from | to") == "`abandoned` is already defined"
 }
