@@ -10,6 +10,7 @@ import ./scalar { Scalar }
 import ./stretches { Stretch, Stretches }
 import ./syntax { Table }
 import ./tokens { name_bytes }
+import ./wholes
 
 data Header {
   name: Text,
@@ -139,8 +140,7 @@ fn Catalog.add_record(edit self, row: [Text], pipeline: Pipeline) -> List<Stretc
   to = pipeline.locate_at(required_cell(row, columns, "to"), stage)
   parts = pipeline.parts_of(from, to, stage)
   @records.push(Record { table, id: required_cell(row, columns, "id"), cells })
-  records = RecordSet.of([@records.size - 1])
-  parts.map(span => Stretch { span, records })
+  wholes.stretches_of(:record(@records.size - 1), parts)
 }
 
 // A row is read on the line as first declared, unless it names a reroute.

@@ -1,4 +1,4 @@
-// The built-in functions that go through a list, or through stretches one at a time.
+// The built-in functions that go through a list, or through stretches one whole at a time.
 import ./arithmetic
 import ./catalog { Catalog }
 import ./interpreter { Interpreter }
@@ -10,13 +10,23 @@ import ./scalar { Scalar }
 import ./stretches { Stretch, Stretches }
 import ./syntax { Operator }
 import ./value { Value }
+import ./wholes
 
 pub fn items_of(collection: Value) -> List<Value> {
   match collection {
     :list(items, _) => items.value
-    :stretches(stretches, _) => stretches.items.map(item => Value.of_stretch(item))
+    :stretches(stretches, _) => wholes_of(stretches)
     else => fail collection.is_not("stretches or a list")
   }
+}
+
+fn wholes_of(stretches: Stretches) -> List<Value> {
+  var found = List<Value>()
+  for parts in take wholes.split(stretches.items) {
+    found.push(Value.of_stretches(Stretches.of(parts)))
+  }
+
+  found
 }
 
 pub fn map(collection: Value, function: Value, interpreter: Interpreter) -> List<Value> {
@@ -40,7 +50,12 @@ pub fn filter(collection: Value, function: Value, interpreter: Interpreter) -> V
   }
 
   if collection is :stretches(stretches, _) {
-    chosen = kept.map(((at, verdict)) => picked(stretches.items[at], verdict))
+    var verdicts = List<Value?>.filled(items.size, none), chosen = List<Stretch>()
+    for (number, verdict) in take kept { verdicts[number] = verdict }
+    for at, number in wholes.numbers(stretches.items) {
+      if verdicts[number] is some(verdict) { chosen.push(picked(stretches.items[at], verdict)) }
+    }
+
     Value.of_stretches(Stretches.of(chosen).noting(interpreter.catalog.filled))
   } else {
     Value.of_list(kept.map(((at, verdict)) => items[at].citing(verdict)))
@@ -48,9 +63,10 @@ pub fn filter(collection: Value, function: Value, interpreter: Interpreter) -> V
 }
 
 pub fn group(stretches: Stretches, function: Value, interpreter: Interpreter) -> Value {
-  keys = interpreter.call_each(function, stretches.items.map(item => Value.of_stretch(item)))
+  keys = interpreter.call_each(function, wholes_of(stretches))
   var groups = Map<Scalar, List<Stretch>>()
-  for at, key in keys {
+  for at, number in wholes.numbers(stretches.items) {
+    key = keys[number]
     groups.get_or_insert(key.as_scalar(), []).push(picked(stretches.items[at], key))
   }
 

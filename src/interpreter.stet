@@ -7,10 +7,10 @@ import ./pipeline { Pipeline }
 import ./problem { Mistake, Problem }
 import ./reasons { Reasons }
 import ./report { render }
-import ./record_set { RecordSet }
-import ./stretches { Stretch, Stretches }
+import ./stretches { Stretches }
 import ./syntax { Action, Binding, Expression, Form, Leg, Operator, Reroute, Statement, Table }
 import ./value { Scope, Value }
+import ./wholes
 
 pub type Interpreter {
   pub readonly pipeline: Pipeline = Pipeline(),
@@ -76,7 +76,7 @@ fn Interpreter.declare_line(edit self, legs: [Leg], reroutes: [Reroute]) {
 
   @globals["line"] = Value.of_span(@pipeline.span(0, @pipeline.length()))
   for index, reroute in reroutes {
-    parts = @pipeline.new_ground(index).map(span => Stretch { span, records: RecordSet() })
+    parts = wholes.stretches_of(:reroute(index), @pipeline.new_ground(index))
     @globals[reroute.name] =
       Value.of_stretches(Stretches.of(parts.filter(part => not @pipeline.is_abandoned(part.span))))
   }

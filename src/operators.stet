@@ -1,9 +1,9 @@
 // What the operators do to values of every kind.
 import ./arithmetic
 import ./pipeline { Pipeline }
-import ./stretches { Stretches }
 import ./syntax { Operator }
 import ./value { Value }
+import ./wholes
 
 pub fn apply(operator: Operator, left: Value, right: Value, pipeline: Pipeline) -> Value {
   work_out(operator, left, right, pipeline).citing(left).citing(right)
@@ -14,8 +14,7 @@ fn work_out(operator: Operator, left: Value, right: Value, pipeline: Pipeline) -
     (:through, :simple(:place(from), _), :simple(:place(to), _)) =>
       Value.of_span(pipeline.span(from, to))
     (_, :simple(a, _), :simple(b, _)) => Value.of(arithmetic.calculate(operator, a, b, pipeline))
-    (:plus, :stretches(a, _), :stretches(b, _)) =>
-      Value.of_stretches(Stretches.of(a.items + b.items))
+    (:plus, :stretches(a, _), :stretches(b, _)) => Value.of_stretches(wholes.add(a, b))
     (:minus, :stretches(a, _), :stretches(b, _)) => Value.of_stretches(a.subtract(b))
     (:overlay, :stretches(a, _), :stretches(b, _)) => Value.of_stretches(a.overlay(b))
     else => fail arithmetic.mismatch(operator, left.described(), right.described())

@@ -165,3 +165,59 @@ test "`abandoned` has the tables listed so far, and only in a script with a rero
   expect outcome("{declared} print abandoned") == "s:1: `abandoned` isn't defined"
   expect after_r1("table abandoned\n| id | from | to") == "`abandoned` is already defined"
 }
+
+test "a cut record is one item, on the line and in `abandoned`" {
+  expect after_r1(
+    "{records} print count(agreements), map(agreements, length), sum(agreements, a => a.bonus)"
+  ) == "2 [1,400, 500] $504.00"
+  expect after_r1("{records} print agreements.where(a => length(a) > 1200)")
+    == "0+00 to 10+00 (agreements A-1), 16+00@1 to 20+00 (agreements A-1)"
+  expect after_r1("{records} print agreements.group(length).map(g => [count(g), length(g)])")
+    == "[[1, 1,400], [1, 500]]"
+  expect after_r2("print map(abandoned.agreements, length), count(abandoned)") == "[1,000, 100] 3"
+}
+
+test "a cut record stays one item through all but `&`, `-` and `flatten`" {
+  whole = each(
+    "widen(parcels, 1000)",
+    "(parcels + agreements).parcels",
+    "parcels.where(p => true)",
+    "parcels + abandoned.parcels",
+    "abandoned.parcels + parcels",
+  )
+  expect after_r2("print count({whole})") == "1"
+
+  parts = each(
+    "parcels & line",
+    "line & parcels",
+    "parcels - R2",
+    "flatten(parcels)",
+    "parcels - abandoned matching owner",
+    "parcels & parcels matching owner",
+  )
+  expect after_r2("print count({parts})") == "2"
+}
+
+test "a record that's added twice counts twice, whether or not it's cut" {
+  expect after_r2("print map(parcels + parcels, length)") == "[1,500, 1,500]"
+  expect after_r2("print map(parcels + widen(parcels, 0, 1) + parcels, length)")
+    == "[1,500, 1,502, 1,500]"
+  expect after_r2(
+    "let p = parcels let gone = abandoned.parcels print map(p + (p + gone) + gone, length)"
+  ) == "[3,000, 3,000]"
+}
+
+test "a report pays a cut record's bonus once" {
+  report = `report "T" for a in agreements + abandoned.agreements by owner { total "B" = sum(a, s => s.bonus) }`
+  expect after_r2(report).contains("Total  $574.00")
+}
+
+test "`where` keeps the order of parts that start together" {
+  table = "table t\n| id | from | to\n| a | 12+00 | 20+00\n| b | 0+00 | 20+00\n"
+  expect after_r1("{table} print t.where(s => true)") == after_r1("{table} print t")
+}
+
+test "new ground that's been cut is one item too" {
+  expect after_r1("reroute R2 replaces 12+00@R1 to 13+00@R1 with 0+00 to 1+00 print count(R1), R1")
+    == "1 10+00 to 12+00@R1, 13+00@R1 to 19+00@R1"
+}

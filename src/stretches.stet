@@ -5,10 +5,16 @@ import ./ground { Ground, Span, covers, far_end, holds, is_within, units_before 
 import ./reasons { Reasons }
 import ./record_set { RecordId, RecordSet, names }
 import ./route { Place }
+import ./wholes { Part }
 
 // `records` lie on the stretch, and give it its labels. `reasons` are behind the tests that picked
-// it out from others, and are only named.
-pub data Stretch { span: Span, records: RecordSet, reasons: Reasons = Reasons() }
+// it out from others, and are only named. It has a `part` if it's all of one part of a cut record.
+pub data Stretch {
+  span: Span,
+  records: RecordSet,
+  reasons: Reasons = Reasons(),
+  part: Frozen<Part>? = none,
+}
 
 pub type Stretches {
   pub readonly items: List<Stretch>,
@@ -251,7 +257,7 @@ pub fn Stretches.subtract(self, cover: Stretches) -> Stretches {
       depth(parts, unit) == if lies_on(cover.items, unit) { 0 } else { depth(@items[..at], unit) }
     }
 
-    gaps = covered.cut(item.span).uncovered.map(span => Stretch { ..item, span })
+    gaps = covered.cut(item.span).uncovered.map(span => Stretch { ..item, span, part: none })
     prove every unit: Int {
       depth(gaps, unit) == if lies_on(gaps, unit) { 1 } else { 0 }
     }
