@@ -35,20 +35,41 @@ write_table("parcels", 0, 1000)
 write_table("agreements", 100, 900)
 write_table("wetlands", 850, 950)
 legs = ", ".join(f"{marker(leg, 0)} to {marker(leg, LEG_LENGTH)}" for leg in range(LEGS))
-result = run(
-    f"""line {legs}
+job = """
     let buffers = widen(wetlands, 50)
-    report "Owners" for land in parcels by owner {{
+    report "Owners" for land in parcels by owner {
       let signed = land & agreements matching owner
       total "Land" = land
       total "Gaps" = land - agreements matching owner
       total "Due" = price(signed, s => s.rate) + price(signed & buffers, $1)
-    }}""",
-    "parcels.csv", "agreements.csv", "wetlands.csv",
-)
+    }"""
+result = run(f"line {legs} {job}", "parcels.csv", "agreements.csv", "wetlands.csv")
 assert result.returncode == 0, result.stderr
 totals = result.stdout.splitlines()[3 + OWNERS].split()
 assert totals == ["Total", "100,000,000", "20,000,000", "$210,000,000.00"], totals
+
+# The same job after a reroute in each leg, which abandons 200 parcels' worth from the middle of one
+# to the middle of another. A row's work mustn't grow with all that was abandoned.
+reroutes = "\n".join(
+    f"reroute R{leg} replaces {marker(leg, 1500)}@{leg + 1} to {marker(leg, 201_500)}@{leg + 1} "
+    "with 0+00 to 5+00"
+    for leg in range(LEGS)
+)
+result = run(
+    f"""line {legs} {reroutes} {job}
+    report "Releases" for gone in abandoned.parcels by owner {{
+      total "Paid" = price(abandoned.agreements & gone matching owner, s => s.rate)
+    }}
+    print count(agreements), count(agreements + abandoned.agreements), length(line - parcels)""",
+    "parcels.csv", "agreements.csv", "wetlands.csv", seconds=60,
+)
+assert result.returncode == 0, result.stderr
+lines = result.stdout.splitlines()
+assert [line.split() for line in lines if line.startswith("Total")] == [
+    ["Total", "80,000,000", "16,000,000", "$168,000,000.00"],
+    ["Total", "$40,000,000.00"],
+]
+assert lines[-1] == "80,100 100,000 50,000", lines[-1]
 
 # Every parcel's test has all the parcels behind it, and they mustn't each get a copy of that list.
 result = run(
