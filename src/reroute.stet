@@ -1,7 +1,7 @@
 // What one reroute does to places. The ground that it abandons keeps places of its own, past the
 // end of the line and of all that was abandoned before, so it can be measured and overlaid like any
 // other. One unit is left empty in front of it, so that it touches nothing else.
-import ./ground { Span }
+import ./ground { Span, covers, holds, total }
 import ./route { Place }
 
 pub data Reroute {
@@ -15,6 +15,29 @@ pub data Reroute {
     and replaced.to <= length_before
     and laid.to + (length_before - replaced.to) < abandoned.from
 
+// Where a place is after a reroute. The ground behind it stays put, and the ground ahead follows on
+// from the new ground.
+pub spec fn place_after(reroute: Reroute, place: Int) -> Int {
+  if place <= reroute.replaced.from {
+    place
+  } else if place >= reroute.replaced.to {
+    place - reroute.replaced.to + reroute.laid.to
+  } else {
+    place - reroute.replaced.from + reroute.abandoned.from
+  }
+}
+
+// The same for a unit of ground. The one that starts at the first tie-in point is abandoned, though
+// that point stays.
+pub spec fn unit_after(reroute: Reroute, unit: Int) -> Int {
+  if unit == reroute.replaced.from { reroute.abandoned.from } else { place_after(reroute, unit) }
+}
+
+// Where all the ground ended before the reroute, including what was already abandoned.
+spec fn furthest_before(reroute: Reroute) -> Int {
+  reroute.abandoned.to - (reroute.laid.to - reroute.laid.from) - 1
+}
+
 // Where a place is afterwards. The two tie-in points stay on the line.
 pub fn Reroute.carry(self, place: Place) -> Place {
   if place <= @replaced.from { return place }
@@ -22,9 +45,32 @@ pub fn Reroute.carry(self, place: Place) -> Place {
   @laid.to + (place - @replaced.to)
 }
 
+// Fills `carried` with the ground that these spans lie on, as it's placed afterwards.
+pub fn Reroute.carry_all(self, spans: [Span], edit carried: List<Span>) {
+  proved require spans.all(span => span.to <= furthest_before(self))
+  claim every unit in 0..furthest_before(self) {
+    covers(carried, unit_after(self, unit)) == covers(spans, unit)
+  }
+
+  claim every unit in @laid.from..@laid.to { not covers(carried, unit) }
+  claim carried.all(part => part.to <= @abandoned.to) and total(carried) == total(spans)
+
+  carried.clear()
+  for at, span in spans {
+    invariant every unit in 0..furthest_before(self) {
+      covers(carried, unit_after(self, unit)) == covers(spans[..at], unit)
+    }
+
+    invariant every unit in @laid.from..@laid.to { not covers(carried, unit) }
+    invariant carried.all(part => part.to <= @abandoned.to) and total(carried) == total(spans[..at])
+
+    @carry_span(span, edit carried)
+  }
+}
+
 // Adds the parts that a span is in afterwards: what's behind the reroute, what's ahead of it, and
 // what it abandoned.
-pub fn Reroute.carry_span(self, span: Span, edit parts: List<Span>) {
+fn Reroute.carry_span(self, span: Span, edit parts: List<Span>) {
   if span.from < @replaced.from {
     parts.push(Span { from: span.from, to: min(span.to, @replaced.from) })
   }

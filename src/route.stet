@@ -1,8 +1,8 @@
 // The line and its distance markers. The markers are broken into legs: they count up steadily
 // within a leg, and may jump or repeat from one leg to the next. This is the only module that knows
 // about markers. The rest of the program works with places.
-import ./ground { Span }
-import ./reroute { Reroute }
+import ./ground { Span, covers, holds, total }
+import ./reroute { Reroute, place_after, unit_after }
 
 // A true distance from the start of the line. Places past its end are on abandoned ground.
 pub type Place = Size
@@ -38,6 +38,23 @@ pub type Route {
   claim length_of(self, 0) == distance_before(@legs, declared(self))
   claim every at in 0..declared(self) { @legs[at].start + @legs[at].length() <= length_of(self, 0) }
 
+  // Each reroute is made on the line as the one before left it, and its leg is its new ground.
+  claim every index, reroute in @reroutes {
+    is_leg_of(@legs[declared(self) + index], reroute, index + 1)
+      and length_of(self, index + 1)
+        == reroute.length_before - size(reroute.replaced) + size(reroute.laid)
+      and reroute.length_before <= furthest_of(self, index)
+      and reroute.abandoned.to == furthest_of(self, index) + size(reroute.laid) + 1
+  }
+
+spec fn size(span: Span) -> Int { span.to - span.from }
+
+spec fn is_leg_of(leg: Leg, reroute: Reroute, stage: Int) -> Bool {
+  leg.stage == stage
+    and leg.start == reroute.laid.from
+    and leg.last - leg.first == size(reroute.laid)
+}
+
 spec fn declared(route: Route) -> Int { route.legs.size - route.reroutes.size }
 
 spec fn distance_before(legs: [Leg], at: Int) -> Int {
@@ -46,6 +63,11 @@ spec fn distance_before(legs: [Leg], at: Int) -> Int {
 
 spec fn length_of(route: Route, stage: Int) -> Int {
   route.reroutes.get(stage)?.length_before else route.length
+}
+
+// Where all the ground ends at a stage, including what's abandoned.
+spec fn furthest_of(route: Route, stage: Int) -> Int {
+  route.reroutes.get(stage - 1)?.abandoned.to else length_of(route, 0)
 }
 
 pub type BadLeg = not_forward | too_long
@@ -77,6 +99,14 @@ pub fn Route.add_leg(edit self, first: Marker, last: Marker) {
 // Abandons a span of the line, and lays a leg with these markers in its place.
 pub fn Route.add_reroute(edit self, replaced: Span, first: Marker, last: Marker) {
   require replaced.to <= @length
+  claim succeeds
+    == (first < last and furthest_of(old self, old @reroutes.size) + (last - first) < 1 << 56)
+  claim if succeeds {
+    @length == old @length - size(replaced) + (last - first)
+      and @legs == old @legs + [Leg { first, last, start: replaced.from, stage: @reroutes.size }]
+      and @reroutes[..@reroutes.size - 1] == old @reroutes
+      and @reroutes[@reroutes.size - 1].replaced == replaced
+  }
 
   if first >= last { fail BadLeg.not_forward }
   furthest = @reroutes.last()?.abandoned.to else @length
@@ -93,27 +123,58 @@ pub fn Route.add_reroute(edit self, replaced: Span, first: Marker, last: Marker)
   @length = reroute.length_after()
 }
 
-// Where a place is after a reroute. The ground behind it stays put, and the ground ahead follows on
-// from the new ground.
-spec fn place_after(reroute: Reroute, place: Int) -> Int {
-  if place <= reroute.replaced.from {
-    place
-  } else if place >= reroute.replaced.to {
-    place - reroute.replaced.to + reroute.laid.to
-  } else {
-    place - reroute.replaced.from + reroute.abandoned.from
-  }
-}
-
 // Where a leg's marker is at a stage: where it was laid, and then as each reroute left it.
 spec fn place_of(route: Route, leg: Leg, marker: Int, stage: Int) -> Int {
   if not leg.stage < stage <= route.reroutes.size { return leg.start + marker - leg.first }
   place_after(route.reroutes[stage - 1], place_of(route, leg, marker, stage - 1))
 }
 
+// Where the unit of ground that starts at a leg's marker is at a stage.
+spec fn unit_of(route: Route, leg: Leg, marker: Int, stage: Int) -> Int {
+  if not leg.stage < stage <= route.reroutes.size { return leg.start + marker - leg.first }
+  unit_after(route.reroutes[stage - 1], unit_of(route, leg, marker, stage - 1))
+}
+
+// Whether a unit of ground starts at this marker on the leg at this index, and is laid by this
+// stage.
+spec fn is_laid(route: Route, at: Int, marker: Int, stage: Int) -> Bool {
+  0 <= at < route.legs.size
+    and route.legs[at].stage <= stage
+    and route.legs[at].first <= marker < route.legs[at].last
+}
+
+proof fn ground_is_within_reach(route: Route, at: Int, marker: Int, stage: Int) {
+  require 0 <= stage <= route.reroutes.size
+  claim if is_laid(route, at, marker, stage) {
+    0 <= unit_of(route, route.legs[at], marker, stage) < furthest_of(route, stage)
+  }
+
+  legs_are_in_stages(route)
+  if stage > 0 { ground_is_within_reach(route, at, marker, stage - 1) }
+}
+
+proof fn legs_are_in_stages(route: Route) {
+  claim every at, leg in route.legs { leg.stage == max(at + 1 - declared(route), 0) }
+  claim every leg in route.legs {
+    if leg.stage > 0 { is_leg_of(leg, route.reroutes[leg.stage - 1], leg.stage) }
+  }
+
+  prove every at in declared(route)..route.legs.size {
+    is_leg_of(route.legs[at], route.reroutes[at - declared(route)], at - declared(route) + 1)
+  }
+}
+
 fn Route.place_on(self, leg: Leg, marker: Marker, stage: Stage) -> Place {
+  require leg.stage <= stage <= @reroutes.size
+  claim result == place_of(self, leg, marker, stage)
+
   var place: Place = leg.start + (marker - leg.first)
-  for next in leg.stage..stage { place = @reroutes[next].carry(place) }
+  for next in leg.stage..stage {
+    invariant place == place_of(self, leg, marker, next)
+
+    place = @reroutes[next].carry(place)
+  }
+
   place
 }
 
@@ -161,6 +222,7 @@ pub fn Route.locate(self, station: Station, stage: Stage) -> Place {
     }
   }
 
+  proof legs_are_in_stages(self)
   var found: (Place, Int)? = none
   for at, leg in @legs[..@legs_at(stage)] {
     invariant if found is some((first_place, _)) { could_mean(self, station, stage, first_place) }
@@ -199,21 +261,106 @@ fn Route.abandoner(self, past_end: Int) -> Size {
 pub fn Route.parts_of(self, span: Span, stage: Stage) -> List<Span> {
   require stage <= @reroutes.size and span.to <= @length_at(stage)
 
+  // Each marked unit of ground is in the parts just if it was in the span, so ground that was laid
+  // later never is. Nor is anything else, since the lengths add up.
+  claim every leg in @legs {
+    every marker in leg.first..leg.last {
+      covers(result, unit_of(self, leg, marker, @reroutes.size))
+        == (leg.stage <= stage and holds(span, unit_of(self, leg, marker, stage)))
+    }
+  }
+
+  claim total(result) == size(span)
+
+  proof legs_are_in_stages(self)
+
   // Every record goes through every reroute, so the two lists are reused.
   var parts: List<Span> = [span], carried = List<Span>()
   for next in stage..@reroutes.size {
-    carried.clear()
-    for part in parts { @reroutes[next].carry_span(part, edit carried) }
+    invariant total(parts) == size(span)
+    invariant parts.all(part => part.to <= furthest_of(self, next))
+    invariant every at: Int {
+      every marker: Int {
+        if is_laid(self, at, marker, next) {
+          covers(parts, unit_of(self, @legs[at], marker, next))
+            == (@legs[at].stage <= stage and holds(span, unit_of(self, @legs[at], marker, stage)))
+        }
+      }
+    }
+
+    @reroutes[next].carry_all(parts, edit carried)
+    prove every at: Int {
+      every marker: Int {
+        if is_laid(self, at, marker, next + 1) {
+          covers(carried, unit_of(self, @legs[at], marker, next + 1))
+            == (@legs[at].stage <= stage and holds(span, unit_of(self, @legs[at], marker, stage)))
+        }
+      }
+    } by {
+      ground_is_within_reach(self, at, marker, next)
+    }
+
     swap(edit parts, edit carried)
   }
 
   parts
 }
 
+// Whether the unit runs from this marker of the leg to its next.
+spec fn lies_between_markers(route: Route, leg: Leg, marker: Int, stage: Int, unit: Int) -> Bool {
+  unit_of(route, leg, marker, stage) == unit
+    and place_of(route, leg, marker, stage) == unit
+    and place_of(route, leg, marker + 1, stage) == unit + 1
+}
+
 // Returns the index of the leg that a unit of ground is on, and the marker at the unit's start.
 fn Route.source_of(self, unit: Place, stage: Stage) -> (Size, Marker) {
+  require not @legs.is_empty() and stage <= @reroutes.size
+  claim every at: Int {
+    every marker: Int {
+      if is_laid(self, at, marker, stage) and unit_of(self, @legs[at], marker, stage) == unit {
+        result.0 == at and result.1 == marker
+      }
+    }
+  }
+
+  claim if unit < length_of(self, stage) {
+    is_laid(self, result.0, result.1, stage)
+      and lies_between_markers(self, @legs[result.0], result.1, stage, unit)
+  }
+
+  proof legs_are_in_stages(self)
   var traced = unit
   for index in reverse 0..stage {
+    invariant every at: Int {
+      every marker: Int {
+        if is_laid(self, at, marker, stage) and unit_of(self, @legs[at], marker, stage) == unit {
+          @legs[at].stage <= index and unit_of(self, @legs[at], marker, index) == traced
+        }
+      }
+    }
+
+    invariant if unit < length_of(self, stage) {
+      traced < length_of(self, index) and every at: Int {
+        every marker: Int {
+          if is_laid(self, at, marker, index)
+              and lies_between_markers(self, @legs[at], marker, index, traced) {
+            lies_between_markers(self, @legs[at], marker, stage, unit)
+          }
+        }
+      }
+    }
+
+    prove every at: Int {
+      every marker: Int {
+        if is_laid(self, at, marker, index) {
+          0 <= unit_of(self, @legs[at], marker, index) < furthest_of(self, index)
+        }
+      }
+    } by {
+      ground_is_within_reach(self, at, marker, index)
+    }
+
     traced = @reroutes[index].trace_back(traced) else {
       at = @legs_at(index)
       return (at, @legs[at].first + (traced - @legs[at].start))
@@ -236,6 +383,19 @@ pub fn Route.station_at(self, place: Place, side: Side, stage: Stage) -> Station
   // What's printed for a place on the line can be typed back in, and means that place and no other.
   claim if place <= length_of(self, stage) {
     every other: Int { could_mean(self, result, stage, other) == (other == place) }
+  }
+
+  // On abandoned ground, it's the marker of the unit on that side, with its leg.
+  claim every at: Int {
+    every marker: Int {
+      if place > length_of(self, stage) and is_laid(self, at, marker, stage) {
+        if side == :ahead and unit_of(self, @legs[at], marker, stage) == place {
+          result.marker == marker and result.leg == at + 1
+        } else if side == :back and unit_of(self, @legs[at], marker, stage) == place - 1 {
+          result.marker == marker + 1 and result.leg == at + 1
+        }
+      }
+    }
   }
 
   length = @length_at(stage)

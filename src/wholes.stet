@@ -32,7 +32,22 @@ pub fn numbers(items: [Stretch]) -> List<Size> {
   }
 
   var found = List<Size>(), known = Map<(Source, Size), Size>(), next = 0
-  for item in items {
+  for at, item in items {
+    invariant found.size == at and found.all(number => number < next)
+    invariant every key, number in known {
+      any i in 0..at {
+        found[i] == number and items[i].part is some(part) and key == (part.source, part.repeat)
+      }
+    }
+
+    invariant every i in 0..at {
+      if items[i].part is some(part) { known.get((part.source, part.repeat)) == found[i] }
+    }
+
+    invariant every i in 0..at {
+      every j in 0..i { (found[i] == found[j]) == go_together(items[i], items[j]) }
+    }
+
     number = if item.part is some(part) {
       known.get_or_insert((part.source, part.repeat), next)
     } else {
