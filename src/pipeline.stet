@@ -89,7 +89,7 @@ pub fn Pipeline.locate_at(self, text: Str, stage: Stage) -> Place {
         message: "station {text} isn't on the line: it's past an end, or the markers jump over it",
       }
       :abandoned(index) => on_abandoned_ground(text, @reroute_names[index])
-      :ambiguous(_, _) => @ambiguity(text, written.marker, stage)
+      :ambiguous => @ambiguity(text, written.marker, stage)
     }
   }
 }

@@ -46,3 +46,11 @@ test "a leg is written like the first one, and without a leg's number" {
   leg = each(("3+000", "4+000"), ("3+00@2", "4+00"), ("3+00", "4+00@2"))
   expect with_legs([("0+00", "2+00"), leg]) fails Mistake { .. }
 }
+
+test "a repeated station is refused with two legs on which it's at different places" {
+  pipeline = with_legs([("0+00", "2+00"), ("2+00", "3+00"), ("1+00", "4+00"), ("0+00", "5+00")])
+  (text, other) = each(("1+00", 3), ("1+50", 3), ("2+00", 3), ("0+50", 4))
+  expect pipeline.locate(text) fails Mistake {
+    message: "station {text} could mean more than one place: add its leg, as in {text}@1 or {text}@{other}",
+  }
+}

@@ -193,10 +193,8 @@ pub spec fn could_mean(route: Route, station: Station, stage: Int, place: Int) -
   }
 }
 
-pub type BadStation =
-  | nowhere
-  | ambiguous(Int, Int)  // The numbers of two legs on which the station is at different places.
-  | abandoned(Size)      // The index of the reroute that abandoned it.
+// `abandoned` holds the index of the reroute that abandoned the station.
+pub type BadStation = nowhere | ambiguous | abandoned(Size)
 
 // Reads a station on the line as it was at this stage.
 pub fn Route.locate(self, station: Station, stage: Stage) -> Place {
@@ -223,13 +221,12 @@ pub fn Route.locate(self, station: Station, stage: Stage) -> Place {
   }
 
   proof legs_are_in_stages(self)
-  var found: (Place, Int)? = none
+  var found: Place? = none
   for at, leg in @legs[..@legs_at(stage)] {
-    invariant if found is some((first_place, _)) { could_mean(self, station, stage, first_place) }
+    invariant if found is some(first_place) { could_mean(self, station, stage, first_place) }
     invariant every done in 0..at {
       if could_be_on(self, station, stage, done) {
-        found is some((first_place, _))
-          and first_place == place_of(self, @legs[done], station.marker, stage)
+        found == place_of(self, @legs[done], station.marker, stage)
       }
     }
 
@@ -238,14 +235,11 @@ pub fn Route.locate(self, station: Station, stage: Stage) -> Place {
 
     place = @place_on(leg, station.marker, stage)
     prove could_mean(self, station, stage, place)
-    if found is some((earlier, earlier_leg)) {
-      if earlier != place { fail BadStation.ambiguous(earlier_leg, at + 1) }
-    } else {
-      found = (place, at + 1)
-    }
+    if found is some(earlier) and earlier != place { fail BadStation.ambiguous }
+    found = place
   }
 
-  (place, _) = found else fail BadStation.nowhere
+  place = found else fail BadStation.nowhere
   past_end = place - @length_at(stage)
   if past_end > 0 { fail BadStation.abandoned(@abandoner(past_end)) }
   place

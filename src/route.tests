@@ -19,7 +19,7 @@ test "places are true distances across a repeat and a jump" {
 
 test "a repeated station needs its leg" {
   marker = each(4000, 4100, 4200)
-  expect rerouted().locate(Station { marker }, 0) fails :ambiguous(1, 2)
+  expect rerouted().locate(Station { marker }, 0) fails :ambiguous
   expect rerouted().locate(Station { marker, leg: 1 }, 0) == marker
   expect rerouted().locate(Station { marker, leg: 2 }, 0) == marker + 200
 }
@@ -70,7 +70,7 @@ test "a station is read on the line as it was at a stage" {
 
 test "abandoned ground is refused, and still makes a bare station unclear" {
   route = twice_more()
-  expect route.locate(Station { marker: 1200 }, each(1, 2)) fails :ambiguous(1, 4)
+  expect route.locate(Station { marker: 1200 }, each(1, 2)) fails :ambiguous
   expect route.locate(Station { marker: each(1001, 1599), leg: 1 }, 2) fails :abandoned(0)
   expect route.locate(Station { marker: each(1600, 2499), leg: 1 }, 2) fails :abandoned(1)
 }
