@@ -1,4 +1,5 @@
 // Scripts with reroutes.
+import tasks
 import ./scripts { outcome }
 
 const declared = "line 0+00 to 42+00, 40+00 to 80+00"
@@ -220,4 +221,42 @@ test "`where` keeps the order of parts that start together" {
 test "new ground that's been cut is one item too" {
   expect after_r1("reroute R2 replaces 12+00@R1 to 13+00@R1 with 0+00 to 1+00 print count(R1), R1")
     == "1 10+00 to 12+00@R1, 13+00@R1 to 19+00@R1"
+}
+
+const every_feature = """
+  {declared} {first} {second} {records}
+  table t
+    | id | from | to       | after_reroute
+    | a  | 5+00 | 17+00@R1 | R1
+  print t + abandoned, R1 - parcels, widen(t, 9), end(R2) + 1, group(abandoned, length), runs(t)
+  """
+
+test "the script that's damaged below is sound" {
+  expect outcome(every_feature).starts_with("5+00 to 15+00@R1 (t a), 10+00@1 to 16+00@1")
+}
+
+// Each change replaces one byte with another of the script's, or deletes it.
+test "a damaged script with reroutes never crashes the program" (changes: List<(u16, u16?)>) {
+  var bytes = copy every_feature.bytes
+  for (position, source) in changes.first_items(3) {
+    at = Int(position) % bytes.size
+    if source is some(from) {
+      bytes[at] = bytes[Int(from) % bytes.size]
+    } else {
+      _ = bytes.remove(at)
+    }
+  }
+
+  _ = tasks.isolated(
+    limits: tasks.Limits { cpu: :total(5s), memory: 1 << 28 },
+    () => outcome(bytes.utf8_lossy()).size,
+  )
+}
+
+test "the longest line that has room for its abandoned ground can be rerouted" {
+  longest = "line 0+00 to 720575940379279+34 reroute R replaces 0+00 to 720575940379279+34 with"
+  table = "table t\n| id | from | to\n| a | 0+00 | 720575940379279+34\n"
+  expect outcome("{longest} 0+00 to 0+01 {table} print abandoned")
+    == "0+00@1 to 720575940379279+34@1 (t a)"
+  expect outcome("{longest} 0+00 to 0+02") == "s:1: the line is too long to measure"
 }
