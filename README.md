@@ -6,7 +6,7 @@ A small language for land agents. Its values are labeled stretches of one pipeli
     cd examples/cedar-creek
     ../../tmp/stretch terms.stretch owners.stretch parcels.csv agreements.csv
 
-That prints [this report](examples/cedar-creek/report.txt). Scripts run in the order given, as if they were one, so payment terms can have a file of their own. Each `.csv` file becomes a table named for the file, as soon as the line is declared.
+That prints [this report](examples/cedar-creek/report.txt). Scripts run in the order given, as if they were one, so payment terms can have a file of their own. Each `.csv` file becomes a table named for the file, as soon as the line and its reroutes are declared.
 
 The exit code is 1 for a mistake in a script or a record, 2 for a wrong command line or an unreadable file, and 3 if output was lost. A mistake is reported with its file and line, and nothing else is printed.
 
@@ -50,12 +50,74 @@ Boyd
   Due                     $8,750.00  parcels P-2; agreements A-2
 ```
 
+## A reroute, from start to end
+
+When the route changes, leave `line` and the old rows as they are, and add a `reroute`. Here R1 abandons the 600 feet from 10+00 to 16+00, and goes around by 900 feet of new ground. P-1 and A-1 were listed before it. P-2 has been found on the new ground since, and says so in `after_reroute`.
+
+```
+line 0+00 to 42+00, 40+00 to 80+00
+reroute R1 replaces 10+00 to 16+00 with 10+00 to 19+00
+
+table parcels
+  | id  | from  | to       | owner | after_reroute
+  | P-1 | 0+00  | 18+40    | Ames  |
+  | P-2 | 10+00 | 13+00@R1 | Ames  | R1
+
+table agreements
+  | id  | from | to    | owner | rate
+  | A-1 | 0+00 | 18+40 | Ames  | $2.00
+
+print agreements
+print "No owner yet:", R1 - parcels
+
+report "Permission" for land in parcels by owner {
+  total "Gaps" = land - agreements matching owner
+}
+
+report "Releases" for gone in abandoned.agreements by owner {
+  total "Ground" = gone
+  total "Paid" = price(gone, s => s.rate)
+}
+```
+```
+0+00 to 10+00 (agreements A-1), 16+00@1 to 18+40@1 (agreements A-1)
+No owner yet: 13+00@R1 to 19+00@R1
+
+Permission
+
+owner  Gaps
+Ames    300
+Total   300
+
+Ames
+  Gaps  10+00 to 13+00@R1  300  parcels P-2
+
+Releases
+
+owner  Ground       Paid
+Ames      600  $1,200.00
+Total     600  $1,200.00
+
+Ames
+  Ground  10+00@1 to 16+00@1        600  agreements A-1
+  Paid                        $1,200.00  agreements A-1
+```
+
+Ames's agreement keeps its own ground, and doesn't cover the new. `R1 - parcels` is the new ground that has no owner yet, which a report by owner can't show.
+
+- **The statement.** The first two stations are the tie-in points, which stay on the line with their stations. The last two are the new ground's markers. Reroutes come straight after `line`, in the order made, and can have a file of their own. Each is read on the line as the earlier ones left it, and may abandon their ground too. Both pairs have to run forward, and the name has to be free. Afterwards `line` is the rerouted line, and `R1` is as much of its new ground as is still on it.
+- **Stations.** Legs keep their numbers, and new ground is a leg that goes by its reroute's name, as in `12+00@R1`. A bare station is refused if it could mean two places, counting abandoned ground. A station on abandoned ground is refused.
+- **Records.** A row is read on the line as first declared, unless its `after_reroute` names a reroute. Then it's read on the line as that reroute left it. Any other name there is refused. Later reroutes take ground from a record, even all of it, and never give it any.
+- **`abandoned`** holds the abandoned parts of every record that's been listed so far, with their labels. This ground never meets the line's, and what different reroutes abandoned is never joined. It's listed after the line's, reroute by reroute, and its stations always have their leg. `widen`, `start`, `end` and `runs` refuse it.
+- **A cut record counts once.** `where`, `map`, `count`, `sum` and `group` take its parts together as one item, so `count(agreements)` above is 1. So is `count(agreements + abandoned.agreements)`.
+
 ## The language
 
 | Statement | What it does |
 |-|-|
 | `line A to B, C to D` | Declares the legs of the line, in order. The ground runs straight on from B to C. After this, `line` is the whole line as a stretch. |
-| `table NAME`, then rows that begin with `\|` | Lists records. The columns `id`, `from` and `to` are required, and any others are labels. |
+| `reroute NAME replaces A to B with C to D` | Abandons the ground from A to B, for new ground whose markers run from C to D. |
+| `table NAME`, then rows that begin with `\|` | Lists records. The columns `id`, `from` and `to` are required, and any others are labels. `after_reroute` also says which line a row is read on. |
 | `let NAME = VALUE` | Names a value, once. |
 | `fn NAME(a, b) = VALUE` | Defines a function. Its body can also be `{ let x = … return … }`. |
 | `print A, B` | Prints values on one line. |
@@ -94,17 +156,18 @@ A blank cell is never read as another record's value. `values` passes over blank
 | `flatten(a)` | The same ground with no overlaps. Each part has all the records that lie on it. |
 | `group(a, f)`, `runs(a)` | A list of groups: by what `f` gives, or by unbroken ground. |
 | `values(a, "rate")` | A list of the different values that the records have for a label. It's refused if no table has that label. |
-| `where(x, f)`, `map(x, f)`, `count(x)`, `sum(x, f)`, `sum(list)` | These go through a list, or through stretches one at a time, overlapping or not. |
+| `where(x, f)`, `map(x, f)`, `count(x)`, `sum(x, f)`, `sum(list)` | These go through a list, or through stretches one at a time, overlapping or not. The parts of a record that a reroute has cut go together. |
 | `min(x, y)`, `max(x, y)`, `min(list)`, `max(list)` | The least or the greatest. |
 | `round(x)`, `round_up(x)`, `round_down(x)` | A whole number or a whole cent, or with a second argument a multiple of that. |
 | `number(text)`, `refuse("why")` | The number in a text, and a way to stop with your own message. |
 
-After `&` or `-`, one record may be in several parts, and `count` and `sum` go through each. To pay a bonus once for each agreement, pick whole ones: `sum(agreements.where(a => length(a & land matching owner) > 0), a => a.bonus)`.
+After `&`, `-` or `flatten`, one record may be in several parts, and `count` and `sum` go through each. To pay a bonus once for each agreement, pick whole ones: `sum(agreements.where(a => length(a & land matching owner) > 0), a => a.bonus)`.
 
 ## What's proved, and what's tested
 
 Proved, for every line and all stretches, whenever the calculation finishes:
-- A station's place is its true distance: the earlier legs' lengths, plus the way into its own. It's accepted if it can mean just one place, and refused otherwise. The marker and leg that are chosen for printing a place mean that place and no other. One station minus another is the true distance between them.
+- A station's place is its true distance: the earlier legs' lengths, plus the way into its own, and for each reroute behind it, the new ground's length less the old's. It's accepted if it can mean just one place, counting abandoned ground, and that place is on the line. Otherwise it's refused. The marker and leg that are chosen for printing a place on the line mean that place and no other, and those for abandoned ground are the ones that it was laid with. One station minus another is the true distance between them.
+- Carrying a stretch through later reroutes never moves it or lends it new ground. Its parts, on the line and abandoned, have just the units that it was listed on, by leg and marker, and their lengths add up to its own.
 - `length` is the number of units that lie under at least one stretch. `start` and `end` are the ends of all that ground.
 - `a & b` lies on just the ground that both do, and `a - b` on just the rest of `a`. Their lengths add up to the length of `a`.
 - The same holds for each parcel of `a` by itself, even where it overlaps others, unless it's in `b` too. A gap has just the records of the stretch that it came from, a covered part has those and the records that cover it there, and no part is repeated.
@@ -119,10 +182,11 @@ Proved, for every line and all stretches, whenever the calculation finishes:
 Those proofs are about the operations, and stop short of the text on either side. Only tested:
 - Reading scripts, tables and the text of stations, and running a script, which includes finding its mistakes and handing the right values to the proved operations, such as what a rate function gave for each part, and which stretches go in which row.
 - Writing stations, numbers and reports. On generated lines with up to 60 records in each table and a rate for each, every line of a report is compared with a model that walks the line a unit at a time.
+- For reroutes: which line a row is read on, sorting its parts into its table and `abandoned`, that abandoned ground touches nothing else, which reroute a refusal names, and that a cut record counts once. Generated jobs with up to six reroutes are compared with a model that lists every unit of ground.
 - Which records a figure names. They're followed through every pair of some three dozen forms of expression, and through longer generated chains.
 - That `matching` repeats no part, which kinds of value may be mixed and what kind they give, and comparing, rounding, moving a station by a distance, `a + b`, `a.parcels`, `where`, `map`, `count`, `min`, `max`, `group`, `runs` and `values`.
 - That a chain with an unclear `matching` is refused, and that dates are put in calendar order or refused. Both are tried on generated cases.
 - That damaged or deeply nested scripts don't crash the program.
-- Size: a report on 300,000 records and 50,000 owners takes about two seconds and 600 MB. Work that's the same for every row, such as widening all the wetlands, belongs in a `let` before the report. `a & land matching owner` is quick if `a` is a table, or was picked from one by `where`. Anything else, such as `agreements + easements`, is checked whole for each row, which takes seconds at 10,000 rows and minutes at 100,000, so put it on the right of the `&`. A value that has a whole table behind it, such as `start(parcels) to end(parcels)`, names that whole table in each row that uses it. Records that run the whole line slow every row: with one of them, 100,000 rows take 8 seconds, and with one for each owner, 10,000 rows take 26.
+- Size: a report on 300,000 records and 50,000 owners takes about two seconds and 600 MB, and a hundred reroutes add about a third to the time. Work that's the same for every row, such as widening all the wetlands, belongs in a `let` before the report. `a & land matching owner` is quick if `a` is a table or its abandoned parts, as in `abandoned.agreements`, or was picked from one by `where`. Anything else, such as `agreements + easements`, is checked whole for each row, which takes seconds at 10,000 rows and minutes at 100,000, so put it on the right of the `&`. A value that has a whole table behind it, such as `start(parcels) to end(parcels)`, names that whole table in each row that uses it. Records that run the whole line slow every row: with one of them, 100,000 rows take 8 seconds, and with one for each owner, 10,000 rows take 26.
 
 Checked at run time: indexes, overflow, and that reducing a fraction leaves no remainder. A failed check stops the program, with no report.
