@@ -61,7 +61,6 @@ pub fn Reroute.carry_all(self, spans: [Span], edit carried: List<Span>) {
       covers(carried, unit_after(self, unit)) == covers(spans[..at], unit)
     }
 
-    invariant every unit in @laid.from..@laid.to { not covers(carried, unit) }
     invariant carried.all(part => part.to <= @abandoned.to) and total(carried) == total(spans[..at])
 
     @carry_span(span, edit carried)

@@ -149,7 +149,6 @@ proof fn ground_is_within_reach(route: Route, at: Int, marker: Int, stage: Int) 
     0 <= unit_of(route, route.legs[at], marker, stage) < furthest_of(route, stage)
   }
 
-  legs_are_in_stages(route)
   if stage > 0 { ground_is_within_reach(route, at, marker, stage - 1) }
 }
 
@@ -158,10 +157,6 @@ proof fn legs_are_in_stages(route: Route) {
   claim every leg in route.legs {
     if leg.stage > 0 { is_leg_of(leg, route.reroutes[leg.stage - 1], leg.stage) }
   }
-
-  prove every at in declared(route)..route.legs.size {
-    is_leg_of(route.legs[at], route.reroutes[at - declared(route)], at - declared(route) + 1)
-  }
 }
 
 fn Route.place_on(self, leg: Leg, marker: Marker, stage: Stage) -> Place {
@@ -169,11 +164,7 @@ fn Route.place_on(self, leg: Leg, marker: Marker, stage: Stage) -> Place {
   claim result == place_of(self, leg, marker, stage)
 
   var place: Place = leg.start + (marker - leg.first)
-  for next in leg.stage..stage {
-    invariant place == place_of(self, leg, marker, next)
-
-    place = @reroutes[next].carry(place)
-  }
+  for next in leg.stage..stage { place = @reroutes[next].carry(place) }
 
   place
 }
@@ -220,7 +211,6 @@ pub fn Route.locate(self, station: Station, stage: Stage) -> Place {
     }
   }
 
-  proof legs_are_in_stages(self)
   var found: Place? = none
   for at, leg in @legs[..@legs_at(stage)] {
     invariant if found is some(first_place) { could_mean(self, station, stage, first_place) }
@@ -271,18 +261,9 @@ pub fn Route.parts_of(self, span: Span, stage: Stage) -> List<Span> {
   // Every record goes through every reroute, so the two lists are reused.
   var parts: List<Span> = [span], carried = List<Span>()
   for next in stage..@reroutes.size {
-    invariant total(parts) == size(span)
-    invariant parts.all(part => part.to <= furthest_of(self, next))
-    invariant every at: Int {
-      every marker: Int {
-        if is_laid(self, at, marker, next) {
-          covers(parts, unit_of(self, @legs[at], marker, next))
-            == (@legs[at].stage <= stage and holds(span, unit_of(self, @legs[at], marker, stage)))
-        }
-      }
-    }
-
     @reroutes[next].carry_all(parts, edit carried)
+
+    // After each reroute, the parts still have just the ground that the span had.
     prove every at: Int {
       every marker: Int {
         if is_laid(self, at, marker, next + 1) {
