@@ -1,9 +1,9 @@
 # Notes
 
 ## Open questions about the spec
-- **Is a record one item in `agreements + abandoned.agreements`?** It is, so that its bonus is paid once. `agreements + agreements` still has each record twice, cut or not.
-- **Is `R1` one item when a later reroute has cut it in two?** It is, though it has no record, since only `&`, `-` and `flatten` go part by part.
-- **Should `abandoned` hold the records of a table that's further down the script?** It doesn't. It has the tables listed so far, so `let gone = abandoned` belongs after the last of them.
+- **May an export have a column that wasn't asked for?** It has one where rule 14 needs it. After a reroute, stations alone can be refused by a later run, or read as other ground. If that's so of any row, the export ends with a column `after_reroute`, which is filled in for just those rows. If `after_reroute` was asked for as a label, it's written as the records have it, and refused if a row would be misread by it.
+- **Should a later run accept an export beside a table named `records`?** It doesn't, since a table and a column can't share a name. That table has to be renamed.
+- **Should a label that begins with `=` be guarded from a spreadsheet, which may run it as a formula?** It isn't. It's written as `print` writes it, so that a later run reads the same text.
 
 ## Rules that must always hold
 1. A length is the true distance on the ground, in whole units, whatever the markers do on the way.
@@ -19,6 +19,8 @@
 11. Abandoned ground never meets the line's, and what different reroutes abandoned is never joined.
 12. A record that a reroute has cut counts once, except in what `&`, `-` and `flatten` give.
 13. A script with no reroute and no `after_reroute` column prints what it would if the language had no reroutes, and as quickly. So it may use `reroute` and `abandoned` as names of its own.
+14. An export is well-formed CSV that a later run on the same line accepts as a table, whatever its labels hold. Each row is read on just the ground that it was exported from, even if more reroutes have been made since.
+15. A script with no `export` statement prints what it would if the language had none. So it may use `export` as a name of its own.
 
 ## Other rules that a user would notice
 - The script chooses whether to use `matching`. `parcels - agreements` looks only at the ground, and `parcels - agreements matching owner` counts an agreement only on its signer's land.
@@ -38,6 +40,8 @@
 - A tie-in point keeps every station that it had, even on a leg that's otherwise wholly abandoned, until a later reroute abandons the ground on both sides of it.
 - A reroute's name is a top-level name, and has to be spelled exactly, with the same capitals, after `@` and in `after_reroute`. Its leg has no number. `after_reroute` is also a label like any other.
 - A cut record comes where its first part does, for `map` and `group`. `widen` extends each of its parts, even onto new ground, and `runs` puts each part in the run that it lies in.
+- `agreements + agreements` has each record twice, cut or not. `R1` is one item even when a later reroute has cut it in two.
+- `abandoned` has no table that's further down the script, so `let gone = abandoned` belongs after the last of them.
 - `widen`, `start`, `end` and `runs` refuse stretches if any one of them is abandoned.
 - A station in a function or a branch is looked up when that's evaluated. Those in tables are all looked up at once.
 - A number in a script has no commas, and `1,250` is refused. In a cell, commas may set off thousands, and `$12,50` or `$0,125` is text.
@@ -50,4 +54,7 @@
 - A total adds up its rows, so ground that's listed under two owners counts for each. With `matching`, such ground can be covered for one and a gap for the other.
 - A figure's records are those of the stretches that were measured or counted, the labels that were read, and the conditions of the `if`s that chose it. That includes an `if` that chose stretches, a list or a function, the test by which `where` or `group` picked a stretch, and the records behind its stations or the distance that it was widened by. A constant has none, and a measure of nothing has only those that chose or placed it.
 - A label is read only from the records that lie on a stretch, and `print` names only those.
+- An export refuses a label that no table has, even if there are no stretches.
+- An export writes a label's tab or line break as `�`, and `40%` as `0.4`, as `print` does. A later run reads those as texts, which don't match the labels that they came from.
+- Each row of an export is a record of its own in a later run, even if several came from one record.
 - Expressions nest 200 deep as written, and 1,000 deep as evaluated, which allows a few hundred levels of recursion. A list is printed only if it nests at most 200 deep.
