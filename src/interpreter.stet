@@ -1,6 +1,7 @@
 // Runs statements, and collects what they print.
 import ./builtins { Builtin }
 import ./catalog { Catalog }
+import ./export { to_csv }
 import ./labels
 import ./operators
 import ./pipeline { Pipeline }
@@ -44,6 +45,10 @@ fn Interpreter.act(edit self, action: Action) {
       text = render(report, self)
       if not @output.is_empty() { @output.add("\n") }
       @output.add(text)
+    }
+    :export(export) => {
+      subject = @evaluate(export.subject, :empty).as_stretches()
+      @output.add(to_csv(subject.items, export.labels, @pipeline, @catalog))
     }
     :print(expressions) => {
       line = expressions

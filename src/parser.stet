@@ -2,8 +2,8 @@
 import ./problem { Problem, SourceLine }
 import ./scalar { read_money, read_number }
 import ./syntax {
-  Action, Binding, Column, Expression, Form, Function, Leg, Operator, Report, Reroute, Row,
-  Statement, Table,
+  Action, Binding, Column, Export, Expression, Form, Function, Label, Leg, Operator, Report,
+  Reroute, Row, Statement, Table,
 }
 import ./tokens { Kind, Token }
 
@@ -79,6 +79,7 @@ fn Parser.action(edit self) -> Action {
   if @eat("fn") { return :define(@function()) }
   if @eat("table") { return :records(@table()) }
   if @eat("report") { return :report(@report()) }
+  if @eat("export") { return :export(@export()) }
   if @eat("reroute") { return :reroute(@reroute()) }
   if @eat("print") {
     var values: List<Expression> = [@expression()]
@@ -157,6 +158,22 @@ fn Parser.column(edit self) -> Column {
   title = @token(:text, "a title in quotes")
   @skip("=")
   Column { at, title, is_totaled, value: @expression() }
+}
+
+fn Parser.export(edit self) -> Export {
+  subject = @expression()
+  var labels = List<Label>()
+  if @eat("with") {
+    labels.push(@label())
+    while @eat(",") { labels.push(@label()) }
+  }
+
+  Export { subject, labels }
+}
+
+fn Parser.label(edit self) -> Label {
+  at = @line()
+  Label { at, name: @token(:word, "a label") }
 }
 
 fn Parser.binding(edit self) -> Binding {

@@ -63,6 +63,10 @@ pub data Report {
   columns: List<Column>,
 }
 
+pub data Label { at: SourceLine, name: Text }
+
+pub data Export { subject: Expression, labels: List<Label> }
+
 pub data Statement { at: SourceLine, action: Action }
 
 pub type Action =
@@ -73,3 +77,4 @@ pub type Action =
   | reroute(Reroute)
   | records(Table)
   | report(Report)
+  | export(Export)

@@ -1,0 +1,128 @@
+// The owner's examples of exports, as whole runs.
+import ./scripts { rerouted }
+import ./session { File }
+
+// Returns what the job prints, or else why it's refused.
+fn run(job: Str, tables: [(Str, Str)] = []) -> Text {
+  sheets = tables.map(((name, text)) => File { name: "{name}.csv", text })
+  session.run([File { name: "job.stretch", text: job }] + sheets) catch refusal { refusal.message }
+}
+
+const parcels = """
+  id,from,to,owner,use
+  P-1,30+00,41+00@2,Ames,crop
+  P-2,41+00@2,90+00,"Chen, Mei",timber
+  """
+
+const agreements = """
+  id,from,to,owner
+  A-1,34+00,41+00@1,Ames
+  A-2,45+00,70+00,"Chen, Mei"
+  """
+
+const last_week = """
+  id,from,to,length,records,owner,use
+  1,30+00,34+00,400,parcels P-1,Ames,crop
+  2,41+00@1,41+00@2,200,parcels P-1,Ames,crop
+  3,41+00@2,45+00,400,parcels P-2,"Chen, Mei",timber
+  4,70+00,90+00,1500,parcels P-2,"Chen, Mei",timber
+  """
+
+test "the gaps are exported with their labels" {
+  job = """
+    {rerouted}
+    export parcels - agreements matching owner with owner, use
+    """
+
+  expect run(job, [("parcels", parcels), ("agreements", agreements)]) == "{last_week}\n"
+}
+
+test "a later run reads an export as a table" {
+  job = """
+    {rerouted}
+    let gaps = parcels - agreements matching owner
+    print "Signed since:", last_week - gaps
+    print length(last_week), length(gaps)
+    export last_week & gaps matching owner with owner
+    """
+  signed = """
+    {agreements}
+    A-3,30+00,34+00,Ames
+    A-4,70+00,86+00,"Chen, Mei"
+    """
+  expected = """
+    Signed since: 30+00 to 34+00 (last_week 1), 70+00 to 86+00 (last_week 4)
+    2,500 1,000
+    id,from,to,length,records,owner
+    1,41+00@1,41+00@2,200,parcels P-1; last_week 2,Ames
+    2,41+00@2,45+00,400,parcels P-2; last_week 3,"Chen, Mei"
+    3,86+00,90+00,400,parcels P-2; last_week 4,"Chen, Mei"
+    """
+
+  expect run(job, [("parcels", parcels), ("agreements", signed), ("last_week", "{last_week}\n")])
+    == "{expected}\n"
+}
+
+test "commas and quotes are quoted, and each export counts from 1" {
+  job = """
+    line 0+000 to 3+000
+    table agreements
+      | id  | from  | to    | owner          | bonus
+      | A-1 | 0+100 | 1+500 | Ray "Bud" Dunn | $1,250.00
+      | A-2 | 1+200 | 2+000 | Ray "Bud" Dunn | $500
+    export agreements with bonus, owner
+    export flatten(agreements)
+    """
+  expected = """
+    id,from,to,length,records,bonus,owner
+    1,0+100,1+500,1400,agreements A-1,"$1,250.00","Ray ""Bud"" Dunn"
+    2,1+200,2+000,800,agreements A-2,$500.00,"Ray ""Bud"" Dunn"
+    id,from,to,length,records
+    1,0+100,1+200,1100,agreements A-1
+    2,1+200,1+500,300,"agreements A-1, A-2"
+    3,1+500,2+000,500,agreements A-2
+    """
+
+  expect run(job) == "{expected}\n"
+}
+
+test "`export` can be a name, and an export may have no records or no rows" {
+  job = """
+    {rerouted}
+    let export = line - parcels
+    print "No owner:", length(export)
+    export export
+    print "Nothing left:"
+    export parcels - line with owner
+    """
+  expected = """
+    No owner: 6,000
+    id,from,to,length,records
+    1,0+00,30+00,3000,
+    2,90+00,120+00,3000,
+    Nothing left:
+    id,from,to,length,records,owner
+    """
+
+  expect run(job, [("parcels", parcels)]) == "{expected}\n"
+}
+
+test "a blank label is refused" {
+  blank = """
+    id,from,to,owner,use
+    P-1,0+00,10+00,Ames,crop
+    P-2,10+00,20+00,Boyd,
+    """
+
+  expect run("{rerouted}\nexport parcels\nexport parcels with use", [("parcels", blank)])
+    == "job.stretch:3: there's no `use` in parcels P-2"
+}
+
+test "a repeated column is refused, and so is anything but stretches" {
+  (statement, message) = each(
+    ("export parcels with owner, id", "the column `id` is in every export"),
+    ("export parcels with owner, use, owner", "the column `owner` is asked for twice"),
+    ("export length(parcels)", "expected stretches, but found the number 5,700"),
+  )
+  expect run("{rerouted}\n{statement}", [("parcels", parcels)]) == "job.stretch:2: {message}"
+}
