@@ -388,6 +388,7 @@ const every_feature = """
   fn fee(s) \{ let n = length(s) return if n > 0 and true then round($1 / 3 * n, $5) else -$1 }
   print runs(parcels).map(r => [start(r) + 1, end(r), fee(r)]), max(values(agreements, "rate"))
   print 1+00 to 2+00 & flatten(parcels).where(p => p.parcels.owner != "x") # note
+  export parcels & agreements matching owner with rate, owner
   {owners_report}
   """
 
