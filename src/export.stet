@@ -1,5 +1,6 @@
 // Writes stretches as CSV, which a later run can read as a table.
 import ./catalog { Catalog }
+import ./ground { Span }
 import ./pipeline { Pipeline }
 import ./problem { Mistake, Problem }
 import ./stretches { Stretch }
@@ -8,13 +9,21 @@ import ./syntax { Label }
 const fixed_columns: List<Text> = ["id", "from", "to", "length", "records"]
 
 pub fn to_csv(items: [Stretch], labels: [Label], pipeline: Pipeline, catalog: Catalog) -> Text {
-  var text = line_of(heading_of(labels))
+  var heading = heading_of(labels)
   for label in labels {
     catalog.check_label(label.name) catch e { fail e.on(label.at) }
   }
 
+  // After a reroute, stations alone may be refused by a later run, or be read as other ground.
+  reroutes = items.map(item => pipeline.reroute_to_name(item.span))
+  adds_column = not heading.has("after_reroute") and reroutes.any(name => name is not none)
+  if adds_column { heading.push("after_reroute") }
+
+  var text = line_of(heading)
   for at, item in items {
-    text.add(line_of(row_of(at + 1, item, labels, pipeline, catalog)))
+    var cells = row_of(at + 1, item, labels, pipeline, catalog)
+    if adds_column { cells.push(reroutes[at] else "") }
+    text.add(line_of(cells))
   }
 
   text
@@ -51,10 +60,25 @@ fn row_of(
   alone = [item]
   for label in labels {
     value = catalog.label(alone, label.name) catch e { fail e.on(label.at) }
-    cells.push(value.written(pipeline))
+    cell = value.written(pipeline)
+    if label.name == "after_reroute" {
+      check_reroute(item.span, cell, pipeline) catch e { fail e.on(label.at) }
+    }
+
+    cells.push(cell)
   }
 
   cells
+}
+
+// A later run reads a row by this label, but a stretch that's been widened may have outgrown it.
+fn check_reroute(span: Span, name: Str, pipeline: Pipeline) {
+  stage = pipeline.stage_after(name) else panic("its record was read at that stage")
+  if pipeline.reads_back(span, stage) { return }
+  fail Mistake {
+    message: "`after_reroute` is `{name}` for {pipeline.written(span)}, so a later run couldn't "
+      + "read that row: leave out this label, and the export will fill in the column itself",
+  }
 }
 
 fn line_of(cells: [Text]) -> Text { cells.map(cell => quoted(cell)).join(",") + "\n" }

@@ -87,3 +87,50 @@ test "`export` and `with` are free to be names" {
       + "let with = export export with with with"
   ) == "id,from,to,length,records,with\n1,1+00,2+00,100,export a,b"
 }
+
+const after_two_reroutes = """
+  line 0+00 to 42+00, 40+00 to 80+00
+  reroute R1 replaces 10+00 to 16+00 with 10+00 to 19+00
+  reroute R2 replaces 18+00@R1 to 20+00 with 90+00 to 95+00
+  table parcels
+    | id  | from     | to       | owner | after_reroute
+    | P-1 | 0+00     | 18+40    | Ames  |
+    | P-2 | 13+00@R1 | 19+00@R1 | Boyd  | R1
+  let boyd = parcels.where(p => p.owner == "Boyd")
+  """
+
+fn rerouted_rows(script: Str) -> List<Text> {
+  outcome("{after_two_reroutes} {script}").lines().map(line => copy line)
+}
+
+test "a row names a reroute only if its stations would be refused or misread without one" {
+  expect rerouted_rows("export parcels - boyd + abandoned.parcels.where(p => p.id == \"P-1\")") == [
+    "id,from,to,length,records",
+    "1,0+00,10+00,1000,parcels P-1",
+    "2,10+00@1,16+00@1,600,parcels P-1",
+    "3,16+00@1,18+40@1,240,parcels P-1",
+  ]
+  expect rerouted_rows("export parcels + abandoned.where(p => p.id == \"P-2\") with owner") == [
+    "id,from,to,length,records,owner,after_reroute",
+    "1,0+00,10+00,1000,parcels P-1,Ames,",
+    "2,13+00@R1,18+00@R1,500,parcels P-2,Boyd,R2",
+    "3,18+00@R1,19+00@R1,100,parcels P-2,Boyd,R1",
+  ]
+
+  // Both stations are on the line as declared, but the ground between them isn't the same.
+  expect rerouted_rows("export 5+00 to 30+00")
+    == ["id,from,to,length,records,after_reroute", "1,5+00,30+00,2800,,R2"]
+}
+
+test "`after_reroute` is exported as a label, unless a later run would be misled by it" {
+  expect rerouted_rows("export boyd with after_reroute, owner") == [
+    "id,from,to,length,records,after_reroute,owner",
+    "1,13+00@R1,18+00@R1,500,parcels P-2,R1,Boyd",
+  ]
+
+  (ahead, end) = each((100, "91+00"), (1000, "25+00"))
+  expect rerouted_rows("export widen(boyd, 0, {ahead}) with after_reroute") == [
+    "s:8: `after_reroute` is `R1` for 13+00@R1 to {end}, so a later run couldn't read that row: "
+      + "leave out this label, and the export will fill in the column itself",
+  ]
+}

@@ -172,6 +172,19 @@ pub fn Pipeline.ends_of(self, span: Span) -> (Text, Text) {
   (@station_at(span.from, :ahead), @station_at(span.to, :back))
 }
 
+// Whether a row with this span's stations lies on just that span, if it's read at this stage.
+pub fn Pipeline.reads_back(self, span: Span, stage: Stage) -> Bool {
+  (from, to) = @ends_of(span)
+  parts = @parts_of(@locate_at(from, stage), @locate_at(to, stage), stage) catch _ { return false }
+  parts == [span]
+}
+
+// Returns the reroute that such a row has to name, or none if it's right on the line as declared.
+pub fn Pipeline.reroute_to_name(self, span: Span) -> Text? {
+  if not @is_rerouted() or @reads_back(span, 0) { return none }
+  @reroute_names[@route.last_stage_of(span) - 1]
+}
+
 pub fn Pipeline.written(self, span: Span) -> Text {
   (from, to) = @ends_of(span)
   "{from} to {to}"

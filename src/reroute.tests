@@ -229,6 +229,7 @@ const every_feature = """
     | id | from | to       | after_reroute
     | a  | 5+00 | 17+00@R1 | R1
   print t + abandoned, R1 - parcels, widen(t, 9), end(R2) + 1, group(abandoned, length), runs(t)
+  export line + abandoned export t with after_reroute
   """
 
 test "the script that's damaged below is sound" {

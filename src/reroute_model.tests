@@ -2,6 +2,7 @@
 // between two. The model is written from the ticket, and calls nothing of the program's.
 import random
 import ./scripts { outcome }
+import ./session { File }
 
 // A marker on a leg. It also stands for the unit of ground from there to the next marker.
 data Post { leg: Text, marker: Int }
@@ -219,4 +220,40 @@ test "each record is one item, however it's cut" (seed: u64) {
     expect job.print("count({items} + {items})") == "{2 * expected.size}"
     expect job.print("sum(group({items}, length), count)") == "{expected.size}"
   }
+}
+
+// The units of each row that exporting these records gives: those on the line, then the abandoned.
+fn Land.rows(self, records: [Listed]) -> List<Listed> {
+  var rows = List<Listed>()
+  for units in [@units] + @losses.map(loss => copy loss.units) {
+    for first, unit in units {
+      for record in records {
+        if not record.ground.has(unit) { continue }
+        if first > 0 and record.ground.has(units[first - 1]) { continue }
+
+        size =
+          units[first..].find_where(next => not record.ground.has(next)) else units.size - first
+        rows.push(Listed {
+          ..record,
+          id: "saved {rows.size + 1}",
+          ground: units[first..first + size],
+        })
+      }
+    }
+  }
+
+  rows
+}
+
+test "a later run reads each exported row on its own ground, even after more reroutes" (seed: u64) {
+  job = Job.drawn(seed)
+  whole_line = Listed { id: "", owner: "", ground: job.land.units }
+  rows = job.land.rows(job.parcels + [whole_line])
+  saved = outcome("{job.script}export parcels + line + abandoned.parcels")
+
+  var rng = random.new(seed +% 1), land = copy job.land, later = job.script.cut_text("table").0 + ""
+  for number in 0..rng.below(3) { later.add(land.reroute("Later{number}", edit rng)) }
+  later.add("print saved print abandoned")
+  expect session.run([File { name: "s", text: later }, File { name: "saved.csv", text: saved }])
+    == "{listing(land.kept(rows))}\n{listing(land.lost(rows))}\n"
 }

@@ -241,6 +241,11 @@ fn Route.abandoner(self, past_end: Int) -> Size {
     else panic("only a reroute puts a marker past the end")
 }
 
+// Returns the last stage at which this ground was on the line.
+pub fn Route.last_stage_of(self, span: Span) -> Stage {
+  if span.to <= @length { @stage() } else { @abandoner(span.from - @length) }
+}
+
 // Returns the ground that a span lay on at a stage, as it's placed now, including what's abandoned.
 pub fn Route.parts_of(self, span: Span, stage: Stage) -> List<Span> {
   require stage <= @reroutes.size and span.to <= @length_at(stage)
