@@ -71,6 +71,21 @@ assert [line.split() for line in lines if line.startswith("Total")] == [
 ]
 assert lines[-1] == "80,100 100,000 50,000", lines[-1]
 
+# Its gaps are exported, with the new and the abandoned ground, and read back by a later run.
+wanted = "(parcels - agreements matching owner) + (line - parcels) + abandoned.parcels"
+tables = ["parcels.csv", "agreements.csv"]
+result = run(f"line {legs} {reroutes} export {wanted}", *tables, seconds=60)
+assert result.returncode == 0, result.stderr
+with open("saved.csv", "w") as file:
+    file.write(result.stdout)
+result = run(
+    f"""line {legs} {reroutes}
+    let back = saved + abandoned.saved
+    print count(back), length(back), length(back & ({wanted}))""",
+    *tables, "saved.csv", seconds=60,
+)
+assert result.stdout == "180,200 36,050,000 36,050,000\n", (result.stdout, result.stderr)
+
 # Every parcel's test has all the parcels behind it, and they mustn't each get a copy of that list.
 result = run(
     f"""line {legs}
