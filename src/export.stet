@@ -30,6 +30,14 @@ pub fn to_csv(items: [Stretch], labels: [Label], pipeline: Pipeline, catalog: Ca
 }
 
 fn heading_of(labels: [Label]) -> List<Text> {
+  claim if succeeds { result == fixed_columns + labels.map(label => label.name) }
+
+  // A later run would refuse a table with two columns of one name, and nothing else is refused
+  // here.
+  claim succeeds == every at, label in labels {
+    not fixed_columns.has(label.name) and labels[..at].all(earlier => earlier.name != label.name)
+  }
+
   var columns = copy fixed_columns
   for label in labels {
     if columns.has(label.name) {
