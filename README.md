@@ -111,6 +111,34 @@ Ames's agreement keeps its own ground, and doesn't cover the new. `R1 - parcels`
 - **`abandoned`** holds the abandoned parts of every record that's been listed so far, with their labels. This ground never meets the line's, and what different reroutes abandoned is never joined. It's listed after the line's, reroute by reroute, and its stations always have their leg. `widen`, `start`, `end` and `runs` refuse it.
 - **A cut record counts once.** `where`, `map`, `count`, `sum` and `group` take its parts together as one item, so `count(agreements)` above is 1. So is `count(agreements + abandoned.agreements)`.
 
+## An export, and its use in a later run
+
+`export` prints stretches as CSV. With the line and the tables of the first script above in `survey.stretch`, this is `gaps.stretch`:
+
+```
+export parcels - agreements matching owner with owner
+```
+`stretch survey.stretch gaps.stretch > last_week.csv` saves:
+```
+id,from,to,length,records,owner
+1,30+00,34+00,400,parcels P-1,Ames
+2,41+00@2,60+00,1900,parcels P-2,Boyd
+```
+A week later Ames has signed for 30+00 to 34+00, and that's been added to `agreements`. This is `signed.stretch`:
+```
+let gaps = parcels - agreements matching owner
+print "Signed since:", last_week - gaps matching owner
+```
+`stretch survey.stretch signed.stretch last_week.csv` prints:
+```
+Signed since: 30+00 to 34+00 (last_week 1)
+```
+
+- **Rows.** There's one for each stretch that `print` would list, in the same order, after a heading. An export goes where a `print` would, so a run that's saved as a table should print nothing else.
+- **Columns.** `id` counts from 1, `from` and `to` are the stations, `length` is the true length with no commas, and `records` is what `print` puts in parentheses. The labels after `with` come next. Each is read as `s.owner` is, and written as `print` writes it. A label that's asked for twice, or is named like one of the five, is refused.
+- **Quotes.** A cell is in double quotes only if it holds a comma or a double quote, which is doubled. No cell holds a line break, since `print` writes none in a label.
+- **After a reroute,** an export ends with a column `after_reroute` if any row needs one to be read on the same ground. Rows on abandoned ground come back in `abandoned.last_week`. If a reroute has been made since the export, `last_week` loses ground to it like any other table.
+
 ## The language
 
 | Statement | What it does |
@@ -121,6 +149,7 @@ Ames's agreement keeps its own ground, and doesn't cover the new. `R1 - parcels`
 | `let NAME = VALUE` | Names a value, once. |
 | `fn NAME(a, b) = VALUE` | Defines a function. Its body can also be `{ let x = … return … }`. |
 | `print A, B` | Prints values on one line. |
+| `export STRETCHES with LABEL, LABEL` | Prints stretches as CSV. `with` and its labels are optional. |
 | `report "TITLE" for x in STRETCHES by LABEL { … }` | Prints a row for each value of the label, with `x` standing for the stretches that have it. Inside come any `let`s, and then columns: `show "TITLE" = VALUE`, or `total "TITLE" = VALUE` to add it up as well. A column of stretches shows their length, and lists them below. |
 
 A `#` starts a comment, except in a text or a table's row. A statement may run over several lines.
@@ -177,16 +206,18 @@ Proved, for every line and all stretches, whenever the calculation finishes:
 - `+ - * /` and `sum` are exact on numbers and money.
 - `price` is the exact sum of each flattened part's length times its rate. At one rate, that's the rate times the true length.
 - In a report, the figure for stretches is their true length, a row's amount is a whole number of cents, and a total is the exact sum of its column's figures.
+- The columns that are chosen for an export are its fixed ones and then the labels as asked, and that choice is refused just if a label repeats an earlier column.
 - The command prints no results until the whole run has ended without a refusal.
 
 Those proofs are about the operations, and stop short of the text on either side. Only tested:
 - Reading scripts, tables and the text of stations, and running a script, which includes finding its mistakes and handing the right values to the proved operations, such as what a rate function gave for each part, and which stretches go in which row.
 - Writing stations, numbers and reports. On generated lines with up to 60 records in each table and a rate for each, every line of a report is compared with a model that walks the line a unit at a time.
 - For reroutes: which line a row is read on, sorting its parts into its table and `abandoned`, that abandoned ground touches nothing else, which reroute a refusal names, and that a cut record counts once. Generated jobs with up to six reroutes are compared with a model that lists every unit of ground.
+- The rest of an export: its rows, its quotes and its `after_reroute`. Generated labels are exported and read back by a later run. So are the rows of generated jobs with reroutes, whose ground is compared with that same model.
 - Which records a figure names. They're followed through every pair of some three dozen forms of expression, and through longer generated chains.
 - That `matching` repeats no part, which kinds of value may be mixed and what kind they give, and comparing, rounding, moving a station by a distance, `a + b`, `a.parcels`, `where`, `map`, `count`, `min`, `max`, `group`, `runs` and `values`.
 - That a chain with an unclear `matching` is refused, and that dates are put in calendar order or refused. Both are tried on generated cases.
 - That damaged or deeply nested scripts don't crash the program.
-- Size: a report on 300,000 records and 50,000 owners takes about two seconds and 600 MB, and a hundred reroutes add about a third to the time. Work that's the same for every row, such as widening all the wetlands, belongs in a `let` before the report. `a & land matching owner` is quick if `a` is a table or its abandoned parts, as in `abandoned.agreements`, or was picked from one by `where`. Anything else, such as `agreements + easements`, is checked whole for each row, which takes seconds at 10,000 rows and minutes at 100,000, so put it on the right of the `&`. A value that has a whole table behind it, such as `start(parcels) to end(parcels)`, names that whole table in each row that uses it. Records that run the whole line slow every row: with one of them, 100,000 rows take 8 seconds, and with one for each owner, 10,000 rows take 26.
+- Size: a report on 300,000 records and 50,000 owners takes about two seconds and 600 MB, and a hundred reroutes add about a third to the time. Exporting them all takes about a second. Work that's the same for every row, such as widening all the wetlands, belongs in a `let` before the report. `a & land matching owner` is quick if `a` is a table or its abandoned parts, as in `abandoned.agreements`, or was picked from one by `where`. Anything else, such as `agreements + easements`, is checked whole for each row, which takes seconds at 10,000 rows and minutes at 100,000, so put it on the right of the `&`. A value that has a whole table behind it, such as `start(parcels) to end(parcels)`, names that whole table in each row that uses it. Records that run the whole line slow every row: with one of them, 100,000 rows take 8 seconds, and with one for each owner, 10,000 rows take 26.
 
 Checked at run time: indexes, overflow, and that reducing a fraction leaves no remainder. A failed check stops the program, with no report.
