@@ -194,30 +194,40 @@ After `&`, `-` or `flatten`, one record may be in several parts, and `count` and
 
 ## What's proved, and what's tested
 
-Proved, for every line and all stretches, whenever the calculation finishes:
-- A station's place is its true distance: the earlier legs' lengths, plus the way into its own, and for each reroute behind it, the new ground's length less the old's. It's accepted if it can mean just one place, counting abandoned ground, and that place is on the line. Otherwise it's refused. The marker and leg that are chosen for printing a place on the line mean that place and no other, and those for abandoned ground are the ones that it was laid with. One station minus another is the true distance between them.
-- Carrying a stretch through later reroutes never moves it or lends it new ground. Its parts, on the line and abandoned, have just the units that it was listed on, by leg and marker, and their lengths add up to its own.
-- `length` is the number of units that lie under at least one stretch. `start` and `end` are the ends of all that ground.
-- `a & b` lies on just the ground that both do, and `a - b` on just the rest of `a`. Their lengths add up to the length of `a`.
-- The same holds for each parcel of `a` by itself, even where it overlaps others, unless it's in `b` too. A gap has just the records of the stretch that it came from, a covered part has those and the records that cover it there, and no part is repeated.
-- With `matching owner`, a parcel has a gap just where none of its own owner's agreements lies, and is covered just where one does, with the same records as above. Its two lengths add up to its own. It's always refused if a stretch on the left has no single owner, and never if every stretch has one.
-- A label that's read is the value of some record behind each stretch, and no record behind them has another, or a blank in that column.
-- Widening reaches just the ground within the distances given, and each stretch keeps its records. `flatten` keeps the same ground and leaves no overlaps. Each part has just the records that lie on it, and the parts' lengths add up to the true length.
-- `+ - * /` and `sum` are exact on numbers and money.
-- `price` is the exact sum of each flattened part's length times its rate. At one rate, that's the rate times the true length.
-- In a report, the figure for stretches is their true length, a row's amount is a whole number of cents, and a total is the exact sum of its column's figures.
-- The columns that are chosen for an export are its fixed ones and then the labels as asked, and that choice is refused just if a label repeats an earlier column.
-- The command prints no results until the whole run has ended without a refusal.
+The proofs are about the operations, for every line and all stretches, whenever the calculation finishes. Reading your files, handing the right values to each operation, and writing its answer are only tested.
 
-Those proofs are about the operations, and stop short of the text on either side. Only tested:
-- Reading scripts, tables and the text of stations, and running a script, which includes finding its mistakes and handing the right values to the proved operations, such as what a rate function gave for each part, and which stretches go in which row.
+Proved:
+- **Distances.** A station's place is its true distance along the line, across any jumps and reroutes. One station minus another is the true distance between them.
+- **Stations.** A station is accepted if it can mean just one place, counting abandoned ground, and that place is on the line. Otherwise it's refused. In a table's row, this is judged on the line as first declared, or as the row's `after_reroute` left it, so a row that lacks that label may be read on the old ground.
+- **Printed stations.** The marker and leg that are chosen for a place on the line mean that place and no other. Abandoned ground keeps those that it was laid with.
+- **Reroutes.** A reroute never moves a stretch or lends it new ground. Its parts, on the line and abandoned, are just the ground that it was listed on, and their lengths add up to its own.
+- **Lengths.** `length` is the number of units that lie under at least one stretch. `start` and `end` are the ends of all that ground.
+- **Covered parts and gaps.** `a & b` lies on just the ground that both do, and `a - b` on just the rest of `a`. Their lengths add up to the length of `a`. The same holds for each parcel of `a` by itself, even where it overlaps others, unless it's in `b` too.
+- **Their records.** A gap has just the records of the stretch that it came from. A covered part has those, and the records that cover it there. Without `matching`, no part is repeated.
+- **Matching.** With `matching owner`, a parcel is covered just where an agreement with the same owner lies, and has a gap everywhere else. Its lengths add up, and its parts have their records, as above. It's always refused if a stretch on the left has no single owner, and never if every stretch on both sides has one.
+- **Labels.** A label that's read is the value of some record behind each stretch. No record behind them has another value, or a blank in that column.
+- **Widening** reaches just the ground within the distances given, and each stretch keeps its records.
+- **`flatten`** keeps the same ground and leaves no overlaps. Each part has just the records that lie on it, and the parts' lengths add up to the true length.
+- **Arithmetic.** `+ - * /` and `sum` are exact on numbers and money.
+- **`price`** is the exact sum of each flattened part's length times its rate. At one rate, that's the rate times the true length.
+- **Reports.** The figure for stretches is their true length, and a total is the exact sum of its column's figures. Each amount in a row is checked on every run, and refused if it has a fraction of a cent.
+- **Exports.** Only the list of column names is proved: the labels follow the fixed columns in the order asked, and a label that would repeat a column is refused.
+- **Mistakes.** The command prints no results until the whole run has ended without a refusal.
+
+Only tested:
+- Reading scripts, tables and the text of stations, and running a script. That includes finding its mistakes, which rate a function gives for each part, and which stretches go in which row.
 - Writing stations, numbers and reports. On generated lines with up to 60 records in each table and a rate for each, every line of a report is compared with a model that walks the line a unit at a time.
 - For reroutes: which line a row is read on, sorting its parts into its table and `abandoned`, that abandoned ground touches nothing else, which reroute a refusal names, and that a cut record counts once. Generated jobs with up to six reroutes are compared with a model that lists every unit of ground.
-- The rest of an export: its rows, its quotes and its `after_reroute`. Generated labels are exported and read back by a later run. So are the rows of generated jobs with reroutes, whose ground is compared with that same model.
+- The rest of an export: its five fixed columns, its rows, its quotes, its `after_reroute`, its other refusals, and that a later run accepts it and reads each row on the same ground. Labels come back as `print` wrote them, which isn't always as they were. An owner's name with a line break or a tab no longer matches, so the example above would show that owner's gaps as signed.
 - Which records a figure names. They're followed through every pair of some three dozen forms of expression, and through longer generated chains.
 - That `matching` repeats no part, which kinds of value may be mixed and what kind they give, and comparing, rounding, moving a station by a distance, `a + b`, `a.parcels`, `where`, `map`, `count`, `min`, `max`, `group`, `runs` and `values`.
-- That a chain with an unclear `matching` is refused, and that dates are put in calendar order or refused. Both are tried on generated cases.
+- That a chain with an unclear `matching` is refused, and that dates are put in calendar order or refused, with the exceptions under **Dates** above. Both are tried on generated cases.
 - That damaged or deeply nested scripts don't crash the program.
-- Size: a report on 300,000 records and 50,000 owners takes about two seconds and 600 MB, and a hundred reroutes add about a third to the time. Exporting them all takes about a second. Work that's the same for every row, such as widening all the wetlands, belongs in a `let` before the report. `a & land matching owner` is quick if `a` is a table or its abandoned parts, as in `abandoned.agreements`, or was picked from one by `where`. Anything else, such as `agreements + easements`, is checked whole for each row, which takes seconds at 10,000 rows and minutes at 100,000, so put it on the right of the `&`. A value that has a whole table behind it, such as `start(parcels) to end(parcels)`, names that whole table in each row that uses it. Records that run the whole line slow every row: with one of them, 100,000 rows take 8 seconds, and with one for each owner, 10,000 rows take 26.
+- Size. A report on 300,000 records and 50,000 owners takes about two seconds and 600 MB, and a hundred reroutes add about a third to the time. Exporting them all takes about a second. But these slow a large report:
+  - Work that's the same for every row, such as widening all the wetlands or adding two tables. Put it in a `let` before the report.
+  - `where` on a whole table in each row, as in the bonus example above. With 10,000 rows and as many agreements, it takes over a minute.
+  - `a & land matching owner`, unless `a` is a table, a table's abandoned parts, or what `where` picked from one. Any other `a` is checked whole for each row, which takes seconds at 10,000 rows and minutes at 100,000, so put it on the right of the `&`.
+  - A value that has a whole table behind it, such as `start(parcels) to end(parcels)`. Each row that uses it names that whole table.
+  - Records that run the whole line. With one of them, 100,000 rows take 8 seconds, and with one for each owner, 10,000 rows take 26.
 
 Checked at run time: indexes, overflow, and that reducing a fraction leaves no remainder. A failed check stops the program, with no report.
