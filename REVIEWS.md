@@ -41,3 +41,56 @@ Each of these follows the documented rules, but could hurt a user. All but the l
 - **Some dates are ordered wrongly.** `"Mar-26" >= "Jan-27"`, `"12312026" > "01082027"` and `"2026-31-01" > "2026-06-01"` are all true, so an expired agreement can pass for a live one.
 - **A label such as `=1+1` is exported as it is,** and the field agents' spreadsheet may run it as a formula.
 - **An export is refused beside a `records.csv`,** though the ticket says that a later run accepts it as a table.
+
+## 2027-01-08, a second look, at the language itself
+
+The code hasn't changed since the review above, so its findings stand. Tried on the built program:
+- 400,000 random nested expressions, on lines with up to three reroutes: `+`, `-`, `&`, `matching`, `widen`, `flatten`, `where` and `a.parcels`, measured by `length`, `count`, `sum`, `group`, `runs`, `values` and `price`. Every figure, stretch and record agreed with a separate unit-by-unit model. These had full parentheses, and chains without them were tried by hand.
+- Some three dozen scripts at 5,000 and 20,000 owners. The slow ones were all of kinds that README.md warns of.
+- 1,000 reroutes, 5,000 legs, 520 tables, 16,384 columns, the longest line, and chains of 300,000 terms. None crashed or took over 4 s.
+- Odd line ends, encodings, quotes, stations and report titles, and rounding below zero.
+
+### Bugs, worst first
+
+**1. A gap disappears when `&` follows `- … matching owner`.** Ground needs both an agreement and a consent here, and Ames's consent stops at 4+00:
+
+    line 0+00 to 20+00
+    table parcels
+      | id  | from | to    | owner
+      | P-1 | 0+00 | 10+00 | Ames
+    table agreements
+      | id  | from | to    | owner
+      | A-1 | 0+00 | 10+00 | Ames
+    table consents
+      | id  | from | to    | owner
+      | C-1 | 0+00 | 4+00  | Ames
+
+    print parcels - agreements & consents
+    print parcels - agreements matching owner & consents matching owner
+
+- Right answer: `4+00 to 10+00 (parcels P-1)` twice, or a refusal of the second. README.md says that `&` binds more tightly than `-`, and that `matching` is "the same, but" for one owner. Every record is Ames's, so it should change nothing.
+- The first printed that gap. The second printed `nothing`, and exited with 0. In a report, Ames has `Gaps none`. It's the same without the last `matching owner`.
+- The program's own advice leads here. `parcels - agreements & consents matching owner` is refused, with "an earlier `-` here has none: give that its own", and doing so gives the second line.
+- `parcels - (agreements & consents matching owner) matching owner` gives the right gap.
+- The owner may need to choose. Someone who writes `parcels - agreements matching owner & wetlands` may want the gaps in wetlands, which is what they get today, and the ticket on chains said that all other forms keep their meaning. Neither README.md nor NOTES.md gives that reading.
+
+**2. `group` splits equal amounts, if one is a sum of no payments.** This is minor. Let P-1 have an agreement whose `bonus` is `$0`, and P-2 have no agreement:
+
+    fn due(p) = sum(agreements & p, a => a.bonus)
+    print map(parcels, p => due(p) == $0), count(group(parcels, due))
+
+- Right answer: `[true, true] 1`. NOTES.md says that a plain 0 also counts as money.
+- It printed `[true, true] 2`.
+
+### For the owner to decide
+
+Each of these follows the documented rules, but could hurt a user. All but the last give no warning.
+- **One co-owner's signature can pass for both.** Ames and Boyd each have a parcel on the same 1,000 units, and only Ames has signed. After `let signed = parcels & agreements matching owner`, `parcels - signed` is `nothing`. A report by county shows Land, Signed and Gaps as 1,000 each.
+- **Co-owners' pay depends on how it's added up.** If both sign at $2, a report by owner totals $4,000, but `price(parcels & agreements matching owner, s => s.rate)` is $2,000.
+- **A row that's "commented out" still counts.** A withdrawn agreement, written `# A-2,10+00,20+00,Boyd` in a CSV file, is a record with the id `# A-2`, and still hides Boyd's gap.
+- **A stretch that's written in a script takes in new ground.** After README.md's R1, `R1 - (0+00 to 30+00)` is `nothing`, though a table's row with those stations covers none of R1. Likewise the abandoned 600 units print as `10+00@1 to 16+00@1`, which in a script means the 900 new ones. README.md's proved "A reroute never moves a stretch or lends it new ground" is true of records, and not of these.
+- **A widened agreement covers new ground.** In README.md's reroute, `R1 - widen(agreements, 50)` loses 50 units at each tie-in point, in the middle of the old agreement.
+- **Sizes with units are ordered by their spelling.** `a.width >= "50 ft"` leaves out an agreement of `100 ft`. And `"50" == "50.0"` is false.
+- **`sum(values(agreements, "bonus"))` pays equal bonuses once.** Two of $500 give $500.
+- **Names that look the same may not match.** If `Muñoz` has its `ñ` as one character in `parcels` and as two in `agreements`, the signed ground is shown as a gap.
+- **A CSV file whose lines end in a lone carriage return is refused,** with "a CR isn't followed by an LF", though scripts may have such line ends. Excel's "CSV (Macintosh)" is such a file.
