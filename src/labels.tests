@@ -131,6 +131,52 @@ test "a chain is accepted if it says what's matched" {
   expect among_neighbors("length(parcels) - length(parcels & agreements matching owner)") == "1,000"
 }
 
+// Ames owns and has signed for 0+00 to 10+00, but his consent stops at 4+00.
+fn with_consents(script: Str) -> Text {
+  on_line("""
+    table parcels
+      | id  | from | to    | owner
+      | P-1 | 0+00 | 10+00 | Ames
+    table agreements
+      | id  | from | to    | owner
+      | A-1 | 0+00 | 10+00 | Ames
+    table consents
+      | id  | from | to   | owner
+      | C-1 | 0+00 | 4+00 | Ames
+    table wetlands
+      | id  | from | to
+      | W-1 | 3+00 | 6+00
+    {script}
+    """)
+}
+
+test "an `&` straight after the `matching` of a `-` is refused" {
+  refusal = with_consents(
+    each(
+      "print parcels - agreements matching owner & consents matching owner",
+      "print parcels fn wet_gaps(land) = land - consents matching owner & wetlands",
+    )
+  )
+  expect refusal.starts_with("s:13: ") and refusal.contains("use parentheses")
+}
+
+test "an `&` after a `-` is accepted if it can be read only one way" {
+  (chain, answer) = each(
+    ("parcels - agreements & consents", "4+00 to 10+00 (parcels P-1)"),
+    (
+      "parcels - (agreements & consents matching owner) matching owner",
+      "4+00 to 10+00 (parcels P-1)",
+    ),
+    ("(parcels - consents matching owner) & wetlands", "4+00 to 6+00 (parcels P-1; wetlands W-1)"),
+    (
+      "parcels & consents matching owner & wetlands",
+      "3+00 to 4+00 (parcels P-1; consents C-1; wetlands W-1)",
+    ),
+    ("parcels - consents matching owner - agreements & wetlands", "6+00 to 10+00 (parcels P-1)"),
+  )
+  expect with_consents("print {chain}") == answer
+}
+
 type Sign = overlay | plus | minus
 data Link { sign: Sign, operand: u8, is_matched: Bool, follows_parenthesis: Bool }
 
