@@ -177,6 +177,15 @@ test "an `&` after a `-` is accepted if it can be read only one way" {
   expect with_consents("print {chain}") == answer
 }
 
+test "no operator but `&`, `+` and `-` can be applied to what `matching` gives" {
+  operator = each(Operator.all)
+  if operator is :overlay | :plus | :minus { return }
+
+  first = "parcels {each("-", "&")} consents matching owner"
+  side = each("wetlands", "2", "$2", "5+00", "true")
+  expect with_consents("print {first} {operator.symbol} {side}").starts_with("s:13: ")
+}
+
 type Sign = overlay | plus | minus
 data Link { sign: Sign, operand: u8, is_matched: Bool, follows_parenthesis: Bool }
 

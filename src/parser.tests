@@ -1,10 +1,13 @@
-// Writes an expression of names and operators with all of its parentheses.
+// Writes an expression of names and operators with all of its parentheses, and no `matching`.
 fn bracketed(expression: Expression) -> Text {
   match expression.form {
     :name(name) => name
     :negation(inner) => "(-{bracketed(inner)})"
     :denial(inner) => "(not {bracketed(inner)})"
-    :operation(operator, left, right) => "({bracketed(left)} {operator.symbol} {bracketed(right)})"
+    :operation(operator, left, right) | :matching(operator, left, right, _) =>
+      "({bracketed(left)} {operator.symbol} {bracketed(right)})"
+    :choice(condition, then, otherwise) =>
+      "(if {bracketed(condition)} then {bracketed(then)} else {bracketed(otherwise)})"
     else => panic("the tests use no other forms")
   }
 }
@@ -61,4 +64,29 @@ test "`matching` is judged only by the earlier operators of its own run" {
     "if n - 1 > 0 then a - b else a - c matching x",
   )
   expect parse("print {run}", 0).size == 1
+}
+
+// An operator and its right side, which may be followed by a `matching` for it and one for an
+// earlier operator.
+data Step { sign: u8, is_choice: Bool, matchings: u8 }
+
+test "adding `matching` keeps a run's order, or the run is refused" (steps: List<Step>) {
+  var plain = "a", matched = "a"
+  for at, step in steps.first_items(8) {
+    side = if step.is_choice { "if p then q else b{at}" } else { "b{at}" }
+    link = " {["&", "+", "-"][Int(step.sign) % 3]} {side}"
+    longer = matched + link + " matching x".repeat(Int(step.matchings) % 3)
+    order = grouping(longer) catch _ { continue }
+
+    plain.add(link)
+    matched = longer
+    expect order == grouping(plain)
+  }
+}
+
+test "adding `matching` keeps what's in an `else`, or the run is refused" {
+  before = each("a - ", "a & ", "a + b & ", "a - b & ") + "if p then q else c"
+  after = each(" & d", " + d", " - d")
+  order = grouping(before + " matching x".repeat(each(1, 2)) + after) catch _ { return }
+  expect order == grouping(before + after)
 }
