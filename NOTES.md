@@ -1,6 +1,7 @@
 # Notes
 
 ## Open questions about the spec
+- **Should `a - if p then q else b matching owner - c` be refused?** It is, and so is `&` or `+` in place of the last `-`. Without `matching`, `- c` is part of the `else`, so accepting it would break rule 16, and could hide a gap. Parentheses around the `if` make it clear.
 - **May an export have a column that wasn't asked for?** It has one where rule 14 needs it. After a reroute, stations alone can be refused by a later run, or read as other ground. If that's so of any row, the export ends with a column `after_reroute`, which is filled in for just those rows. If `after_reroute` was asked for as a label, it's written as the records have it, and refused if a row would be misread by it.
 - **Should a later run accept an export beside a table named `records`?** It doesn't, since a table and a column can't share a name. That table has to be renamed.
 - **Should a label that begins with `=` be guarded from a spreadsheet, which may run it as a formula?** It isn't. It's written as `print` writes it, so that a later run reads the same text.
@@ -21,6 +22,7 @@
 13. A script with no reroute and no `after_reroute` column prints what it would if the language had no reroutes, and as quickly. So it may use `reroute` and `abandoned` as names of its own.
 14. An export is well-formed CSV that a later run on the same line accepts as a table, whatever its labels hold. Each row is read on just the ground that it was exported from, even if more reroutes have been made since.
 15. A script with no `export` statement prints what it would if the language had none. So it may use `export` as a name of its own.
+16. Adding `matching` never changes which operator is applied first: the run keeps its order, or is refused.
 
 ## Other rules that a user would notice
 - The script chooses whether to use `matching`. `parcels - agreements` looks only at the ground, and `parcels - agreements matching owner` counts an agreement only on its signer's land.

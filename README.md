@@ -172,6 +172,8 @@ A `#` starts a comment, except in a text or a table's row. A statement may run o
 | `a.owner` | A label. It's refused if the records behind `a` disagree, one of them has a blank in that column, or one of its stretches has none. A record whose table has no such column is passed over. The same goes for `matching` and `by`. |
 | `a.parcels` | What `a` has from that table alone, as in `a.parcels.owner`. |
 
+`matching` never changes which operator is applied first. So an `&` that comes straight after the `matching` of a `-` is refused, whether or not it has its own. Write `parcels - (agreements & consents matching owner) matching owner` for the ground that lacks either, or `(parcels - agreements matching owner) & wetlands` for the gaps in wetlands. Likewise, an `if` needs parentheses if a `matching` and then `&`, `+` or `-` follow it.
+
 In a table, `$1,250.00` is money and `40%` is a number. Every other cell is text, so write `number(s.width)` to calculate with it. A heading such as `Owner name` is the label `owner_name`.
 
 A blank cell is never read as another record's value. `values` passes over blanks, so `agreements.where(a => count(values(a, "rate")) == 0)` picks out the records with a blank rate, and `> 0` picks the rest.
@@ -221,7 +223,7 @@ Only tested:
 - The rest of an export: its five fixed columns, its rows, its quotes, its `after_reroute`, its other refusals, and that a later run accepts it and reads each row on the same ground. Labels come back as `print` wrote them, which isn't always as they were. An owner's name with a line break or a tab no longer matches, so the example above would show that owner's gaps as signed.
 - Which records a figure names. They're followed through every pair of some three dozen forms of expression, and through longer generated chains.
 - That `matching` repeats no part, which kinds of value may be mixed and what kind they give, and comparing, rounding, moving a station by a distance, `a + b`, `a.parcels`, `where`, `map`, `count`, `min`, `max`, `group`, `runs` and `values`.
-- That a chain with an unclear `matching` is refused, and that dates are put in calendar order or refused, with the exceptions under **Dates** above. Both are tried on generated cases.
+- That a chain with an unclear `matching` is refused and any other keeps its order, and that dates are put in calendar order or refused, with the exceptions under **Dates** above. These are tried on generated cases.
 - That damaged or deeply nested scripts don't crash the program.
 - Size. A report on 300,000 records and 50,000 owners takes about two seconds and 600 MB, and a hundred reroutes add about a third to the time. Exporting them all takes about a second. But these slow a large report:
   - Work that's the same for every row, such as widening all the wetlands or adding two tables. Put it in a `let` before the report.

@@ -201,15 +201,18 @@ fn Link.written(self) -> Text {
   }
 }
 
-test "a chain is refused just when `matching` follows an `&` or `-` with none" (links: List<Link>) {
-  var chain = "parcels", has_unmatched = false, is_unclear = false
+test "a chain is refused just when its `matching` is unclear" (links: List<Link>) {
+  var chain = "parcels", has_unmatched = false, ends_in_matched_minus = false, is_unclear = false
   for link in links.first_items(6) {
     if link.follows_parenthesis {
       chain = "({chain})"
       has_unmatched = false
+      ends_in_matched_minus = false
     }
 
     chain.add(link.written())
+    if link.sign == :overlay and ends_in_matched_minus { is_unclear = true }
+    ends_in_matched_minus = link.sign == :minus and link.is_matched
     if link.sign != :plus {
       if link.is_matched and has_unmatched { is_unclear = true }
       if not link.is_matched { has_unmatched = true }

@@ -225,6 +225,7 @@ fn Parser.operations(edit self, level: Int, edit run: List<Link>) -> Expression 
   max_depth 200  // This keeps the recursion on the stack.
 
   var left = @operand()
+  var minus_label: Text? = none  // What the last operator matched, if it was a `-`.
   while Operator.all.first_where(one => @sees(one.symbol)) is some(operator) {
     if operator.level < level { break }
 
@@ -239,14 +240,36 @@ fn Parser.operations(edit self, level: Int, edit run: List<Link>) -> Expression 
       @expression(operator.level + 1)
     }
 
-    left = if operator is :overlay | :minus and @eat("matching") {
-      Expression { at, form: :matching(operator, left, right, @token(:word, "a label")) }
+    label = if operator is :overlay | :minus { @matching() } else { none }
+    if operator == :overlay and minus_label is some(earlier) {
+      check_run(run)  // An earlier mistake comes first.
+      fail unclear_overlay(at, earlier, label)
+    }
+
+    minus_label = if operator == :minus { label } else { none }
+    left = if label is some(name) {
+      Expression { at, form: :matching(operator, left, right, name) }
     } else {
       Expression { at, form: :operation(operator, left, right) }
     }
   }
 
   left
+}
+
+// Consumes `matching LABEL` if that comes next, and returns the label.
+fn Parser.matching(edit self) -> Text? {
+  if @eat("matching") { @token(:word, "a label") } else { none }
+}
+
+// In `a - b matching owner & c`, `&` binds more tightly, but `matching` has already ended the `-`.
+fn unclear_overlay(at: SourceLine, minus_label: Str, overlay_label: Text?) -> Problem {
+  overlay = if overlay_label is some(label) { "& c matching {label}" } else { "& c" }
+  Problem {
+    at,
+    message: "`&` after the `matching` of a `-` can be read two ways: use parentheses, as in "
+      + "`a - (b {overlay}) matching {minus_label}` or `(a - b matching {minus_label}) {overlay}`",
+  }
 }
 
 // `a - b - c matching owner` reads as if it matched `b` too, but a neighbor's `b` would hide a gap.
@@ -276,7 +299,9 @@ fn Parser.operand(edit self) -> Expression {
     @skip("then")
     then = @expression()
     @skip("else")
-    return Expression { at, form: :choice(condition, then, @expression()) }
+    otherwise = @expression()
+    @check_end_of_else()
+    return Expression { at, form: :choice(condition, then, otherwise) }
   }
 
   if @peek().kind == :word and @tokens[@next + 1] is Token { kind: :symbol, text: "=>", .. } {
@@ -289,6 +314,24 @@ fn Parser.operand(edit self) -> Expression {
   var value = @primary()
   while @sees("(") or @sees(".") { value = @suffix(value) }
   value
+}
+
+// In `a - if p then q else b matching owner - c`, only `matching` keeps `- c` out of the `else`.
+fn Parser.check_end_of_else(edit self) {
+  end = @next
+  while @matching() is some(label) {
+    if not ["&", "+", "-"].any(symbol => @sees(symbol)) { continue }
+
+    rest = "{@peek().text} c"
+    fail Problem {
+      at: @line(),
+      message: "`{@peek().text}` after an `else` and a `matching` can be read two ways: "
+        + "use parentheses, as in `a - (if … else b {rest}) matching {label}` "
+        + "or `(a - if … else b matching {label}) {rest}`",
+    }
+  }
+
+  @next = end  // Each `matching` is left for its operator.
 }
 
 // Parses a call or a label after a value. `x.f(y)` is another way to write `f(x, y)`.

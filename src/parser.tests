@@ -1,3 +1,5 @@
+import ./scripts { outcome }
+
 // Writes an expression of names and operators with all of its parentheses, and no `matching`.
 fn bracketed(expression: Expression) -> Text {
   match expression.form {
@@ -58,12 +60,35 @@ test "`matching` is judged only by the earlier operators of its own run" {
   run = each(
     "a + b & c matching x",
     "a - b & c matching x matching x",
-    "a - b matching x & c",
+    "a & b matching x & c",
+    "a - b matching x + c & d",
     "a - f(b & c matching x)",
     "[a - b, c - d matching x]",
     "if n - 1 > 0 then a - b else a - c matching x",
   )
   expect parse("print {run}", 0).size == 1
+}
+
+test "an `&` that can be read two ways is refused on its own line, with both readings" {
+  (run, readings) = each(
+    ("p - q matching x\n& r", "`a - (b & c) matching x` or `(a - b matching x) & c`"),
+    (
+      "o + p - q & r matching y matching x\n& s\nmatching y",
+      "`a - (b & c matching y) matching x` or `(a - b matching x) & c matching y`",
+    ),
+  )
+  expect outcome("fn never_called() = {run}")
+    == "s:2: `&` after the `matching` of a `-` can be read two ways: use parentheses, as in {readings}"
+}
+
+test "a run goes on after an `else` and a `matching` only if parentheses end the `if`" {
+  expect outcome("print a - if p then q else b matching x\n- c matching x")
+    == "s:2: `-` after an `else` and a `matching` can be read two ways: use parentheses, as in "
+      + "`a - (if … else b - c) matching x` or `(a - if … else b matching x) - c`"
+  expect grouping("a - if p then q else b matching x") == "(a - (if p then q else b))"
+
+  run = each("(a - if p then q else b matching x) - c", "a - (if p then q else b) matching x - c")
+  expect grouping(run) == "((a - (if p then q else b)) - c)"
 }
 
 // An operator and its right side, which may be followed by a `matching` for it and one for an
@@ -84,9 +109,12 @@ test "adding `matching` keeps a run's order, or the run is refused" (steps: List
   }
 }
 
-test "adding `matching` keeps what's in an `else`, or the run is refused" {
-  before = each("a - ", "a & ", "a + b & ", "a - b & ") + "if p then q else c"
-  after = each(" & d", " + d", " - d")
-  order = grouping(before + " matching x".repeat(each(1, 2)) + after) catch _ { return }
-  expect order == grouping(before + after)
+test "a `matching` that would cut short an `else` is refused" {
+  run = each(
+    "a - if p then q else c matching x",
+    "a & if p then q else c matching x",
+    "a + b & if p then q else c matching x",
+    "a - b & if p then q else c matching x matching x",
+  )
+  expect outcome("print {run} {each("&", "+", "-")} d").contains("can be read two ways")
 }
