@@ -126,3 +126,50 @@ test "a repeated column is refused, and so is anything but stretches" {
   )
   expect run("{rerouted}\n{statement}", [("parcels", parcels)]) == "job.stretch:2: {message}"
 }
+
+const awkward_parcels = """
+  id,from,to,owner,share,fee
+  P-1,0+00,5+00,"John Ames\nand Mary Ames",40%,$500
+  P-2,5+00,10+00,Boyd\tTrust,12.50%,"$1,250"
+  P-3,10+00,15+00,Chen\u{202a} Mei,100%,$2.125
+  P-4,15+00,20+00,"Dunn\r\nRanch","-1,250%",$0
+  """
+
+const awkward_gaps = """
+  id,from,to,length,records,owner,share,fee
+  1,0+00,5+00,500,parcels P-1,"John Ames\nand Mary Ames",40%,$500.00
+  2,5+00,10+00,500,parcels P-2,Boyd\tTrust,12.5%,"$1,250.00"
+  3,10+00,15+00,500,parcels P-3,Chen\u{202a} Mei,100%,$2.125
+  4,15+00,20+00,500,parcels P-4,"Dunn\r\nRanch",-1250%,$0.00
+  """
+
+test "a text is exported as its record holds it, and a number as a percentage" {
+  job = "line 0+00 to 20+00 export parcels - agreements matching owner with owner, share, fee"
+  expect run(job, [("parcels", awkward_parcels), ("agreements", "id,from,to,owner")])
+    == "{awkward_gaps}\n"
+}
+
+test "exported labels match and multiply in a later run, and print as they did" {
+  job = """
+    line 0+00 to 20+00
+    let gaps = parcels - agreements matching owner
+    print last_week - gaps matching owner, last_week - gaps matching share, last_week - gaps matching fee
+    print map(last_week, r => r.share * $100)
+    let first = last_week.where(r => r.id == "1")
+    print first.owner, first.share
+    export first with owner, share
+    """
+  expected = """
+    nothing nothing nothing
+    [$40.00, $12.50, $100.00, -$1,250.00]
+    John Ames\u{fffd}and Mary Ames 0.4
+    id,from,to,length,records,owner,share
+    1,0+00,5+00,500,last_week 1,"John Ames\nand Mary Ames",40%
+    """
+
+  expect run(job, [
+    ("parcels", awkward_parcels),
+    ("agreements", "id,from,to,owner"),
+    ("last_week", awkward_gaps),
+  ]) == "{expected}\n"
+}
