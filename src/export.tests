@@ -30,12 +30,30 @@ test "a cell is quoted only for a comma or a double quote, and is otherwise as `
   expect with_sheet(sheet_with(note), "export t with note").ends_with(",{cell}\n")
 }
 
-const awkward: List<Text> = [",", "\"", "\n", "\r", " ", "\u{feff}", "\u{2028}", "$", "%", "1000"]
+const awkward: List<Text> = [
+  ",",
+  "\"",
+  "\n",
+  "\r",
+  " ",
+  "\u{feff}",
+  "\u{2028}",
+  "$",
+  "%",
+  "1000",
+  "\t",
+  "\u{200e}",
+  "\u{0}",
+]
 
-test "a later run accepts an export, whatever its labels hold" (pieces: List<(u8, Char?)>) {
-  text = pieces
+fn awkward_text(pieces: [(u8, Char?)]) -> Text {
+  pieces
     .map(((pick, other)) => other.map(c => "{c}") else awkward[Int(pick) % awkward.size])
     .join("")
+}
+
+test "a later run accepts an export, whatever its labels hold" (pieces: List<(u8, Char?)>) {
+  text = awkward_text(pieces)
   if unicode.trim(text).is_empty() { return }  // No record can have a blank id.
 
   sheet = sheet_with(text)
@@ -48,6 +66,36 @@ test "a later run accepts an export, whatever its labels hold" (pieces: List<(u8
   ]
   expect with_sheet(exported, "print t, t.records, t.note")
     == "1+00 to 2+00 (t 1) {records} {note}\n"
+}
+
+// Exports a record with this note, and has a later run compare the two.
+fn check_round_trip(note: Str) {
+  sheet = sheet_with(note)
+  later = "{rerouted} print saved.note == t.note, saved - t matching note"
+  expect session.run([
+    File { name: "t.csv", text: sheet },
+    File { name: "saved.csv", text: with_sheet(sheet, "export t with note") },
+    File { name: "s", text: later },
+  ]) == "true nothing\n"
+}
+
+test "a later run reads an exported text as the value that it had" (pieces: List<(u8, Char?)>) {
+  text = awkward_text(pieces)
+  check_round_trip("a{text}z")
+  if not unicode.trim(text).is_empty() { check_round_trip(text) }
+}
+
+test "a later run reads an exported figure as the value that it had" (
+  whole: u64,
+  zeros: u8,
+  rest: u64,
+) {
+  for digits in ["{whole}", "{whole}.{"0".repeat(Int(zeros) % 30)}{rest}".with_commas()] {
+    for sign in ["", "-"] {
+      check_round_trip("{sign}{digits}%")
+      check_round_trip("{sign}${digits}")
+    }
+  }
 }
 
 test "a label is refused just as it is after a dot" {
