@@ -2,9 +2,6 @@
 
 ## Open questions about the spec
 - **Should `a - if p then q else b matching owner - c` be refused?** It is, and so is `&` or `+` in place of the last `-`. Without `matching`, `- c` is part of the `else`, so accepting it would break rule 16, and could hide a gap. Parentheses around the `if` make it clear.
-- **May an export have a column that wasn't asked for?** It has one where rule 14 needs it. After a reroute, stations alone can be refused by a later run, or read as other ground. If that's so of any row, the export ends with a column `after_reroute`, which is filled in for just those rows. If `after_reroute` was asked for as a label, it's written as the records have it, and refused if a row would be misread by it.
-- **Should a later run accept an export beside a table named `records`?** It doesn't, since a table and a column can't share a name. That table has to be renamed.
-- **Should a label that begins with `=` be guarded from a spreadsheet, which may run it as a formula?** It isn't. It's written as `print` writes it, so that a later run reads the same text.
 
 ## Rules that must always hold
 1. A length is the true distance on the ground, in whole units, whatever the markers do on the way.
@@ -23,6 +20,7 @@
 14. An export is well-formed CSV that a later run on the same line accepts as a table, whatever its labels hold. Each row is read on just the ground that it was exported from, even if more reroutes have been made since.
 15. A script with no `export` statement prints what it would if the language had none. So it may use `export` as a name of its own.
 16. Adding `matching` never changes which operator is applied first: the run keeps its order, or is refused.
+17. A later run reads each exported label as just the value that it had.
 
 ## Other rules that a user would notice
 - The script chooses whether to use `matching`. `parcels - agreements` looks only at the ground, and `parcels - agreements matching owner` counts an agreement only on its signer's land.
@@ -57,6 +55,8 @@
 - A figure's records are those of the stretches that were measured or counted, the labels that were read, and the conditions of the `if`s that chose it. That includes an `if` that chose stretches, a list or a function, the test by which `where` or `group` picked a stretch, and the records behind its stations or the distance that it was widened by. A constant has none, and a measure of nothing has only those that chose or placed it.
 - A label is read only from the records that lie on a stretch, and `print` names only those.
 - An export refuses a label that no table has, even if there are no stretches.
-- An export writes a label's tab or line break as `�`, and `40%` as `0.4`, as `print` does. A later run reads those as texts, which don't match the labels that they came from.
+- The column `after_reroute` that an export adds is filled in for just the rows that need it. If it was asked for as a label, it's written as the records have it, and refused if a row would be misread by it.
+- A later run refuses an export beside a table named `records`, since a table and a column can't share a name. That table has to be renamed.
+- An exported label isn't guarded from what shows it. A spreadsheet may run one that begins with `=` as a formula, and a terminal gets its control characters as they are. In `print`, reports and the column `records`, those are written as `�`.
 - Each row of an export is a record of its own in a later run, even if several came from one record.
 - Expressions nest 200 deep as written, and 1,000 deep as evaluated, which allows a few hundred levels of recursion. A list is printed only if it nests at most 200 deep.

@@ -135,8 +135,9 @@ Signed since: 30+00 to 34+00 (last_week 1)
 ```
 
 - **Rows.** There's one for each stretch that `print` would list, in the same order, after a heading. An export goes where a `print` would, so a run that's saved as a table should print nothing else.
-- **Columns.** `id` counts from 1, `from` and `to` are the stations, `length` is the true length with no commas, and `records` is what `print` puts in parentheses. The labels after `with` come next. Each is read as `s.owner` is, and written as `print` writes it. A label that's asked for twice, or is named like one of the five, is refused.
-- **Quotes.** A cell is in double quotes only if it holds a comma or a double quote, which is doubled. No cell holds a line break, since `print` writes none in a label.
+- **Columns.** `id` counts from 1, `from` and `to` are the stations, `length` is the true length with no commas, and `records` is what `print` puts in parentheses. The labels after `with` come next. Each is read as `s.owner` is. A label that's asked for twice, or is named like one of the five, is refused.
+- **Labels** come back in a later run as just the values that they had. A text is written exactly as its record holds it, a number as an exact percentage such as `12.5%` or `-1250%`, and money as `print` writes it.
+- **Quotes.** A cell is in double quotes only if it holds a comma, a carriage return, a line feed or a double quote, which is doubled.
 - **After a reroute,** an export ends with a column `after_reroute` if any row needs one to be read on the same ground. Rows on abandoned ground come back in `abandoned.last_week`. If a reroute has been made since the export, `last_week` loses ground to it like any other table.
 
 ## The language
@@ -220,7 +221,7 @@ Only tested:
 - Reading scripts, tables and the text of stations, and running a script. That includes finding its mistakes, which rate a function gives for each part, and which stretches go in which row.
 - Writing stations, numbers and reports. On generated lines with up to 60 records in each table and a rate for each, every line of a report is compared with a model that walks the line a unit at a time.
 - For reroutes: which line a row is read on, sorting its parts into its table and `abandoned`, that abandoned ground touches nothing else, which reroute a refusal names, and that a cut record counts once. Generated jobs with up to six reroutes are compared with a model that lists every unit of ground.
-- The rest of an export: its five fixed columns, its rows, its quotes, its `after_reroute`, its other refusals, and that a later run accepts it and reads each row on the same ground. Labels come back as `print` wrote them, which isn't always as they were. An owner's name with a line break or a tab no longer matches, so the example above would show that owner's gaps as signed.
+- The rest of an export: its five fixed columns, its rows, its quotes, its `after_reroute`, its other refusals, and that a later run accepts it and reads each row on the same ground, with the same labels. That's tried on generated texts, percentages and amounts.
 - Which records a figure names. They're followed through every pair of some three dozen forms of expression, and through longer generated chains.
 - That `matching` repeats no part, which kinds of value may be mixed and what kind they give, and comparing, rounding, moving a station by a distance, `a + b`, `a.parcels`, `where`, `map`, `count`, `min`, `max`, `group`, `runs` and `values`.
 - That a chain with an unclear `matching` is refused and any other keeps its order, and that dates are put in calendar order or refused, with the exceptions under **Dates** above. These are tried on generated cases.

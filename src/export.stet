@@ -68,7 +68,7 @@ fn row_of(
   alone = [item]
   for label in labels {
     value = catalog.label(alone, label.name) catch e { fail e.on(label.at) }
-    cell = value.written(pipeline)
+    cell = value.to_cell(pipeline)
     if label.name == "after_reroute" {
       check_reroute(item.span, cell, pipeline) catch e { fail e.on(label.at) }
     }

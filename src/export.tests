@@ -1,5 +1,6 @@
 import csv
 import unicode
+import ./scalar { Scalar }
 import ./scripts { outcome, rerouted, surveyed }
 import ./session { File }
 
@@ -16,15 +17,22 @@ fn sheet_with(text: Str) -> Text {
   sheet
 }
 
-test "a cell is quoted only for a comma or a double quote, and is otherwise as `print` has it" {
+test "a cell is exact, and is quoted only for a comma, a double quote or a line break" {
   (note, cell) = each(
     ("a b; 'c'", "a b; 'c'"),
     ("=1+1", "=1+1"),
     ("\u{feff}a", "\u{feff}a"),
-    ("a\r\nb\tc", "a\u{fffd}\u{fffd}b\u{fffd}c"),
+    ("a\r\nb\tc", "\"a\r\nb\tc\""),
+    ("a\rb", "\"a\rb\""),
+    ("a\nb", "\"a\nb\""),
+    ("a\tb\u{2028}c\u{200e}", "a\tb\u{2028}c\u{200e}"),
+    ("0.40", "0.40"),
     ("\"", "\"\"\"\""),
     (",", "\",\""),
-    ("40%", "0.4"),
+    ("40%", "40%"),
+    ("-0.0%", "0%"),
+    ("007.0010%", "7.001%"),
+    ("1,000,000%", "1000000%"),
     ("-$1000", "\"-$1,000.00\""),
   )
   expect with_sheet(sheet_with(note), "export t with note").ends_with(",{cell}\n")
@@ -59,10 +67,16 @@ test "a later run accepts an export, whatever its labels hold" (pieces: List<(u8
   sheet = sheet_with(text)
   note = with_sheet(sheet, "print t.note").trim_suffix("\n")
   records = with_sheet(sheet, "print t").trim_prefix("1+00 to 2+00 (").trim_suffix(")\n")
+  cell = match Scalar.of_cell(unicode.trim(text)) {
+    :text(held) => held
+    :number(_) => with_sheet(sheet, "print t.note * 100").trim().replace(",", "") + "%"
+    else => note
+  }
+
   exported = with_sheet(sheet, "export t with note")
   expect csv.rows(exported, ',') == [
     ["id", "from", "to", "length", "records", "note"],
-    ["1", "1+00", "2+00", "100", records, note],
+    ["1", "1+00", "2+00", "100", records, cell],
   ]
   expect with_sheet(exported, "print t, t.records, t.note")
     == "1+00 to 2+00 (t 1) {records} {note}\n"

@@ -68,6 +68,15 @@ pub fn Scalar.of_cell(cell: Str) -> Scalar {
   :text(cell)
 }
 
+// Writes a cell's value so that `of_cell` reads it back unchanged.
+pub fn Scalar.to_cell(self, pipeline: Pipeline) -> Text {
+  match self {
+    :text(text) => text
+    :number(share) => share.times(Ratio.whole(100)).written().replace(",", "") + "%"
+    else => @written(pipeline)
+  }
+}
+
 // Reads a number such as 12, -1,250.5 or 40%.
 pub fn read_number(text: Str) -> Ratio? {
   digits = text.trim_prefix("-")
