@@ -1,4 +1,6 @@
 // Users copy README.md's scripts, so these tests run them just as they're written there.
+import csv
+import random
 import ./session { File }
 
 const readme: [u8] = embed "../README.md"
@@ -11,14 +13,16 @@ fn block_after(words: Str) -> Text {
   block.cut_text("```").0
 }
 
-// Exports the gaps of one survey, and runs signed.stretch on a later one.
-fn signed_since(before: Str, now: Str) -> Text {
-  last_week = session.run([
-    File { name: "survey.stretch", text: before },
+fn exported_gaps(survey: Str) -> Text {
+  session.run([
+    File { name: "survey.stretch", text: survey },
     File { name: "gaps.stretch", text: block_after("is `gaps.stretch`:") },
   ])
+}
+
+fn signed_since(last_week: Str, survey: Str) -> Text {
   session.run([
-    File { name: "survey.stretch", text: now },
+    File { name: "survey.stretch", text: survey },
     File { name: "signed.stretch", text: block_after("is `signed.stretch`:") },
     File { name: "last_week.csv", text: last_week },
   ])
@@ -33,6 +37,74 @@ test "a sale isn't a signature" {
     table agreements
       | id  | from | to    | owner
     """
-  expect signed_since(before, before.replace("Ames", "Boyd"))
+  expect signed_since(exported_gaps(before), before.replace("Ames", "Boyd"))
     == "Signed since: nothing\nNo longer theirs: 0+00 to 10+00 (last_week 1)\n"
+}
+
+// A record, in whole stations on a line of 20.
+data Listed { from: Int, to: Int, owner: Text }
+
+const owners: List<Text> = ["Ames", "Boyd", "Chen"]
+
+fn draw_records(edit rng: random.Rng) -> List<Listed> {
+  var records = List<Listed>()
+  for _ in 0..rng.below(8) {
+    from = rng.below(20)
+    records.push(Listed { from, to: from + 1 + rng.below(20 - from), owner: owners[rng.below(3)] })
+  }
+
+  records
+}
+
+fn table_of(name: Str, records: [Listed]) -> Text {
+  var text = "table {name}\n| id | from | to | owner\n"
+  for id, record in records {
+    text.add("| {id} | {record.from}+00 | {record.to}+00 | {record.owner}\n")
+  }
+
+  text
+}
+
+fn survey_of(parcels: [Listed], agreements: [Listed]) -> Text {
+  "line 0+00 to 20+00\n{table_of("parcels", parcels)}{table_of("agreements", agreements)}"
+}
+
+// Whether one of the owner's records lies on the ground from this station to the next.
+fn has_ground(records: [Listed], owner: Str, station: Int) -> Bool {
+  records.any(record => record.owner == owner and record.from <= station < record.to)
+}
+
+fn number_in(digits: Str) -> Int { digits.to_int() else panic("it's a number") }
+
+// Reads a line such as "Signed since: 1+00 to 2+00 (last_week 1)", with the owners of those rows.
+fn listed_in(line: Str, last_week: Str) -> List<Listed> {
+  rows = csv.rows(last_week, ',')
+  list = line.cut_text(": ").1 else panic("the line has a title")
+  if list == "nothing" { return [] }
+  list.split_text(", ").map(stretch => {
+    [from, "to", to, "(last_week", id] = stretch.words().list() else panic("it's one row's stretch")
+    Listed {
+      from: number_in(from.trim_suffix("+00")),
+      to: number_in(to.trim_suffix("+00")),
+      owner: rows[number_in(id.trim_suffix(")"))][5],
+    }
+  })
+}
+
+test "a gap is listed as signed just where its owner still owns it and has signed" (seed: u64) {
+  var rng = random.new(seed)
+  (old_parcels, old_agreements) = (draw_records(edit rng), draw_records(edit rng))
+  (parcels, agreements) = (draw_records(edit rng), draw_records(edit rng))
+  last_week = exported_gaps(survey_of(old_parcels, old_agreements))
+  output = signed_since(last_week, survey_of(parcels, agreements))
+  lists = output.lines().map(line => listed_in(line, last_week))
+
+  for owner in owners {
+    for at in 0..20 {
+      was_gap = has_ground(old_parcels, owner, at) and not has_ground(old_agreements, owner, at)
+      is_owned = has_ground(parcels, owner, at)
+      expect lists.map(list => has_ground(list, owner, at))
+        == [was_gap and is_owned and has_ground(agreements, owner, at), was_gap and not is_owned]
+    }
+  }
 }
