@@ -124,15 +124,20 @@ id,from,to,length,records,owner
 1,30+00,34+00,400,parcels P-1,Ames
 2,41+00@2,60+00,1900,parcels P-2,Boyd
 ```
-A week later Ames has signed for 30+00 to 34+00, and that's been added to `agreements`. This is `signed.stretch`:
+A week later Ames has signed for 30+00 to 34+00, and that's been added to `agreements`. Boyd has sold P-2, so its `owner` is now Chen. This is `signed.stretch`:
 ```
-let gaps = parcels - agreements matching owner
-print "Signed since:", last_week - gaps matching owner
+let still_owned = last_week & parcels matching owner
+let signed = still_owned & agreements matching owner
+print "Signed since:", signed.last_week
+print "No longer theirs:", last_week - parcels matching owner
 ```
 `stretch survey.stretch signed.stretch last_week.csv` prints:
 ```
 Signed since: 30+00 to 34+00 (last_week 1)
+No longer theirs: 41+00@2 to 60+00 (last_week 2)
 ```
+
+Ground is listed as signed only where last week's owner still owns it and has an agreement on it, so a co-owner's or a buyer's signature doesn't count. The second line has last week's gaps that their owner no longer owns. Neither lists ground that a reroute has abandoned since.
 
 - **Rows.** There's one for each stretch that `print` would list, in the same order, after a heading. An export goes where a `print` would, so a run that's saved as a table should print nothing else.
 - **Columns.** `id` counts from 1, `from` and `to` are the stations, `length` is the true length with no commas, and `records` is what `print` puts in parentheses. The labels after `with` come next. Each is read as `s.owner` is. A label that's asked for twice, or is named like one of the five, is refused.
@@ -222,6 +227,7 @@ Only tested:
 - Writing stations, numbers and reports. On generated lines with up to 60 records in each table and a rate for each, every line of a report is compared with a model that walks the line a unit at a time.
 - For reroutes: which line a row is read on, sorting its parts into its table and `abandoned`, that abandoned ground touches nothing else, which reroute a refusal names, and that a cut record counts once. Generated jobs with up to six reroutes are compared with a model that lists every unit of ground.
 - The rest of an export: its five fixed columns, its rows, its quotes, its `after_reroute`, its other refusals, and that a later run accepts it and reads each row on the same ground, with the same labels. That's tried on generated texts, percentages and amounts.
+- `signed.stretch`, which the tests take from this page, and run on generated surveys with sales and co-owners.
 - Which records a figure names. They're followed through every pair of some three dozen forms of expression, and through longer generated chains.
 - That `matching` repeats no part, which kinds of value may be mixed and what kind they give, and comparing, rounding, moving a station by a distance, `a + b`, `a.parcels`, `where`, `map`, `count`, `min`, `max`, `group`, `runs` and `values`.
 - That a chain with an unclear `matching` is refused and any other keeps its order, and that dates are put in calendar order or refused, with the exceptions under **Dates** above. These are tried on generated cases.

@@ -28,6 +28,16 @@ fn signed_since(last_week: Str, survey: Str) -> Text {
   ])
 }
 
+test "the export and its later run print what README.md shows" {
+  survey = block_after("## A whole script").cut_text("fn payment").0 + ""
+  last_week = exported_gaps(survey)
+  expect last_week == block_after("> last_week.csv` saves:")
+
+  later =
+    survey.replace("90+00   | Boyd", "90+00   | Chen") + "| A-3 | 30+00 | 34+00 | Ames | $2.00"
+  expect signed_since(last_week, later) == block_after("last_week.csv` prints:")
+}
+
 test "a sale isn't a signature" {
   before = """
     line 0+00 to 20+00
