@@ -2,6 +2,7 @@
 # Runs the built program, $PROGRAM, on far more records than a real pipeline has, and on scripts
 # that are nested deeply enough to overflow a stack.
 import os
+import pathlib
 import subprocess
 
 PARCELS, OWNERS, LEGS = 100_000, 50_000, 100
@@ -133,6 +134,20 @@ for parts, each_length in [
         script = f"line {legs} print sum(parcels, p => length({parts} {label}))"
         result = run(script, "parcels.csv", "agreements.csv", seconds=60)
         assert result.stdout == f"{PARCELS * each_length:,}\n", (parts, label, result.stderr)
+
+# README.md's way to pay a bonus takes well under a second for 20,000 owners.
+readme = (pathlib.Path(__file__).parent.parent / "README.md").read_text(encoding="utf-8")
+bonus = readme.split("To pay a bonus")[1].split("`")[1]
+bonuses = f'report "Bonus" for land in parcels by owner {{ total "Bonus" = {bonus} }}'
+os.mkdir("bonus")
+for name, end in [("parcels", 10), ("agreements", 6)]:
+    with open(f"bonus/{name}.csv", "w") as file:
+        file.write("id,from,to,owner,bonus\n")
+        for n in range(20_000):
+            file.write(f"{n},{10 * n}+00,{10 * n + end}+00,Owner {n},$500\n")
+tables = ["bonus/parcels.csv", "bonus/agreements.csv"]
+result = run(f"line 0+00 to 200000+00 {bonuses}", *tables, seconds=10)
+assert result.stdout.splitlines()[3 + 20_000].split() == ["Total", "$10,000,000.00"], result.stderr
 
 for script in [
     "print " + "(" * 100_000,
