@@ -1,14 +1,19 @@
 // Users copy README.md's scripts, so these tests run them just as they're written there.
 import csv
 import random
+import ./scripts { outcome }
 import ./session { File }
 
 const readme: [u8] = embed "../README.md"
 
+fn text_after(words: Str) -> Text {
+  text = readme.utf8() else panic("README.md is text")
+  text.cut_text(words).1 else panic("README.md has these words")
+}
+
 // Returns the first block of code after these words.
 fn block_after(words: Str) -> Text {
-  text = readme.utf8() else panic("README.md is text")
-  rest = text.cut_text(words).1 else panic("README.md has these words")
+  rest = text_after(words)
   block = rest.cut_text("```\n").1 else panic("a block follows them")
   block.cut_text("```").0
 }
@@ -67,9 +72,9 @@ fn draw_records(edit rng: random.Rng) -> List<Listed> {
 }
 
 fn table_of(name: Str, records: [Listed]) -> Text {
-  var text = "table {name}\n| id | from | to | owner\n"
+  var text = "table {name}\n| id | from | to | owner | bonus\n"
   for id, record in records {
-    text.add("| {id} | {record.from}+00 | {record.to}+00 | {record.owner}\n")
+    text.add("| {id} | {record.from}+00 | {record.to}+00 | {record.owner} | $5\n")
   }
 
   text
@@ -116,5 +121,27 @@ test "a gap is listed as signed just where its owner still owns it and has signe
       expect lists.map(list => has_ground(list, owner, at))
         == [was_gap and is_owned and has_ground(agreements, owner, at), was_gap and not is_owned]
     }
+  }
+}
+
+test "a bonus is paid once for each agreement that meets its signer's land" (seed: u64) {
+  var rng = random.new(seed)
+  (parcels, agreements) = (draw_records(edit rng), draw_records(edit rng))
+  survey = "line 0+00 to 20+00 reroute R1 replaces 12+00 to 15+00 with 50+00 to 51+00\n"
+    + table_of("parcels", parcels)
+    + table_of("agreements", agreements)
+  bonus = text_after("To pay a bonus").split('`').get(1) else panic("a formula follows")
+
+  for owner in owners {
+    var paid = Set<Int>()
+    for at in 0..20 {
+      if 12 <= at < 15 or not has_ground(parcels, owner, at) { continue }
+      for id, agreement in agreements {
+        if has_ground([agreement], owner, at) { paid.add(id) }
+      }
+    }
+
+    job = "{survey} let land = parcels.where(p => p.owner == \"{owner}\") print $0 + {bonus}"
+    expect outcome(job) == "${5 * paid.size}.00"
   }
 }

@@ -149,6 +149,12 @@ tables = ["bonus/parcels.csv", "bonus/agreements.csv"]
 result = run(f"line 0+00 to 200000+00 {bonuses}", *tables, seconds=10)
 assert result.stdout.splitlines()[3 + 20_000].split() == ["Total", "$10,000,000.00"], result.stderr
 
+# Nor does a row's work grow with the large job, where owners have two parcels and records are cut.
+script = f"line {legs} {reroutes} {bonuses.replace('.bonus', '.rate')}"
+result = run(script, "parcels.csv", "agreements.csv", seconds=60)
+totals = [line.split() for line in result.stdout.splitlines() if line.startswith("Total")]
+assert totals == [["Total", "$200,250.00"]], (totals, result.stderr)
+
 for script in [
     "print " + "(" * 100_000,
     "print " + "-" * 100_000 + "1",
