@@ -198,7 +198,7 @@ A blank cell is never read as another record's value. `values` passes over blank
 | `round(x)`, `round_up(x)`, `round_down(x)` | A whole number or a whole cent, or with a second argument a multiple of that. |
 | `number(text)`, `refuse("why")` | The number in a text, and a way to stop with your own message. |
 
-After `&`, `-` or `flatten`, one record may be in several parts, and `count` and `sum` go through each. To pay a bonus once for each agreement, pick whole ones: `sum(agreements.where(a => length(a & land matching owner) > 0), a => a.bonus)`.
+After `&`, `-` or `flatten`, one record may be in several parts, and `count` and `sum` go through each. To pay a bonus once for each agreement that lies on its signer's land, group the parts by agreement: `sum(group(agreements & land matching owner, s => s.agreements.id), s => s.agreements.bonus)`. Keep `agreements` on the left of the `&`, so that each part has just one, even where two overlap.
 
 ## What's proved, and what's tested
 
@@ -227,14 +227,14 @@ Only tested:
 - Writing stations, numbers and reports. On generated lines with up to 60 records in each table and a rate for each, every line of a report is compared with a model that walks the line a unit at a time.
 - For reroutes: which line a row is read on, sorting its parts into its table and `abandoned`, that abandoned ground touches nothing else, which reroute a refusal names, and that a cut record counts once. Generated jobs with up to six reroutes are compared with a model that lists every unit of ground.
 - The rest of an export: its five fixed columns, its rows, its quotes, its `after_reroute`, its other refusals, and that a later run accepts it and reads each row on the same ground, with the same labels. That's tried on generated texts, percentages and amounts.
-- `signed.stretch`, which the tests take from this page, and run on generated surveys with sales and co-owners.
+- `signed.stretch` and the way to pay a bonus. The tests take both from this page, and run them on generated surveys.
 - Which records a figure names. They're followed through every pair of some three dozen forms of expression, and through longer generated chains.
 - That `matching` repeats no part, which kinds of value may be mixed and what kind they give, and comparing, rounding, moving a station by a distance, `a + b`, `a.parcels`, `where`, `map`, `count`, `min`, `max`, `group`, `runs` and `values`.
 - That a chain with an unclear `matching` is refused and any other keeps its order, and that dates are put in calendar order or refused, with the exceptions under **Dates** above. These are tried on generated cases.
 - That damaged or deeply nested scripts don't crash the program.
 - Size. A report on 300,000 records and 50,000 owners takes about two seconds and 600 MB, and a hundred reroutes add about a third to the time. Exporting them all takes about a second. But these slow a large report:
   - Work that's the same for every row, such as widening all the wetlands or adding two tables. Put it in a `let` before the report.
-  - `where` on a whole table in each row, as in the bonus example above. With 10,000 rows and as many agreements, it takes over a minute.
+  - `where` on a whole table in each row. With 10,000 rows and as many agreements, it takes about a minute. Use `&` first, as the bonus example does, which takes a fifth of a second for 20,000 owners.
   - `a & land matching owner`, unless `a` is a table, a table's abandoned parts, or what `where` picked from one. Any other `a` is checked whole for each row, which takes seconds at 10,000 rows and minutes at 100,000, so put it on the right of the `&`.
   - A value that has a whole table behind it, such as `start(parcels) to end(parcels)`. Each row that uses it names that whole table.
   - Records that run the whole line. With one of them, 100,000 rows take 8 seconds, and with one for each owner, 10,000 rows take 26.
