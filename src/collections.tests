@@ -43,3 +43,22 @@ test "`values` doesn't take a misspelled label for one with no values" {
   expect surveyed(`print sum(values(agreements, "Rate")) + $100`)
     == "no table has a label named `Rate`. Write it as `rate`"
 }
+
+test "a bonus of $0 and a sum of no bonuses are in one group" {
+  script = """
+    line 0+00 to 20+00
+    table parcels
+      | id  | from | to    | owner
+      | P-1 | 0+00 | 4+00  | Ames
+      | P-2 | 4+00 | 9+00  | Boyd
+      | P-3 | 9+00 | 20+00 | Chen
+    table agreements
+      | id  | from | to    | owner | bonus
+      | A-1 | 0+00 | 4+00  | Ames  | $0
+      | A-2 | 9+00 | 20+00 | Chen  | $500
+    fn due(p) = sum(agreements & p, a => a.bonus)
+    print map(parcels, due)
+    print count(group(parcels, due)), map(group(parcels, due), g => length(g))
+    """
+  expect outcome(script) == "[$0.00, 0, $500.00]\n2 [900, 1,100]"
+}
