@@ -1,4 +1,4 @@
-import ./scripts { outcome, surveyed }
+import ./scripts { on_line, outcome, surveyed }
 
 test "stretches are chosen, grouped and counted" {
   expect surveyed(`print parcels.where(p => p.owner == "Boyd")`) == "10+00 to 50+00 (parcels P-2)"
@@ -61,4 +61,43 @@ test "a bonus of $0 and a sum of no bonuses are in one group" {
     print count(group(parcels, due)), map(group(parcels, due), g => length(g))
     """
   expect outcome(script) == "[$0.00, 0, $500.00]\n2 [900, 1,100]"
+}
+
+// Values of every kind, most of them in several spellings.
+const spellings: List<Text> = [
+  "0",
+  "-0",
+  "0%",
+  "sum([])",
+  "$0",
+  "-$0.00",
+  "$1 - $1",
+  "0 * -$1",
+  "1",
+  "100%",
+  "-3 / -3",
+  "0.5",
+  "2 / 4",
+  "$1",
+  "$3 / 3",
+  "$0.50",
+  `"0"`,
+  `"a"`,
+  `"" + "a"`,
+  "false",
+  "1 > 2",
+  "true",
+  "0+00",
+  "80+00",
+  "85+00",
+]
+
+test "two values are in one group just when `==` calls them equal" {
+  for one in spellings {
+    for other in spellings {
+      key = "s => if length(s) == 100 then {one} else {other}"
+      expect on_line("print count(group(0+00 to 1+00 + 0+00 to 2+00, {key}))")
+        == if on_line("print ({one}) == ({other})") == "true" { "1" } else { "2" }
+    }
+  }
 }
