@@ -2,6 +2,7 @@
 
 ## Open questions about the spec
 - **Should `a - if p then q else b matching owner - c` be refused?** It is, and so is `&` or `+` in place of the last `-`. Without `matching`, `- c` is part of the `else`, so accepting it would break rule 16, and could hide a gap. Parentheses around the `if` make it clear.
+- **Should the cells `$0` and `0%` be the same label?** They aren't, for `matching`, `by`, `values` and `a.label`, though `==` and `group` call them equal.
 
 ## Rules that must always hold
 1. A length is the true distance on the ground, in whole units, whatever the markers do on the way.

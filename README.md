@@ -191,7 +191,7 @@ A blank cell is never read as another record's value. `values` passes over blank
 | `widen(a, n)`, `widen(a, back, ahead)` | Each stretch extended, as far as the ends of the line allow. |
 | `price(a, rate)` | The length times an amount, or times `rate(part)` for each part. Overlapping ground is paid for once. |
 | `flatten(a)` | The same ground with no overlaps. Each part has all the records that lie on it. |
-| `group(a, f)`, `runs(a)` | A list of groups: by what `f` gives, or by unbroken ground. |
+| `group(a, f)`, `runs(a)` | A list of groups: by what `f` gives, or by unbroken ground. Values that `==` calls equal are in one group. |
 | `values(a, "rate")` | A list of the different values that the records have for a label. It's refused if no table has that label. |
 | `where(x, f)`, `map(x, f)`, `count(x)`, `sum(x, f)`, `sum(list)` | These go through a list, or through stretches one at a time, overlapping or not. The parts of a record that a reroute has cut go together. |
 | `min(x, y)`, `max(x, y)`, `min(list)`, `max(list)` | The least or the greatest. |

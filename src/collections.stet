@@ -67,7 +67,7 @@ pub fn group(stretches: Stretches, function: Value, interpreter: Interpreter) ->
   var groups = Map<Scalar, List<Stretch>>()
   for at, number in wholes.numbers(stretches.items) {
     key = keys[number]
-    groups.get_or_insert(key.as_scalar(), []).push(picked(stretches.items[at], key))
+    groups.get_or_insert(key.as_scalar().group_key(), []).push(picked(stretches.items[at], key))
   }
 
   Value.of_list(groups.map((_, members) => Value.of_stretches(Stretches.of(members))))

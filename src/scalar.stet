@@ -49,6 +49,11 @@ pub fn Scalar.beside(self, other: Scalar) -> Scalar {
   if other is :money(_) and @amount() is some(amount) { :money(amount) } else { self }
 }
 
+// Two values have the same key just when `==` calls them equal.
+pub fn Scalar.group_key(take self) -> Scalar {
+  if @amount() is some(amount) { :money(amount) } else { self }
+}
+
 // Names the value and its kind, for a message.
 pub fn Scalar.described(self) -> Text {
   match self {
