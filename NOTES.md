@@ -25,6 +25,8 @@
 
 ## Other rules that a user would notice
 - The script chooses whether to use `matching`. `parcels - agreements` looks only at the ground, and `parcels - agreements matching owner` counts an agreement only on its signer's land.
+- Without `matching`, one co-owner's signature covers the ground for both, even if it was picked out with `matching` earlier. `price` pays for their shared ground once, and a report by owner pays each.
+- A `#` doesn't begin a comment in a CSV file, so a row that begins with one is still a record.
 - Ground that no parcel lies on is reported only if the script asks, by `line - parcels`. A report by owner says nothing of it.
 - A repeated station is written with `@` and its leg, as in `41+00@2`. The bare station is refused even if only one reading would make sense in its record.
 - A figure doesn't name what `-`, `where` or `a.parcels` left out. So `price(land - wetlands, $1)` names no wetland, and an owner's "Gaps none" names no record at all.
@@ -32,7 +34,7 @@
 - Markers count up within a leg, and are never negative. A line can be at most 2^56 units long, counting its abandoned ground and one unit for each reroute.
 - A record has to have some length. A point, or a record that spans nothing but a jump, is refused.
 - An id is used once in its table. A parcel that the line crosses twice needs two ids.
-- Labels match exactly, apart from spaces around them, so "Ames" and "AMES" are different owners.
+- Labels match exactly, apart from spaces around them, so "Ames" and "AMES" are different owners. So are two names that look the same but are made of different characters.
 - `matching` needs its label on each stretch that shares ground with the other side, and on all that are on its left.
 - A run of `&`, `+` and `-` whose `matching` is unclear is refused as the script is read, even in a function that's never called. A call's argument, a list's item and each part of an `if` are runs of their own.
 - A table and a column can't share a name, and a script's top-level names can't replace a built-in function. A `let` in a function or a report may hide an earlier name.
@@ -59,5 +61,5 @@
 - The column `after_reroute` that an export adds is filled in for just the rows that need it. If it was asked for as a label, it's written as the records have it, and refused if a row would be misread by it.
 - A later run refuses an export beside a table named `records`, since a table and a column can't share a name. That table has to be renamed.
 - An exported label isn't guarded from what shows it. A spreadsheet may run one that begins with `=` as a formula, and a terminal gets its control characters as they are. In `print`, reports and the column `records`, those are written as `�`.
-- Each row of an export is a record of its own in a later run, even if several came from one record.
+- Each row of an export is a record of its own in a later run, even if several came from one record. So a cut record's bonus is in each of its rows.
 - Expressions nest 200 deep as written, and 1,000 deep as evaluated, which allows a few hundred levels of recursion. A list is printed only if it nests at most 200 deep.

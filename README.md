@@ -208,7 +208,7 @@ Proved:
 - **Distances.** A station's place is its true distance along the line, across any jumps and reroutes. One station minus another is the true distance between them.
 - **Stations.** A station is accepted if it can mean just one place, counting abandoned ground, and that place is on the line. Otherwise it's refused. In a table's row, this is judged on the line as first declared, or as the row's `after_reroute` left it, so a row that lacks that label may be read on the old ground.
 - **Printed stations.** The marker and leg that are chosen for a place on the line mean that place and no other. Abandoned ground keeps those that it was laid with.
-- **Reroutes.** A reroute never moves a stretch or lends it new ground. Its parts, on the line and abandoned, are just the ground that it was listed on, and their lengths add up to its own.
+- **Reroutes.** A reroute never moves a record or lends it new ground. Its parts, on the line and abandoned, are just the ground that it was listed on, and their lengths add up to its own. This isn't so of a stretch that a script writes with `to` or widens, which is on the rerouted line, and may take in new ground.
 - **Lengths.** `length` is the number of units that lie under at least one stretch. `start` and `end` are the ends of all that ground.
 - **Covered parts and gaps.** `a & b` lies on just the ground that both do, and `a - b` on just the rest of `a`. Their lengths add up to the length of `a`. The same holds for each parcel of `a` by itself, even where it overlaps others, unless it's in `b` too.
 - **Their records.** A gap has just the records of the stretch that it came from. A covered part has those, and the records that cover it there. Without `matching`, no part is repeated.
