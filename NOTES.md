@@ -33,10 +33,12 @@
 - A record has to have some length. A point, or a record that spans nothing but a jump, is refused.
 - An id is used once in its table. A parcel that the line crosses twice needs two ids.
 - A `#` doesn't begin a comment in a CSV file, so a row that begins with one is still a record.
+- A CSV file whose lines end in a lone carriage return is refused, though a script's may end that way. Excel's "CSV (Macintosh)" is such a file.
 - A table and a column can't share a name. So a later run refuses an export beside a table named `records`, until that table is renamed.
 - A label keeps only the ASCII letters, digits and underscores of its heading, so `Dueño` is `due_o`, and a column headed `#` has no name and must be empty.
 - Labels match exactly, apart from spaces around them, so "Ames" and "AMES" are different owners. So are two names that look the same but are made of different characters.
 - The cells `$0` and `0%` are different labels for `matching`, `by`, `values` and `a.label`, though `==` and `group` call them equal.
+- `sum(values(agreements, "bonus"))` counts equal amounts once, so two bonuses of $500 give $500. `sum(agreements, a => a.bonus)` counts each.
 - A label is read only from the records that lie on a stretch, and `print` names only those.
 - `matching` needs its label on each stretch that shares ground with the other side, and on all that are on its left.
 
@@ -46,6 +48,7 @@
 - Nothing is rounded unless the script says so, and a total of unrounded shares can be a fraction with thousands of digits. `round` takes halves away from zero. `round_up` goes to the greater value and `round_down` to the lesser, even below zero.
 - Two quotes in a row stand for one inside a text.
 - `+` joins texts. If both hold numbers, joining them is refused, and so is ordering them where the numbers would go another way.
+- A size with its unit is a text, and is ordered by its spelling. So "100 ft" comes before "50 ft", and `a.width >= "50 ft"` leaves out an agreement of 100 ft.
 - Digits of any writing system count toward a text's runs of digits, but the form 2027-01-08 has only 0 to 9. `min` and `max` compare each item with the best so far, so a list of one is never refused.
 
 ### Reports
