@@ -4,7 +4,8 @@ test "lengths are true distances, and count overlapping ground once" {
   expect surveyed("print length(line), length(parcels), length(agreements), length(line - line)")
     == "11,700 6,700 4,000 0"
   expect surveyed("print start(agreements), end(agreements + 21+00 to 22+00)") == "4+00 50+00"
-  expect surveyed("print end(line - line)") == "there are no stretches here, so they have no ends"
+  expect surveyed("print end(line - line)")
+    == "s:1: there are no stretches here, so they have no ends"
 }
 
 test "the ends are those of all the ground, even if one stretch lies inside another" {

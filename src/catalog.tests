@@ -24,19 +24,20 @@ test "a label is read if every record that has it agrees" {
 
 test "records that disagree are refused, until the script names a table" {
   expect surveyed("print agreements.rate")
-    == "`rate` is the amount $2.00 in agreements A-1, but the amount $3.00 in agreements A-2"
+    == "s:1: `rate` is the amount $2.00 in agreements A-1, but the amount $3.00 in agreements A-2"
 
   both = "let s = parcels & agreements & 10+00 to 12+00"
   expect surveyed("{both} print s.parcels.owner, s.agreements.owner") == "Boyd Ames"
   expect surveyed("{both} print s.owner")
-    == "`owner` is the text \"Boyd\" in parcels P-2, but the text \"Ames\" in agreements A-1. "
+    == "s:1: `owner` is the text \"Boyd\" in parcels P-2, but the text \"Ames\" in agreements A-1. "
       + "Say which table you mean, as in `parcels.owner`"
 }
 
 test "a missing label is refused" {
-  expect surveyed("print parcels.rate") == "there's no `rate` in parcels P-1"
-  expect surveyed("print line.owner") == "there's no `owner` in a stretch with no record"
-  expect surveyed("print (line - line).owner") == "there are no stretches here to read `owner` from"
+  expect surveyed("print parcels.rate") == "s:1: there's no `rate` in parcels P-1"
+  expect surveyed("print line.owner") == "s:1: there's no `owner` in a stretch with no record"
+  expect surveyed("print (line - line).owner")
+    == "s:1: there are no stretches here to read `owner` from"
   expect on_line("table t\n| id | from | to | rate\n| a | 1+00 | 2+00 |\nprint t.rate")
     == "s:4: there's no `rate` in t a"
 }

@@ -1,14 +1,7 @@
 import csv
 import unicode
 import ./scalar { Scalar }
-import ./scripts { outcome, rerouted, surveyed }
-import ./session { File }
-
-// Runs a script with a spreadsheet named t. Returns all that it prints, or else why it's refused.
-fn with_sheet(sheet: Str, script: Str) -> Text {
-  files = [File { name: "t.csv", text: sheet }, File { name: "s", text: "{rerouted} {script}" }]
-  session.run(files) catch refusal { refusal.message }
-}
+import ./scripts { outcome, rerouted, run, surveyed, with_sheet }
 
 // A spreadsheet with one record, whose id and note are both this text.
 fn sheet_with(text: Str) -> Text {
@@ -35,7 +28,7 @@ test "a cell is exact, and is quoted only for a comma, a double quote or a line 
     ("1,000,000%", "1000000%"),
     ("-$1000", "\"-$1,000.00\""),
   )
-  expect with_sheet(sheet_with(note), "export t with note").ends_with(",{cell}\n")
+  expect with_sheet(sheet_with(note), "export t with note").ends_with(",{cell}")
 }
 
 const awkward: List<Text> = [
@@ -65,32 +58,28 @@ test "a later run accepts an export, whatever its labels hold" (pieces: List<(u8
   if unicode.trim(text).is_empty() { return }  // No record can have a blank id.
 
   sheet = sheet_with(text)
-  note = with_sheet(sheet, "print t.note").trim_suffix("\n")
-  records = with_sheet(sheet, "print t").trim_prefix("1+00 to 2+00 (").trim_suffix(")\n")
+  note = with_sheet(sheet, "print t.note")
+  records = with_sheet(sheet, "print t").trim_prefix("1+00 to 2+00 (").trim_suffix(")")
   cell = match Scalar.of_cell(unicode.trim(text)) {
     :text(held) => held
-    :number(_) => with_sheet(sheet, "print t.note * 100").trim().replace(",", "") + "%"
+    :number(_) => with_sheet(sheet, "print t.note * 100").replace(",", "") + "%"
     else => note
   }
 
-  exported = with_sheet(sheet, "export t with note")
+  exported = with_sheet(sheet, "export t with note") + "\n"
   expect csv.rows(exported, ',') == [
     ["id", "from", "to", "length", "records", "note"],
     ["1", "1+00", "2+00", "100", records, cell],
   ]
-  expect with_sheet(exported, "print t, t.records, t.note")
-    == "1+00 to 2+00 (t 1) {records} {note}\n"
+  expect with_sheet(exported, "print t, t.records, t.note") == "1+00 to 2+00 (t 1) {records} {note}"
 }
 
 // Exports a record with this note, and has a later run compare the two.
 fn check_round_trip(note: Str) {
   sheet = sheet_with(note)
   later = "{rerouted} print saved.note == t.note, saved - t matching note"
-  expect session.run([
-    File { name: "t.csv", text: sheet },
-    File { name: "saved.csv", text: with_sheet(sheet, "export t with note") },
-    File { name: "s", text: later },
-  ]) == "true nothing\n"
+  saved = with_sheet(sheet, "export t with note") + "\n"
+  expect run([("t.csv", sheet), ("saved.csv", saved), ("s", later)]) == "true nothing"
 }
 
 test "a later run reads an exported text as the value that it had" (pieces: List<(u8, Char?)>) {
@@ -135,11 +124,11 @@ test "no label has the name of one of the five columns, or of a table" {
 
 test "a label is refused on its own line" {
   expect surveyed("export parcels with owner,\nrate") == "s:2: there's no `rate` in parcels P-1"
-  expect surveyed("export parcels with") == "expected a label, but found the end of the file"
+  expect surveyed("export parcels with") == "s:1: expected a label, but found the end of the file"
 }
 
 test "a list of stretches isn't stretches" {
-  expect surveyed("export runs(parcels)") == "expected stretches, but found a list"
+  expect surveyed("export runs(parcels)") == "s:1: expected stretches, but found a list"
 }
 
 test "`export` and `with` are free to be names" {

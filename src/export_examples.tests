@@ -1,12 +1,5 @@
 // The owner's examples of exports, as whole runs.
-import ./scripts { rerouted }
-import ./session { File }
-
-// Returns what the job prints, or else why it's refused.
-fn run(job: Str, tables: [(Str, Str)] = []) -> Text {
-  sheets = tables.map(((name, text)) => File { name: "{name}.csv", text })
-  session.run([File { name: "job.stretch", text: job }] + sheets) catch refusal { refusal.message }
-}
+import ./scripts { rerouted, run }
 
 const parcels = """
   id,from,to,owner,use
@@ -34,7 +27,7 @@ test "the gaps are exported with their labels" {
     export parcels - agreements matching owner with owner, use
     """
 
-  expect run(job, [("parcels", parcels), ("agreements", agreements)]) == "{last_week}\n"
+  expect run([("s", job), ("parcels.csv", parcels), ("agreements.csv", agreements)]) == last_week
 }
 
 test "a later run reads an export as a table" {
@@ -59,8 +52,12 @@ test "a later run reads an export as a table" {
     3,86+00,90+00,400,parcels P-2; last_week 4,"Chen, Mei"
     """
 
-  expect run(job, [("parcels", parcels), ("agreements", signed), ("last_week", "{last_week}\n")])
-    == "{expected}\n"
+  expect run([
+    ("s", job),
+    ("parcels.csv", parcels),
+    ("agreements.csv", signed),
+    ("last_week.csv", "{last_week}\n"),
+  ]) == expected
 }
 
 test "commas and quotes are quoted, and each export counts from 1" {
@@ -83,7 +80,7 @@ test "commas and quotes are quoted, and each export counts from 1" {
     3,1+500,2+000,500,agreements A-2
     """
 
-  expect run(job) == "{expected}\n"
+  expect run([("s", job)]) == expected
 }
 
 test "`export` can be a name, and an export may have no records or no rows" {
@@ -104,7 +101,7 @@ test "`export` can be a name, and an export may have no records or no rows" {
     id,from,to,length,records,owner
     """
 
-  expect run(job, [("parcels", parcels)]) == "{expected}\n"
+  expect run([("s", job), ("parcels.csv", parcels)]) == expected
 }
 
 test "a blank label is refused" {
@@ -114,8 +111,8 @@ test "a blank label is refused" {
     P-2,10+00,20+00,Boyd,
     """
 
-  expect run("{rerouted}\nexport parcels\nexport parcels with use", [("parcels", blank)])
-    == "job.stretch:3: there's no `use` in parcels P-2"
+  expect run([("s", "{rerouted}\nexport parcels\nexport parcels with use"), ("parcels.csv", blank)])
+    == "s:3: there's no `use` in parcels P-2"
 }
 
 test "a repeated column is refused, and so is anything but stretches" {
@@ -124,7 +121,7 @@ test "a repeated column is refused, and so is anything but stretches" {
     ("export parcels with owner, use, owner", "the column `owner` is asked for twice"),
     ("export length(parcels)", "expected stretches, but found the number 5,700"),
   )
-  expect run("{rerouted}\n{statement}", [("parcels", parcels)]) == "job.stretch:2: {message}"
+  expect run([("s", "{rerouted}\n{statement}"), ("parcels.csv", parcels)]) == "s:2: {message}"
 }
 
 const awkward_parcels = """
@@ -145,8 +142,8 @@ const awkward_gaps = """
 
 test "a text is exported as its record holds it, and a number as a percentage" {
   job = "line 0+00 to 20+00 export parcels - agreements matching owner with owner, share, fee"
-  expect run(job, [("parcels", awkward_parcels), ("agreements", "id,from,to,owner")])
-    == "{awkward_gaps}\n"
+  expect run([("s", job), ("parcels.csv", awkward_parcels), ("agreements.csv", "id,from,to,owner")])
+    == awkward_gaps
 }
 
 test "exported labels match and multiply in a later run, and print as they did" {
@@ -167,9 +164,10 @@ test "exported labels match and multiply in a later run, and print as they did" 
     1,0+00,5+00,500,last_week 1,"John Ames\nand Mary Ames",40%
     """
 
-  expect run(job, [
-    ("parcels", awkward_parcels),
-    ("agreements", "id,from,to,owner"),
-    ("last_week", awkward_gaps),
-  ]) == "{expected}\n"
+  expect run([
+    ("s", job),
+    ("parcels.csv", awkward_parcels),
+    ("agreements.csv", "id,from,to,owner"),
+    ("last_week.csv", awkward_gaps),
+  ]) == expected
 }

@@ -9,9 +9,10 @@ test "an agreement counts only on its signer's land" {
 
 test "both sides need the label" {
   expect surveyed("print parcels - line matching owner")
-    == "there's no `owner` in a stretch with no record"
-  expect surveyed("print parcels & agreements matching rate") == "there's no `rate` in parcels P-1"
-  expect surveyed("print 2 - 1 matching owner") == "expected stretches, but found the number 2"
+    == "s:1: there's no `owner` in a stretch with no record"
+  expect surveyed("print parcels & agreements matching rate")
+    == "s:1: there's no `rate` in parcels P-1"
+  expect surveyed("print 2 - 1 matching owner") == "s:1: expected stretches, but found the number 2"
 }
 
 test "the records that chose a stretch don't lend it their labels" {
@@ -19,7 +20,7 @@ test "the records that chose a stretch don't lend it their labels" {
   expect surveyed(chosen + ` print s, s.id, s.agreements, values(s, "rate")`)
     == "0+00 to 1+00 (parcels P-1) P-1 nothing []"
   expect surveyed("print (start(parcels) to end(parcels)).owner")
-    == "there's no `owner` in a stretch with no record"
+    == "s:1: there's no `owner` in a stretch with no record"
 }
 
 test "owners match exactly, apart from the spaces around them" {
@@ -69,7 +70,7 @@ test "every stretch on the left needs the label, and on the right, those that me
     "widen(agreements, 0, 9000) & {unowned}",
   )
   expect surveyed("print {refused} matching owner")
-    == "there's no `owner` in a stretch with no record"
+    == "s:1: there's no `owner` in a stretch with no record"
 }
 
 test "a parcel with a blank owner is refused, though no agreement lies on it" {
@@ -299,6 +300,6 @@ test "what `where` picks is refused on the left of `&` just if a blank is among 
 test "a stretch on the left of `&` whose records disagree is refused, wherever it lies" {
   expect surveyed("print (parcels & agreements) & (parcels & 0+00 to 5+00) matching owner")
     .starts_with(
-      "`owner` is the text \"Boyd\" in parcels P-2, but the text \"Ames\" in agreements A-1"
+      "s:1: `owner` is the text \"Boyd\" in parcels P-2, but the text \"Ames\" in agreements A-1"
     )
 }

@@ -1,8 +1,7 @@
 // Users copy README.md's scripts, so these tests run them just as they're written there.
 import csv
 import random
-import ./scripts { outcome }
-import ./session { File }
+import ./scripts { outcome, run }
 
 const readme: [u8] = embed "../README.md"
 
@@ -15,21 +14,18 @@ fn text_after(words: Str) -> Text {
 fn block_after(words: Str) -> Text {
   rest = text_after(words)
   block = rest.cut_text("```\n").1 else panic("a block follows them")
-  block.cut_text("```").0
+  block.cut_text("\n```").0
 }
 
 fn exported_gaps(survey: Str) -> Text {
-  session.run([
-    File { name: "survey.stretch", text: survey },
-    File { name: "gaps.stretch", text: block_after("is `gaps.stretch`:") },
-  ])
+  run([("survey.stretch", survey), ("gaps.stretch", block_after("is `gaps.stretch`:"))])
 }
 
 fn signed_since(last_week: Str, survey: Str) -> Text {
-  session.run([
-    File { name: "survey.stretch", text: survey },
-    File { name: "signed.stretch", text: block_after("is `signed.stretch`:") },
-    File { name: "last_week.csv", text: last_week },
+  run([
+    ("survey.stretch", survey),
+    ("signed.stretch", block_after("is `signed.stretch`:")),
+    ("last_week.csv", "{last_week}\n"),
   ])
 }
 
@@ -53,7 +49,7 @@ test "a sale isn't a signature" {
       | id  | from | to    | owner
     """
   expect signed_since(exported_gaps(before), before.replace("Ames", "Boyd"))
-    == "Signed since: nothing\nNo longer theirs: 0+00 to 10+00 (last_week 1)\n"
+    == "Signed since: nothing\nNo longer theirs: 0+00 to 10+00 (last_week 1)"
 }
 
 // A record, in whole stations on a line of 20.

@@ -1,5 +1,4 @@
-import ./scripts { surveyed }
-import ./session
+import ./scripts { run, surveyed }
 
 fn by_owner(body: Str) -> Text {
   surveyed(`report "Owners" for land in parcels by owner { ` + body + " }")
@@ -56,16 +55,16 @@ test "an owner with no payments is owed $0.00" {
 
 test "a figure that can't be paid or totaled is refused, with its row" {
   expect by_owner(`total "Due" = $1 / 8`)
-    == "the amount $0.125 has a fraction of a cent, so `round` it (in the row for Ames)"
+    == "s:1: the amount $0.125 has a fraction of a cent, so `round` it (in the row for Ames)"
   expect by_owner(`total "Who" = land.owner`)
-    == "the text \"Ames\" can't be totaled, so use `show` for it (in the row for Ames)"
+    == "s:1: the text \"Ames\" can't be totaled, so use `show` for it (in the row for Ames)"
   expect by_owner(`total "Mixed" = if land.owner == "Ames" then $1 else 1`)
-    == "`+` doesn't work on the amount $1.00 and the number 1"
+    == "s:1: `+` doesn't work on the amount $1.00 and the number 1"
 }
 
 test "no stretch is left out for want of a label" {
   expect surveyed(`report "T" for s in parcels + line by owner { show "L" = s }`)
-    == "there's no `owner` in a stretch with no record"
+    == "s:1: there's no `owner` in a stretch with no record"
 }
 
 // Returns the records that a report gives for a figure, where `p` is parcel P-3 and `a` is A-1.
@@ -164,12 +163,8 @@ test "a row doesn't name the records that picked another row's stretches" {
 }
 
 test "a record's id can't break a report's lines" {
-  files = [
-    session.File { name: "t.csv", text: "id,from,to\n\"a\nb\",0+00,1+00\n" },
-    session.File {
-      name: "s",
-      text: `line 0+00 to 1+00 report "T" for s in t by id { show "L" = s }`,
-    },
-  ]
-  expect session.run(files).ends_with("\na\u{fffd}b\n  L  0+00 to 1+00  100  t a\u{fffd}b\n")
+  sheet = "id,from,to\n\"a\nb\",0+00,1+00\n"
+  script = `line 0+00 to 1+00 report "T" for s in t by id { show "L" = s }`
+  expect run([("t.csv", sheet), ("s", script)])
+    .ends_with("\na\u{fffd}b\n  L  0+00 to 1+00  100  t a\u{fffd}b")
 }

@@ -6,11 +6,8 @@ const declared = "line 0+00 to 42+00, 40+00 to 80+00"
 const first = "reroute R1 replaces 10+00 to 16+00 with 10+00 to 19+00"
 const second = "reroute R2 replaces 15+00@R1 to 25+00 with 100+00 to 103+00"
 
-// Runs a script after the first reroute. A refusal on the script's first line comes without its
-// place.
-fn after_r1(script: Str) -> Text {
-  outcome("{declared}\n{first}\n{script}").trim_prefix("s:3: ")
-}
+// Runs a script after the first reroute, so that it begins on line 3.
+fn after_r1(script: Str) -> Text { outcome("{declared}\n{first}\n{script}") }
 
 test "the line runs over the new ground, and a reroute's name is what's left of that" {
   expect after_r1("print length(line), R1") == "8,500 10+00 to 19+00@R1"
@@ -32,46 +29,48 @@ test "a station on abandoned ground is refused, with the reroute that abandoned 
   expect outcome(
     "{declared} reroute creek replaces 10+00 to 16+00 with 10+00 to 13+00 print 15+00 - 0+00"
   ) == "s:1: station 15+00 is on ground that creek abandoned"
-  expect after_r1("{second} print 12+00@1") == "station 12+00@1 is on ground that R1 abandoned"
-  expect after_r1("{second} print 16+00@1") == "station 16+00@1 is on ground that R2 abandoned"
-  expect after_r1("{second} print 15+50") == "station 15+50 is on ground that R1 and R2 abandoned"
+  expect after_r1("{second} print 12+00@1") == "s:3: station 12+00@1 is on ground that R1 abandoned"
+  expect after_r1("{second} print 16+00@1") == "s:3: station 16+00@1 is on ground that R2 abandoned"
+  expect after_r1("{second} print 15+50")
+    == "s:3: station 15+50 is on ground that R1 and R2 abandoned"
 }
 
 test "a bare station is refused if it could also mean abandoned ground" {
   expect after_r1("print 12+00 - 0+00")
-    == "station 12+00 could mean more than one place, counting ground that R1 abandoned: "
+    == "s:3: station 12+00 could mean more than one place, counting ground that R1 abandoned: "
       + "add its leg, as in 12+00@R1"
   expect after_r1("print 16+00")
-    == "station 16+00 could mean more than one place: add its leg, as in 16+00@1 or 16+00@R1"
+    == "s:3: station 16+00 could mean more than one place: add its leg, as in 16+00@1 or 16+00@R1"
 }
 
 test "new ground goes by its reroute's name alone" {
   leg = each("3", "r1", "R2")
-  expect after_r1("print 12+00@{leg}") == "station 12+00@{leg} isn't on leg {leg} of the line"
+  expect after_r1("print 12+00@{leg}") == "s:3: station 12+00@{leg} isn't on leg {leg} of the line"
 }
 
 test "a reroute is refused anywhere but straight after the line" {
   misplaced = "a reroute has to come straight after `line`"
   expect outcome("{first}\n{declared}") == "s:1: {misplaced}"
-  expect after_r1("{each("let x = 1", "fn f() = 1", "print 1")} {second}") == misplaced
+  expect after_r1("{each("let x = 1", "fn f() = 1", "print 1")} {second}") == "s:3: {misplaced}"
   expect after_r1("table t\n| id | from | to\n{second}") == "s:5: {misplaced}"
 }
 
 test "both of a reroute's pairs have to run forward" {
   expect after_r1("reroute R2 replaces 30+00 to {each("30+00", "29+00")} with 0+00 to 1+00")
-    .starts_with("a stretch has to end after it starts")
+    .starts_with("s:3: a stretch has to end after it starts")
   expect after_r1("reroute R2 replaces 30+00 to 31+00 with 1+00 to {each("1+00", "0+00")}")
-    .starts_with("a leg's markers have to count up")
+    .starts_with("s:3: a leg's markers have to count up")
   expect after_r1("reroute R2 replaces 30+00 to 31+00 with 1+00@1 to 2+00")
-    == "new ground goes by its reroute's name, so leave out the `@` here"
+    == "s:3: new ground goes by its reroute's name, so leave out the `@` here"
 }
 
 test "a reroute needs a name of its own" {
   rest = "replaces 30+00 to 31+00 with 0+00 to 1+00"
   name = each("R1", "line", "abandoned")
-  expect after_r1("reroute {name} {rest}") == "`{name}` is already defined"
-  expect after_r1("reroute sum {rest}") == "`sum` is a built-in function, so choose another name"
-  expect after_r1("let R1 = 1") == "`R1` is already defined"
+  expect after_r1("reroute {name} {rest}") == "s:3: `{name}` is already defined"
+  expect after_r1("reroute sum {rest}")
+    == "s:3: `sum` is a built-in function, so choose another name"
+  expect after_r1("let R1 = 1") == "s:3: `R1` is already defined"
   expect outcome("let R1 = 1\n{declared}\n{first}") == "s:3: `R1` is already defined"
 }
 
@@ -88,10 +87,10 @@ test "an old row stays on the ground that it was listed on" {
     == "0+00 to 10+00 (t a), 16+00@1 to 20+00 (t a), 41+00@2 to 50+00 (t c) 10+00 to 19+00@R1"
 }
 
-// Prints a table of one row, after both reroutes.
+// Prints a table of one row, after both reroutes. The row is on line 5.
 fn with_row(from: Str, to: Str, after: Str) -> Text {
   table = "table t\n| id | from | to | After reroute\n| a | {from} | {to} | {after}\n"
-  after_r1("{second} {table} print t").trim_prefix("s:5: ")
+  after_r1("{second} {table} print t")
 }
 
 test "a row is read on the line as the reroute that it names left it" {
@@ -103,19 +102,20 @@ test "a row is read on the line as the reroute that it names left it" {
 }
 
 test "a row's stations are refused as they would have been then" {
-  expect with_row("5+00", "12+00", "R1").starts_with("station 12+00 could mean more than one place")
-  expect with_row("5+00", "12+00@1", "R1") == "station 12+00@1 is on ground that R1 abandoned"
-  expect with_row("5+00", "22+00", "R2") == "station 22+00 is on ground that R2 abandoned"
-  expect with_row("5+00", "101+00", "R1").starts_with("station 101+00 isn't on the line")
-  expect with_row("5+00", "12+00@R1", "").starts_with("station 12+00@R1 is on new ground")
+  expect with_row("5+00", "12+00", "R1")
+    .starts_with("s:5: station 12+00 could mean more than one place")
+  expect with_row("5+00", "12+00@1", "R1") == "s:5: station 12+00@1 is on ground that R1 abandoned"
+  expect with_row("5+00", "22+00", "R2") == "s:5: station 22+00 is on ground that R2 abandoned"
+  expect with_row("5+00", "101+00", "R1").starts_with("s:5: station 101+00 isn't on the line")
+  expect with_row("5+00", "12+00@R1", "").starts_with("s:5: station 12+00@R1 is on new ground")
   expect with_row("14+00", "12+00", "")
-    == "a stretch has to end after it starts, but this is 14+00 to 12+00"
+    == "s:5: a stretch has to end after it starts, but this is 14+00 to 12+00"
 }
 
 test "`after_reroute` has to name a reroute, even in a script with none" {
   name = each("R3", "r1", "line", "1")
   expect with_row("0+00", "1+00", name)
-    == "`after_reroute` is `{name}`, but no reroute has that name"
+    == "s:5: `after_reroute` is `{name}`, but no reroute has that name"
 
   table = "{declared} table t\n| id | from | to | after_reroute\n| a | 0+00 | 1+00 |"
   expect outcome("{table}\nprint t") == "0+00 to 1+00 (t a)"
@@ -135,8 +135,8 @@ const records = """
 
   """
 
-// Runs a script after both reroutes and those tables. A refusal comes without its place.
-fn after_r2(script: Str) -> Text { after_r1("{second} {records}{script}").trim_prefix("s:11: ") }
+// Runs a script after both reroutes and those tables, so that it begins on line 11.
+fn after_r2(script: Str) -> Text { after_r1("{second} {records}{script}") }
 
 test "`abandoned` has each record's abandoned parts, and never joins two reroutes'" {
   expect after_r2("print abandoned.agreements")
@@ -158,13 +158,13 @@ test "abandoned ground is overlaid and priced like the line's, but never meets i
 test "`widen`, `start`, `end` and `runs` refuse abandoned ground" {
   (name, rest) = each(("widen", ", 0"), ("start", ""), ("end", ""), ("runs", ""))
   expect after_r2("print {name}({each("abandoned", "line + abandoned.parcels")}{rest})")
-    == "`{name}` doesn't work on abandoned ground"
+    == "s:11: `{name}` doesn't work on abandoned ground"
 }
 
 test "`abandoned` has the tables listed so far, and only in a script with a reroute" {
   expect after_r1("print abandoned {records} print length(abandoned)") == "nothing\n600"
   expect outcome("{declared} print abandoned") == "s:1: `abandoned` isn't defined"
-  expect after_r1("table abandoned\n| id | from | to") == "`abandoned` is already defined"
+  expect after_r1("table abandoned\n| id | from | to") == "s:3: `abandoned` is already defined"
 }
 
 test "a cut record is one item, on the line and in `abandoned`" {

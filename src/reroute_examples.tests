@@ -1,14 +1,5 @@
 // The owner's examples of reroutes, as whole runs.
-import ./session { File }
-
-// Returns what the files print, without the last line break, or else why they're refused.
-fn run(files: [(Str, Str)]) -> Text {
-  output = session.run(files.map(((name, text)) => File { name, text })) catch refusal {
-    return refusal.message
-  }
-
-  output.trim_suffix("\n")
-}
+import ./scripts { run }
 
 test "reroutes can have a file of their own, and spreadsheets need no editing" {
   line = "line 0+00 to 42+00, 40+00 to 80+00"

@@ -1,8 +1,7 @@
 // Rerouted jobs, compared with a model that keeps a list of every unit of ground and every point
 // between two. The model is written from the ticket, and calls nothing of the program's.
 import random
-import ./scripts { outcome }
-import ./session { File }
+import ./scripts { outcome, run }
 
 // A marker on a leg. It also stands for the unit of ground from there to the next marker.
 data Post { leg: Text, marker: Int }
@@ -254,6 +253,6 @@ test "a later run reads each exported row on its own ground, even after more rer
   var rng = random.new(seed +% 1), land = copy job.land, later = job.script.cut_text("table").0 + ""
   for number in 0..rng.below(3) { later.add(land.reroute("Later{number}", edit rng)) }
   later.add("print saved print abandoned")
-  expect session.run([File { name: "s", text: later }, File { name: "saved.csv", text: saved }])
-    == "{listing(land.kept(rows))}\n{listing(land.lost(rows))}\n"
+  expect run([("s", later), ("saved.csv", "{saved}\n")])
+    == "{listing(land.kept(rows))}\n{listing(land.lost(rows))}"
 }

@@ -1,20 +1,30 @@
-// Helpers for the tests that are written as scripts.
-import ./session
+// Helpers for the tests that are written as scripts. They all answer as `run` does.
+import ./session { File }
 
-// Returns what the script prints, without the last line break, or else why it's refused.
-pub fn outcome(script: Str) -> Text {
-  output = session.run([session.File { name: "s", text: script }]) catch refusal {
+// Takes each file's name and text. Returns what they print, without the line break that has to end
+// it, or else why they're refused, with the file and the line.
+pub fn run(files: [(Str, Str)]) -> Text {
+  output = session.run(files.map(((name, text)) => File { name, text })) catch refusal {
     return refusal.message
   }
 
-  output.trim_suffix("\n")
+  if output.is_empty() { return "" }
+  output.strip_suffix("\n") else panic("the output ends with a line break")
 }
+
+// Runs one script, in a file named s.
+pub fn outcome(script: Str) -> Text { run([("s", script)]) }
 
 // Markers 40+00 to 42+00 come twice, and those between 80+00 and 85+00 are skipped.
 pub const rerouted = "line 0+00 to 42+00, 40+00 to 80+00, 85+00 to 120+00"
 
 // Runs a script on that line, which shares the script's first line number.
 pub fn on_line(script: Str) -> Text { outcome("{rerouted} {script}") }
+
+// Runs a script on that line, with a spreadsheet.
+pub fn with_sheet(sheet: Str, script: Str = "", name: Str = "t.csv") -> Text {
+  run([(name, sheet), ("s", "{rerouted} {script}")])
+}
 
 // Agreement A-1 runs on past its signer's land, and A-2 and A-3 overlap.
 const survey = """
@@ -30,12 +40,5 @@ const survey = """
     | A-3 | 44+00 | 50+00 | Boyd  | $3.00
   """
 
-// Runs a script after those tables. A refusal comes without its place.
-pub fn surveyed(script: Str) -> Text {
-  files = [
-    session.File { name: "survey", text: "{rerouted}\n{survey}" },
-    session.File { name: "s", text: script },
-  ]
-  output = session.run(files) catch refusal { return refusal.message.trim_prefix("s:1: ") }
-  output.trim_suffix("\n")
-}
+// Runs a script after that line and those tables, which are in a file of their own.
+pub fn surveyed(script: Str) -> Text { run([("survey", "{rerouted}\n{survey}"), ("s", script)]) }
