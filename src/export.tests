@@ -1,7 +1,7 @@
 import csv
 import unicode
 import ./scalar { Scalar }
-import ./scripts { outcome, rerouted, run, surveyed, with_sheet }
+import ./scripts { outcome, run, surveyed, three_legs, with_sheet }
 
 // A spreadsheet with one record, whose id and note are both this text.
 fn sheet_with(text: Str) -> Text {
@@ -77,7 +77,7 @@ test "a later run accepts an export, whatever its labels hold" (pieces: List<(u8
 // Exports a record with this note, and has a later run compare the two.
 fn check_round_trip(note: Str) {
   sheet = sheet_with(note)
-  later = "{rerouted} print saved.note == t.note, saved - t matching note"
+  later = "{three_legs} print saved.note == t.note, saved - t matching note"
   saved = with_sheet(sheet, "export t with note") + "\n"
   expect run([("t.csv", sheet), ("saved.csv", saved), ("s", later)]) == "true nothing"
 }
@@ -134,7 +134,7 @@ test "a list of stretches isn't stretches" {
 test "`export` and `with` are free to be names" {
   expect outcome("fn export(with) = with + 1 print export(1), 2.export()") == "2 3"
   expect outcome(
-    "{rerouted} table export\n| id | from | to | with\n| a | 1+00 | 2+00 | b\n"
+    "{three_legs} table export\n| id | from | to | with\n| a | 1+00 | 2+00 | b\n"
       + "let with = export export with with with"
   ) == "id,from,to,length,records,with\n1,1+00,2+00,100,export a,b"
 }

@@ -1,5 +1,5 @@
 // The owner's examples of exports, as whole runs.
-import ./scripts { rerouted, run }
+import ./scripts { run, three_legs }
 
 const parcels = """
   id,from,to,owner,use
@@ -23,7 +23,7 @@ const last_week = """
 
 test "the gaps are exported with their labels" {
   job = """
-    {rerouted}
+    {three_legs}
     export parcels - agreements matching owner with owner, use
     """
 
@@ -32,9 +32,9 @@ test "the gaps are exported with their labels" {
 
 test "a later run reads an export as a table" {
   job = """
-    {rerouted}
+    {three_legs}
     let gaps = parcels - agreements matching owner
-    print "Signed since:", last_week - gaps
+    print "No longer a gap:", last_week - gaps
     print length(last_week), length(gaps)
     export last_week & gaps matching owner with owner
     """
@@ -44,7 +44,7 @@ test "a later run reads an export as a table" {
     A-4,70+00,86+00,"Chen, Mei"
     """
   expected = """
-    Signed since: 30+00 to 34+00 (last_week 1), 70+00 to 86+00 (last_week 4)
+    No longer a gap: 30+00 to 34+00 (last_week 1), 70+00 to 86+00 (last_week 4)
     2,500 1,000
     id,from,to,length,records,owner
     1,41+00@1,41+00@2,200,parcels P-1; last_week 2,Ames
@@ -85,7 +85,7 @@ test "commas and quotes are quoted, and each export counts from 1" {
 
 test "`export` can be a name, and an export may have no records or no rows" {
   job = """
-    {rerouted}
+    {three_legs}
     let export = line - parcels
     print "No owner:", length(export)
     export export
@@ -111,8 +111,10 @@ test "a blank label is refused" {
     P-2,10+00,20+00,Boyd,
     """
 
-  expect run([("s", "{rerouted}\nexport parcels\nexport parcels with use"), ("parcels.csv", blank)])
-    == "s:3: there's no `use` in parcels P-2"
+  expect run([
+    ("s", "{three_legs}\nexport parcels\nexport parcels with use"),
+    ("parcels.csv", blank),
+  ]) == "s:3: there's no `use` in parcels P-2"
 }
 
 test "a repeated column is refused, and so is anything but stretches" {
@@ -121,7 +123,7 @@ test "a repeated column is refused, and so is anything but stretches" {
     ("export parcels with owner, use, owner", "the column `owner` is asked for twice"),
     ("export length(parcels)", "expected stretches, but found the number 5,700"),
   )
-  expect run([("s", "{rerouted}\n{statement}"), ("parcels.csv", parcels)]) == "s:2: {message}"
+  expect run([("s", "{three_legs}\n{statement}"), ("parcels.csv", parcels)]) == "s:2: {message}"
 }
 
 const awkward_parcels = """

@@ -1,5 +1,6 @@
 // Rerouted jobs, compared with a model that keeps a list of every unit of ground and every point
-// between two. The model is written from the ticket, and calls nothing of the program's.
+// between two. The model follows README.md's rules for reroutes, and calls nothing of the
+// program's.
 import random
 import ./scripts { outcome, run }
 

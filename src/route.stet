@@ -1,6 +1,7 @@
 // The line and its distance markers. The markers are broken into legs: they count up steadily
-// within a leg, and may jump or repeat from one leg to the next. This is the only module that knows
-// about markers. The rest of the program works with places.
+// within a leg, and may jump or repeat from one leg to the next. This module turns markers into
+// places and back, and pipeline.stet reads and writes them as text. The rest of the program works
+// with places.
 import ./ground { Span, covers, holds, total }
 import ./reroute { Reroute, place_after, unit_after }
 

@@ -1,4 +1,5 @@
-// The simple values, which a table's cell can hold.
+// The simple values. A table's cell holds a number, money or a text, and only a script can give a
+// truth or a station.
 import printf
 import ./pipeline { Pipeline }
 import ./ratio { Fraction, Ratio, exact, integer, is_exactly }

@@ -16,14 +16,14 @@ pub fn run(files: [(Str, Str)]) -> Text {
 pub fn outcome(script: Str) -> Text { run([("s", script)]) }
 
 // Markers 40+00 to 42+00 come twice, and those between 80+00 and 85+00 are skipped.
-pub const rerouted = "line 0+00 to 42+00, 40+00 to 80+00, 85+00 to 120+00"
+pub const three_legs = "line 0+00 to 42+00, 40+00 to 80+00, 85+00 to 120+00"
 
 // Runs a script on that line, which shares the script's first line number.
-pub fn on_line(script: Str) -> Text { outcome("{rerouted} {script}") }
+pub fn on_line(script: Str) -> Text { outcome("{three_legs} {script}") }
 
 // Runs a script on that line, with a spreadsheet.
 pub fn with_sheet(sheet: Str, script: Str = "", name: Str = "t.csv") -> Text {
-  run([(name, sheet), ("s", "{rerouted} {script}")])
+  run([(name, sheet), ("s", "{three_legs} {script}")])
 }
 
 // Agreement A-1 runs on past its signer's land, and A-2 and A-3 overlap.
@@ -41,4 +41,4 @@ const survey = """
   """
 
 // Runs a script after that line and those tables, which are in a file of their own.
-pub fn surveyed(script: Str) -> Text { run([("survey", "{rerouted}\n{survey}"), ("s", script)]) }
+pub fn surveyed(script: Str) -> Text { run([("survey", "{three_legs}\n{survey}"), ("s", script)]) }

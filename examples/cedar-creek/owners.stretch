@@ -1,4 +1,4 @@
-# After two reroutes, markers 40+00 to 42+00 come twice, and 80+00 jumps to 85+00.
+# Markers 40+00 to 42+00 come twice, and 80+00 jumps to 85+00.
 line 0+00 to 42+00, 40+00 to 80+00, 85+00 to 120+00
 
 table wetlands
