@@ -9,7 +9,9 @@ import ./problem { Mistake, Problem }
 import ./reasons { Reasons }
 import ./report { render }
 import ./stretches { Stretches }
-import ./syntax { Action, Binding, Expression, Form, Leg, Operator, Reroute, Statement, Table }
+import ./syntax {
+  Action, Binding, Expression, Form, Operator, Statement, StationPair, Table, WrittenReroute,
+}
 import ./value { Scope, Value }
 import ./wholes
 
@@ -60,7 +62,7 @@ fn Interpreter.act(edit self, action: Action) {
 }
 
 // Also defines `line` as the stretch from one end to the other, and each reroute as its new ground.
-fn Interpreter.declare_line(edit self, legs: [Leg], reroutes: [Reroute]) {
+fn Interpreter.declare_line(edit self, legs: [StationPair], reroutes: [WrittenReroute]) {
   if @pipeline.is_declared() { fail Mistake { message: "the line is already declared" } }
 
   for leg in legs {

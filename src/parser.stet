@@ -2,8 +2,8 @@
 import ./problem { Problem, SourceLine }
 import ./scalar { read_money, read_number }
 import ./syntax {
-  Action, Binding, Column, Export, Expression, Form, Function, Label, Leg, Operator, Report,
-  Reroute, Row, Statement, Table,
+  Action, Binding, Column, Export, Expression, Form, Function, Label, Operator, Report, Row,
+  Statement, StationPair, Table, WrittenReroute,
 }
 import ./tokens { Kind, Token }
 
@@ -88,28 +88,28 @@ fn Parser.action(edit self) -> Action {
   }
 
   if @eat("line") {
-    var legs: List<Leg> = [@leg()]
-    while @eat(",") { legs.push(@leg()) }
+    var legs: List<StationPair> = [@station_pair()]
+    while @eat(",") { legs.push(@station_pair()) }
     return :line(legs, [])
   }
 
   fail @unexpected("a statement, such as `let` or `print`")
 }
 
-fn Parser.leg(edit self) -> Leg {
+fn Parser.station_pair(edit self) -> StationPair {
   at = @line()
   first = @token(:station, "a station, such as 12+50")
   @skip("to")
-  Leg { at, first, last: @token(:station, "a station, such as 12+50") }
+  StationPair { at, first, last: @token(:station, "a station, such as 12+50") }
 }
 
-fn Parser.reroute(edit self) -> Reroute {
+fn Parser.reroute(edit self) -> WrittenReroute {
   at = @line()
   name = @name()
   @skip("replaces")
-  replaced = @leg()
+  tie_ins = @station_pair()
   @skip("with")
-  Reroute { at, name, replaced, markers: @leg() }
+  WrittenReroute { at, name, tie_ins, markers: @station_pair() }
 }
 
 fn Parser.table(edit self) -> Table {

@@ -2,7 +2,7 @@
 import ./ground { Span }
 import ./problem { Mistake }
 import ./route { BadLeg, Marker, Place, Route, Side, Stage, Station }
-import ./syntax { Reroute }
+import ./syntax { WrittenReroute }
 
 // How many digits follow the plus sign: two on a line in feet (12+50), three in meters (1+250).
 type Digits = Int where 2 <= it <= 3
@@ -33,9 +33,9 @@ pub fn Pipeline.add_leg(edit self, first: Str, last: Str) {
   @route.add_leg(from.marker, to.marker) catch e { fail bad_leg(e, first, last) }
 }
 
-pub fn Pipeline.add_reroute(edit self, reroute: Reroute) {
-  Reroute { name, replaced, markers, .. } = reroute
-  span = @span(@locate(replaced.first), @locate(replaced.last))
+pub fn Pipeline.add_reroute(edit self, reroute: WrittenReroute) {
+  WrittenReroute { name, tie_ins, markers, .. } = reroute
+  span = @span(@locate(tie_ins.first), @locate(tie_ins.last))
   from = @read(markers.first)
   to = @read(markers.last)
   if from.leg is not none or to.leg is not none {

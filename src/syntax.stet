@@ -41,9 +41,10 @@ pub data Function { name: Text?, parameters: List<Text>, body: Expression }
 
 pub data Binding { name: Text, value: Expression }
 
-pub data Leg { at: SourceLine, first: Text, last: Text }
+// `first to last`, as it's written for a leg, or for a reroute's tie-in points or new markers.
+pub data StationPair { at: SourceLine, first: Text, last: Text }
 
-pub data Reroute { at: SourceLine, name: Text, replaced: Leg, markers: Leg }
+pub data WrittenReroute { at: SourceLine, name: Text, tie_ins: StationPair, markers: StationPair }
 
 pub data Row { at: SourceLine, cells: List<Text> }
 
@@ -73,8 +74,8 @@ pub type Action =
   | define(Binding)
   | print(List<Expression>)
   // The session gives it the reroutes that come straight after it.
-  | line(List<Leg>, List<Reroute>)
-  | reroute(Reroute)
+  | line(List<StationPair>, List<WrittenReroute>)
+  | reroute(WrittenReroute)
   | records(Table)
   | report(Report)
   | export(Export)
