@@ -87,154 +87,6 @@ test "a parcel with a blank owner is refused, though no agreement lies on it" {
   expect on_line(script) == "s:8: there's no `owner` in parcels P-2"
 }
 
-// Ames's agreement runs 400 onto Boyd's parcel, and Boyd's own easement covers just its last 400.
-const neighbors = """
-  table parcels
-    | id  | from  | to    | owner
-    | P-1 | 0+00  | 10+00 | Ames
-    | P-2 | 10+00 | 20+00 | Boyd
-  table agreements
-    | id  | from | to    | owner
-    | A-1 | 0+00 | 14+00 | Ames
-  table easements
-    | id  | from  | to    | owner
-    | E-1 | 16+00 | 20+00 | Boyd
-  table wetlands
-    | id  | from  | to
-    | W-1 | 10+00 | 11+00
-  """
-
-fn among_neighbors(expression: Str) -> Text { on_line("{neighbors}\nprint {expression}") }
-
-test "`matching` after an `&` or `-` that has none is refused" {
-  chain = each(
-    "parcels - agreements - easements",
-    "parcels - agreements & easements",
-    "parcels - wetlands - agreements",
-  )
-  expect among_neighbors("{chain} matching owner")
-    == "s:14: `matching` applies to one operator, and an earlier `-` here has none: give that its "
-      + "own, or use parentheses, as in `a - (b + c) matching owner` or `(a - b) - c matching owner`"
-}
-
-test "a chain is accepted if it says what's matched" {
-  both = each(
-    "parcels - (agreements + easements) matching owner",
-    "parcels - agreements matching owner - easements matching owner",
-  )
-  expect among_neighbors(both) == "10+00 to 16+00 (parcels P-2)"
-
-  dry = each(
-    "(parcels - wetlands) - agreements matching owner",
-    "parcels - agreements matching owner - wetlands",
-  )
-  expect among_neighbors(dry) == "11+00 to 20+00 (parcels P-2)"
-  expect among_neighbors("length(parcels) - length(parcels & agreements matching owner)") == "1,000"
-}
-
-// Ames owns and has signed for 0+00 to 10+00, but his consent stops at 4+00.
-fn with_consents(script: Str) -> Text {
-  on_line("""
-    table parcels
-      | id  | from | to    | owner
-      | P-1 | 0+00 | 10+00 | Ames
-    table agreements
-      | id  | from | to    | owner
-      | A-1 | 0+00 | 10+00 | Ames
-    table consents
-      | id  | from | to   | owner
-      | C-1 | 0+00 | 4+00 | Ames
-    table wetlands
-      | id  | from | to
-      | W-1 | 3+00 | 6+00
-    {script}
-    """)
-}
-
-test "an `&` straight after the `matching` of a `-` is refused" {
-  refusal = with_consents(
-    each(
-      "print parcels - agreements matching owner & consents matching owner",
-      "print parcels fn wet_gaps(land) = land - consents matching owner & wetlands",
-    )
-  )
-  expect refusal.starts_with("s:13: ") and refusal.contains("use parentheses")
-}
-
-test "an `&` after a `-` is accepted if it can be read only one way" {
-  (chain, answer) = each(
-    ("parcels - agreements & consents", "4+00 to 10+00 (parcels P-1)"),
-    (
-      "parcels - (agreements & consents matching owner) matching owner",
-      "4+00 to 10+00 (parcels P-1)",
-    ),
-    ("(parcels - consents matching owner) & wetlands", "4+00 to 6+00 (parcels P-1; wetlands W-1)"),
-    (
-      "parcels & consents matching owner & wetlands",
-      "3+00 to 4+00 (parcels P-1; consents C-1; wetlands W-1)",
-    ),
-    ("parcels - consents matching owner - agreements & wetlands", "6+00 to 10+00 (parcels P-1)"),
-  )
-  expect with_consents("print {chain}") == answer
-}
-
-test "no operator but `&`, `+` and `-` can be applied to what `matching` gives" {
-  operator = each(Operator.all)
-  if operator is :overlay | :plus | :minus { return }
-
-  first = "parcels {each("-", "&")} consents matching owner"
-  side = each("wetlands", "2", "$2", "5+00", "true")
-  expect with_consents("print {first} {operator.symbol} {side}").starts_with("s:13: ")
-}
-
-type Sign = overlay | plus | minus
-data Link { sign: Sign, operand: u8, is_matched: Bool, follows_parenthesis: Bool }
-
-const operands: List<Text> = ["agreements", "easements", "(agreements - wetlands)", "1+00 to 19+00"]
-
-fn Link.written(self) -> Text {
-  operand = operands[Int(@operand) % operands.size]
-  suffix = if @is_matched { " matching owner" } else { "" }
-  match @sign {
-    :overlay => " & {operand}{suffix}"
-    :minus => " - {operand}{suffix}"
-    :plus => " + {operand}"
-  }
-}
-
-test "a chain is refused just when its `matching` is unclear" (links: List<Link>) {
-  var chain = "parcels", has_unmatched = false, ends_in_matched_minus = false, is_unclear = false
-  for link in links.first_items(6) {
-    if link.follows_parenthesis {
-      chain = "({chain})"
-      has_unmatched = false
-      ends_in_matched_minus = false
-    }
-
-    chain.add(link.written())
-    if link.sign == :overlay and ends_in_matched_minus { is_unclear = true }
-    ends_in_matched_minus = link.sign == :minus and link.is_matched
-    if link.sign != :plus {
-      if link.is_matched and has_unmatched { is_unclear = true }
-      if not link.is_matched { has_unmatched = true }
-    }
-
-    expect among_neighbors(chain).contains("use parentheses") == is_unclear
-  }
-}
-
-test "in a chain that ends in `matching`, Ames's agreement never counts on Boyd's land" {
-  step = [" - agreements", " & agreements", " - easements", " & easements", " - wetlands"]
-  matched = ["", " matching owner"]
-  chain = "parcels{each(step)}{each(matched)}{each(step)}{each(matched)} matching owner"
-  script = "{neighbors}\nprint ({chain}) & 10+00 to 20+00"
-  answer = on_line(script)
-
-  // Some chains match the wetland, which has no owner, just where the agreement lies on it.
-  expect answer == on_line(script.replace("14+00", "10+00"))
-    or answer == "s:14: there's no `owner` in wetlands W-1"
-}
-
 // A-2 has a blank owner. A-3 has a blank rate, and lies inside A-1.
 fn with_blanks(script: Str) -> Text {
   on_line("""

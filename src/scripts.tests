@@ -1,5 +1,7 @@
-// Helpers for the tests that are written as scripts. They all answer as `run` does.
+// Helpers for the tests that are written as scripts. Those that run one all answer as `run` does.
+import ./parser
 import ./session { File }
+import ./syntax { Expression }
 
 // Takes each file's name and text. Returns what they print, without the line break that has to end
 // it, or else why they're refused, with the file and the line.
@@ -42,3 +44,23 @@ const survey = """
 
 // Runs a script after that line and those tables, which are in a file of their own.
 pub fn surveyed(script: Str) -> Text { run([("survey", "{three_legs}\n{survey}"), ("s", script)]) }
+
+// Parses an expression, and shows the order in which its operators are applied.
+pub fn grouping(source: Str) -> Text {
+  :define(binding) = parser.parse("let x = {source}", 0)[0].action else panic("that's a `let`")
+  bracketed(binding.value)
+}
+
+// Writes an expression of names and operators with all of its parentheses, and no `matching`.
+fn bracketed(expression: Expression) -> Text {
+  match expression.form {
+    :name(name) => name
+    :negation(inner) => "(-{bracketed(inner)})"
+    :denial(inner) => "(not {bracketed(inner)})"
+    :operation(operator, left, right) | :matching(operator, left, right, _) =>
+      "({bracketed(left)} {operator.symbol} {bracketed(right)})"
+    :choice(condition, then, otherwise) =>
+      "(if {bracketed(condition)} then {bracketed(then)} else {bracketed(otherwise)})"
+    else => panic("the tests use no other forms")
+  }
+}
