@@ -228,3 +228,22 @@ test "in a chain that ends in `matching`, Ames's agreement never counts on Boyd'
   expect answer == on_line(script.replace("14+00", "10+00"))
     or answer == "s:14: there's no `owner` in wetlands W-1"
 }
+
+test "of two mistakes in one run, the same one always comes first" {
+  (run, refusal) = each(
+    // An earlier operator with no `matching` comes before an `&` that can be read two ways.
+    ("a - b\n- c matching x\n& d", "s:2: `matching` applies to one operator"),
+    // But it waits for the end of the run, so any other mistake in the run comes before it.
+    ("a - b - c matching x\n- )", "s:2: expected a value"),
+    ("a - b - c matching x - (d\n- e\n- f matching x)", "s:3: `matching` applies to one operator"),
+    ("a - b - if p then q else c matching x\n- d", "s:2: `-` after an `else`"),
+    ("a - b + if p then q else c matching\n5", "s:2: expected a label"),
+    // The other two are refused as soon as they've been read.
+    ("a - b matching x\n& c\n- d - e matching x", "s:2: `&` after the `matching` of a `-`"),
+    ("a - b matching x\n& c\n- )", "s:2: `&` after the `matching` of a `-`"),
+    ("a - b matching x\n& c matching\n5", "s:3: expected a label"),
+    ("a - if p then q else b matching x\n& )", "s:2: `&` after an `else`"),
+    ("a - if true then b else a matching x\n- b matching x", "s:2: `-` after an `else`"),
+  )
+  expect outcome("print {run}").starts_with(refusal)
+}
