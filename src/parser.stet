@@ -6,6 +6,7 @@ import ./syntax {
   Statement, StationPair, Table, WrittenReroute,
 }
 import ./tokens { Kind, Token }
+import ./unclear_runs { Link, Run, check_after_else, continues_run }
 
 // The words that can't be names, since they have a meaning inside an expression or begin a
 // statement.
@@ -34,7 +35,7 @@ fn Parser.peek(self) -> read Token { @tokens[@next] }
 
 fn Parser.line(self) -> SourceLine { @peek().at }
 
-fn Parser.sees(self, text: Str) -> Bool { @peek().kind is :word | :symbol and @peek().text == text }
+fn Parser.sees(self, text: Str) -> Bool { @peek().spells(text) }
 
 fn Parser.eat(edit self, text: Str) -> Bool {
   if not @sees(text) { return false }
@@ -62,17 +63,7 @@ fn Parser.name(edit self, wanted: Str = "a name") -> Text {
   @token(:word, wanted)
 }
 
-fn Parser.unexpected(self, wanted: Str) -> Problem {
-  token = @peek()
-  found = match token.kind {
-    :end => "the end of the file"
-    :row => "a table's row"
-    :text => "the text \"{token.text}\""
-    :word | :symbol | :number | :money | :station => "`{token.text}`"
-  }
-
-  Problem { at: token.at, message: "expected {wanted}, but found {found}" }
-}
+fn Parser.unexpected(self, wanted: Str) -> Problem { @peek().unexpected(wanted) }
 
 fn Parser.action(edit self) -> Action {
   if @eat("let") { return :define(@binding()) }
@@ -209,44 +200,28 @@ fn Parser.expressions_until(edit self, closing: Str) -> List<Expression> {
   items
 }
 
-// One operator in a run of `&`, `+` and `-`, and whether `matching` follows its right side.
-data Link { at: SourceLine, operator: Operator, is_matched: Bool }
-
 // Parses as far as the first operator that's below this level.
 fn Parser.expression(edit self, level: Int = 0) -> Expression {
-  var run = List<Link>()
+  var run = Run()
   expression = @operations(level, edit run)
-  check_run(run)
+  run.finish(@tokens)
   expression
 }
 
-// Does the work of `expression`, and adds each `&`, `+` and `-` to the run in the order written.
-fn Parser.operations(edit self, level: Int, edit run: List<Link>) -> Expression {
+// Applies the operators by precedence. `run` is told of each, and refuses an unclear `matching`.
+fn Parser.operations(edit self, level: Int, edit run: Run) -> Expression {
   max_depth 200  // This keeps the recursion on the stack.
 
   var left = @operand()
-  var minus_label: Text? = none  // What the last operator matched, if it was a `-`.
   while Operator.all.first_where(one => @sees(one.symbol)) is some(operator) {
     if operator.level < level { break }
 
-    at = @line()
+    (at, start) = (@line(), @next)
     @next += 1
-    right = if operator is :overlay | :plus | :minus {
-      position = run.size
-      side = @operations(operator.level + 1, edit run)
-      run.insert(position, Link { at, operator, is_matched: @sees("matching") })
-      side
-    } else {
-      @expression(operator.level + 1)
-    }
-
+    right = @right_side(operator, edit run)
+    link = Link { operator, start, end: @next }
     label = if operator is :overlay | :minus { @matching() } else { none }
-    if operator == :overlay and minus_label is some(earlier) {
-      check_run(run)  // An earlier mistake comes first.
-      fail unclear_overlay(at, earlier, label)
-    }
-
-    minus_label = if operator == :minus { label } else { none }
+    run.add(link, @tokens)
     left = if label is some(name) {
       Expression { at, form: :matching(operator, left, right, name) }
     } else {
@@ -257,31 +232,14 @@ fn Parser.operations(edit self, level: Int, edit run: List<Link>) -> Expression 
   left
 }
 
+fn Parser.right_side(edit self, operator: Operator, edit run: Run) -> Expression {
+  level = operator.level + 1
+  if continues_run(operator) { @operations(level, edit run) } else { @expression(level) }
+}
+
 // Consumes `matching LABEL` if that comes next, and returns the label.
 fn Parser.matching(edit self) -> Text? {
   if @eat("matching") { @token(:word, "a label") } else { none }
-}
-
-// In `a - b matching owner & c`, `&` binds more tightly, but `matching` has already ended the `-`.
-fn unclear_overlay(at: SourceLine, minus_label: Str, overlay_label: Text?) -> Problem {
-  overlay = if overlay_label is some(label) { "& c matching {label}" } else { "& c" }
-  Problem {
-    at,
-    message: "`&` after the `matching` of a `-` can be read two ways: use parentheses, as in "
-      + "`a - (b {overlay}) matching {minus_label}` or `(a - b matching {minus_label}) {overlay}`",
-  }
-}
-
-// `a - b - c matching owner` reads as if it matched `b` too, but a neighbor's `b` would hide a gap.
-fn check_run(run: [Link]) {
-  unmatched = run.find_where(link => link.operator != :plus and not link.is_matched) else return
-  matched = run[unmatched..].first_where(link => link.is_matched) else return
-  fail Problem {
-    at: matched.at,
-    message: "`matching` applies to one operator, and an earlier `{run[unmatched].operator.symbol}` "
-      + "here has none: give that its own, or use parentheses, as in `a - (b + c) matching owner` "
-      + "or `(a - b) - c matching owner`",
-  }
 }
 
 fn Parser.operand(edit self) -> Expression {
@@ -300,7 +258,7 @@ fn Parser.operand(edit self) -> Expression {
     then = @expression()
     @skip("else")
     otherwise = @expression()
-    @check_end_of_else()
+    check_after_else(@tokens[@next..])
     return Expression { at, form: :choice(condition, then, otherwise) }
   }
 
@@ -314,24 +272,6 @@ fn Parser.operand(edit self) -> Expression {
   var value = @primary()
   while @sees("(") or @sees(".") { value = @suffix(value) }
   value
-}
-
-// In `a - if p then q else b matching owner - c`, only `matching` keeps `- c` out of the `else`.
-fn Parser.check_end_of_else(edit self) {
-  end = @next
-  while @matching() is some(label) {
-    if not ["&", "+", "-"].any(symbol => @sees(symbol)) { continue }
-
-    rest = "{@peek().text} c"
-    fail Problem {
-      at: @line(),
-      message: "`{@peek().text}` after an `else` and a `matching` can be read two ways: "
-        + "use parentheses, as in `a - (if … else b {rest}) matching {label}` "
-        + "or `(a - if … else b matching {label}) {rest}`",
-    }
-  }
-
-  @next = end  // Each `matching` is left for its operator.
 }
 
 // Parses a call or a label after a value. `x.f(y)` is another way to write `f(x, y)`.

@@ -14,6 +14,20 @@ pub type Kind =
 
 pub data Token { kind: Kind, text: Text, at: SourceLine }
 
+// Whether it's this word or symbol, and not a text or a row that happens to say the same.
+pub fn Token.spells(self, text: Str) -> Bool { @kind is :word | :symbol and @text == text }
+
+pub fn Token.unexpected(self, wanted: Str) -> Problem {
+  found = match @kind {
+    :end => "the end of the file"
+    :row => "a table's row"
+    :text => "the text \"{@text}\""
+    :word | :symbol | :number | :money | :station => "`{@text}`"
+  }
+
+  Problem { at: @at, message: "expected {wanted}, but found {found}" }
+}
+
 const digits = ascii_set("0123456789")
 pub const name_bytes = ascii_set_where(c => c is 'a'..='z' | 'A'..='Z' | '0'..='9' | '_')
 

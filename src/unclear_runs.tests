@@ -1,8 +1,6 @@
-// Which runs of `&`, `+` and `-` are refused because their `matching` is unclear.
 import ./parser
-import ./problem { Problem, SourceLine }
+import ./problem { SourceLine }
 import ./scripts { grouping, on_line, outcome }
-import ./syntax { Operator }
 
 // Ames's agreement runs 400 onto Boyd's parcel, and Boyd's own easement covers just its last 400.
 const neighbors = """
