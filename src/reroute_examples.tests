@@ -90,76 +90,6 @@ test "a report covers old rows and rows on new ground" {
     """
 }
 
-test "abandoned easements are reported by owner and priced" {
-  job = """
-    line 0+00 to 42+00, 40+00 to 80+00
-    reroute R1 replaces 38+00 to 45+00 with 38+00 to 39+50
-
-    table agreements
-      | id  | from    | to      | owner | rate
-      | A-1 | 30+00   | 39+00   | Ames  | $2.00
-      | A-2 | 39+00   | 41+00@2 | Boyd  | $3.50
-      | A-3 | 41+00@2 | 60+00   | Cruz  | $1.25
-      | A-4 | 60+00   | 80+00   | Dunn  | $5.00
-
-    report "Releases" for gone in abandoned.agreements by owner \{
-      total "Ground" = gone
-      total "Paid" = price(gone, s => s.rate)
-    }
-    """
-
-  expect run([("job.stretch", job)]) == """
-    Releases
-
-    owner  Ground       Paid
-    Ames      100    $200.00
-    Boyd      400  $1,400.00
-    Cruz      400    $500.00
-    Total     900  $2,100.00
-
-    Ames
-      Ground  38+00@1 to 39+00@1        100  agreements A-1
-      Paid                          $200.00  agreements A-1
-
-    Boyd
-      Ground  39+00@1 to 41+00@2        400  agreements A-2
-      Paid                        $1,400.00  agreements A-2
-
-    Cruz
-      Ground  41+00@2 to 45+00@2        400  agreements A-3
-      Paid                          $500.00  agreements A-3
-    """
-}
-
-test "a bonus is paid once" {
-  job = """
-    line 0+00 to 42+00, 40+00 to 80+00
-    reroute R1 replaces 10+00 to 16+00 with 10+00 to 19+00
-
-    table parcels
-      | id  | from | to    | owner
-      | P-1 | 0+00 | 30+00 | Ames
-
-    table agreements
-      | id  | from  | to    | owner | bonus
-      | A-1 | 0+00  | 20+00 | Ames  | $500
-      | A-2 | 11+00 | 12+00 | Ames  | $70
-      | A-3 | 25+00 | 30+00 | Ames  | $4
-
-    print count(agreements), map(agreements, a => length(a))
-    print sum(agreements.where(a => length(a & parcels matching owner) > 0), a => a.bonus)
-    print agreements.where(a => length(a) > 1200)
-    print count(parcels + agreements), count(parcels & agreements), count(abandoned.agreements)
-    """
-
-  expect run([("job.stretch", job)]) == """
-    2 [1,400, 500]
-    $504.00
-    0+00 to 10+00 (agreements A-1), 16+00@1 to 20+00 (agreements A-1)
-    3 3 2
-    """
-}
-
 test "a second reroute abandons some of the first's ground" {
   job = """
     line 0+00 to 42+00, 40+00 to 80+00

@@ -45,6 +45,29 @@ const survey = """
 // Runs a script after that line and those tables, which are in a file of their own.
 pub fn surveyed(script: Str) -> Text { run([("survey", "{three_legs}\n{survey}"), ("s", script)]) }
 
+pub const two_legs = "line 0+00 to 42+00, 40+00 to 80+00"
+pub const r1 = "reroute R1 replaces 10+00 to 16+00 with 10+00 to 19+00"
+pub const r2 = "reroute R2 replaces 15+00@R1 to 25+00 with 100+00 to 103+00"
+
+// Runs a script after the first reroute, so that it begins on line 3.
+pub fn after_r1(script: Str) -> Text { outcome("{two_legs}\n{r1}\n{script}") }
+
+// R1 abandons all of A-2 and some of A-1. R2 abandons the ground next to that.
+pub const cut_records = """
+  table parcels
+    | id  | from | to    | owner
+    | P-1 | 0+00 | 30+00 | Ames
+  table agreements
+    | id  | from  | to    | owner | bonus
+    | A-1 | 0+00  | 20+00 | Ames  | $500
+    | A-2 | 11+00 | 12+00 | Ames  | $70
+    | A-3 | 25+00 | 30+00 | Ames  | $4
+
+  """
+
+// Runs a script after both reroutes and those tables, so that it begins on line 11.
+pub fn after_r2(script: Str) -> Text { after_r1("{r2} {cut_records}{script}") }
+
 // Parses an expression, and shows the order in which its operators are applied.
 pub fn grouping(source: Str) -> Text {
   :define(binding) = parser.parse("let x = {source}", 0)[0].action else panic("that's a `let`")
