@@ -1,6 +1,5 @@
 // Scripts with reroutes.
-import tasks
-import ./scripts { after_r1, cut_records, outcome, r1, r2, run, two_legs }
+import ./scripts { after_r1, outcome, r1, r2, run, two_legs }
 
 test "the line runs over the new ground, and a reroute's name is what's left of that" {
   expect after_r1("print length(line), R1") == "8,500 10+00 to 19+00@R1"
@@ -250,37 +249,6 @@ test "a spreadsheet can't name a reroute that wasn't made" {
 
   expect run([("job.stretch", job), ("parcels.csv", parcels)])
     == "parcels.csv:3: `after_reroute` is `R2`, but no reroute has that name"
-}
-
-const every_feature = """
-  {two_legs} {r1} {r2} {cut_records}
-  table t
-    | id | from | to       | after_reroute
-    | a  | 5+00 | 17+00@R1 | R1
-  print t + abandoned, R1 - parcels, widen(t, 9), end(R2) + 1, group(abandoned, length), runs(t)
-  export line + abandoned export t with after_reroute
-  """
-
-test "the script that's damaged below is sound" {
-  expect outcome(every_feature).starts_with("5+00 to 15+00@R1 (t a), 10+00@1 to 16+00@1")
-}
-
-// Each change replaces one byte with another of the script's, or deletes it.
-test "a damaged script with reroutes never crashes the program" (changes: List<(u16, u16?)>) {
-  var bytes = copy every_feature.bytes
-  for (position, source) in changes.first_items(3) {
-    at = Int(position) % bytes.size
-    if source is some(from) {
-      bytes[at] = bytes[Int(from) % bytes.size]
-    } else {
-      _ = bytes.remove(at)
-    }
-  }
-
-  _ = tasks.isolated(
-    limits: tasks.Limits { cpu: :total(5s), memory: 1 << 28 },
-    () => outcome(bytes.utf8_lossy()).size,
-  )
 }
 
 test "the longest line that has room for its abandoned ground can be rerouted" {

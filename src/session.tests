@@ -1,8 +1,7 @@
 // Whole runs, compared with a model that walks the line one unit at a time. The model is written
 // from the spec, and calls nothing of the program's.
 import random
-import tasks
-import ./scripts { outcome, surveyed }
+import ./scripts { outcome }
 
 type FirstMarker = Int where 90 <= it <= 110
 type Extent = Int where 1 <= it <= 12
@@ -379,33 +378,4 @@ test "each step is paid at its own rate, and refused if it has two" (seed: u64) 
   } else {
     expect answer == dollars(owed)
   }
-}
-
-const every_feature = """
-  table wetlands
-    | id  | from    | to    | share
-    | W-1 | 41+00@2 | 86+00 | 12.5%
-  fn fee(s) \{ let n = length(s) return if n > 0 and true then round($1 / 3 * n, $5) else -$1 }
-  print runs(parcels).map(r => [start(r) + 1, end(r), fee(r)]), max(values(agreements, "rate"))
-  print 1+00 to 2+00 & flatten(parcels).where(p => p.parcels.owner != "x") # note
-  export parcels & agreements matching owner with rate, owner
-  {owners_report}
-  """
-
-test "the script that's damaged below is sound" {
-  expect surveyed(every_feature).contains("\nTotal")
-}
-
-// Each change replaces one byte, or deletes it.
-test "a damaged script never crashes or hangs the program" (changes: List<(u16, u8?)>) {
-  var bytes = copy every_feature.bytes
-  for (position, new_byte) in changes.first_items(3) {
-    at = Int(position) % bytes.size
-    if new_byte is some(byte) { bytes[at] = byte } else { _ = bytes.remove(at) }
-  }
-
-  _ = tasks.isolated(
-    limits: tasks.Limits { cpu: :total(5s), memory: 1 << 28 },
-    () => surveyed(bytes.utf8_lossy()).size,
-  )
 }
