@@ -14,34 +14,6 @@ test "parts keep the records behind them" {
     == "44+00 to 45+00 (parcels P-2; agreements A-2, A-3)"
 }
 
-test "a label is read if every record that has it agrees" {
-  expect surveyed("let s = parcels & agreements & 20+00 to 50+00 print s.owner, s.rate")
-    == "Boyd $3.00"
-  expect on_line(
-    "table t\n| id | from | to | Owner Name\n| 007 | 1+00 | 2+00 | Lot #4\nprint t.id, t.owner_name"
-  ) == "007 Lot #4"
-}
-
-test "records that disagree are refused, until the script names a table" {
-  expect surveyed("print agreements.rate")
-    == "s:1: `rate` is the amount $2.00 in agreements A-1, but the amount $3.00 in agreements A-2"
-
-  both = "let s = parcels & agreements & 10+00 to 12+00"
-  expect surveyed("{both} print s.parcels.owner, s.agreements.owner") == "Boyd Ames"
-  expect surveyed("{both} print s.owner")
-    == "s:1: `owner` is the text \"Boyd\" in parcels P-2, but the text \"Ames\" in agreements A-1. "
-      + "Say which table you mean, as in `parcels.owner`"
-}
-
-test "a missing label is refused" {
-  expect surveyed("print parcels.rate") == "s:1: there's no `rate` in parcels P-1"
-  expect surveyed("print line.owner") == "s:1: there's no `owner` in a stretch with no record"
-  expect surveyed("print (line - line).owner")
-    == "s:1: there are no stretches here to read `owner` from"
-  expect on_line("table t\n| id | from | to | rate\n| a | 1+00 | 2+00 |\nprint t.rate")
-    == "s:4: there's no `rate` in t a"
-}
-
 fn with_row(row: Str) -> Text {
   on_line("table t\n| id | from | to\n| a | 1+00 | 2+00\n{row}")
 }

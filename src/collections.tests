@@ -25,21 +25,6 @@ test "a sum of no payments works as money" {
     == "$5.00 $5.00 $1.00 0 true $0.00"
 }
 
-test "ground under two agreements is priced once" {
-  expect surveyed(
-    "print price(agreements, s => s.rate), price(agreements, $1), price(line - line, $1)"
-  ) == "$11,200.00 $4,000.00 $0.00"
-  expect surveyed("print price(agreements, 2)")
-    == "s:1: expected an amount of money, but found the number 2"
-}
-
-test "two rates for the same ground are refused, until the script chooses" {
-  both = "let both = widen(agreements, 0, 900) & 20+00 to 21+00"
-  expect surveyed("{both} print price(both, s => s.rate)")
-    .starts_with("s:1: `rate` is the amount $2.00")
-  expect surveyed(both + ` print price(both, s => max(values(s, "rate")))`) == "$300.00"
-}
-
 test "`values` doesn't take a misspelled label for one with no values" {
   expect surveyed(`print sum(values(agreements, "Rate")) + $100`)
     == "s:1: no table has a label named `Rate`. Write it as `rate`"

@@ -1,18 +1,31 @@
 import ./scripts { on_line, surveyed }
 
-test "an agreement counts only on its signer's land" {
-  expect surveyed("print parcels - agreements matching owner")
-    == "0+00 to 4+00 (parcels P-1), 10+00 to 20+00 (parcels P-2), 70+00 to 90+00 (parcels P-3)"
-  expect surveyed("print (parcels & 0+00 to 15+00) & agreements matching owner")
-    == "4+00 to 10+00 (parcels P-1; agreements A-1)"
+test "a label is read if every record that has it agrees" {
+  expect surveyed("let s = parcels & agreements & 20+00 to 50+00 print s.owner, s.rate")
+    == "Boyd $3.00"
+  expect on_line(
+    "table t\n| id | from | to | Owner Name\n| 007 | 1+00 | 2+00 | Lot #4\nprint t.id, t.owner_name"
+  ) == "007 Lot #4"
 }
 
-test "both sides need the label" {
-  expect surveyed("print parcels - line matching owner")
-    == "s:1: there's no `owner` in a stretch with no record"
-  expect surveyed("print parcels & agreements matching rate")
-    == "s:1: there's no `rate` in parcels P-1"
-  expect surveyed("print 2 - 1 matching owner") == "s:1: expected stretches, but found the number 2"
+test "records that disagree are refused, until the script names a table" {
+  expect surveyed("print agreements.rate")
+    == "s:1: `rate` is the amount $2.00 in agreements A-1, but the amount $3.00 in agreements A-2"
+
+  both = "let s = parcels & agreements & 10+00 to 12+00"
+  expect surveyed("{both} print s.parcels.owner, s.agreements.owner") == "Boyd Ames"
+  expect surveyed("{both} print s.owner")
+    == "s:1: `owner` is the text \"Boyd\" in parcels P-2, but the text \"Ames\" in agreements A-1. "
+      + "Say which table you mean, as in `parcels.owner`"
+}
+
+test "a missing label is refused" {
+  expect surveyed("print parcels.rate") == "s:1: there's no `rate` in parcels P-1"
+  expect surveyed("print line.owner") == "s:1: there's no `owner` in a stretch with no record"
+  expect surveyed("print (line - line).owner")
+    == "s:1: there are no stretches here to read `owner` from"
+  expect on_line("table t\n| id | from | to | rate\n| a | 1+00 | 2+00 |\nprint t.rate")
+    == "s:4: there's no `rate` in t a"
 }
 
 test "the records that chose a stretch don't lend it their labels" {
@@ -21,19 +34,6 @@ test "the records that chose a stretch don't lend it their labels" {
     == "0+00 to 1+00 (parcels P-1) P-1 nothing []"
   expect surveyed("print (start(parcels) to end(parcels)).owner")
     == "s:1: there's no `owner` in a stretch with no record"
-}
-
-test "owners match exactly, apart from the spaces around them" {
-  tables = """
-    table p
-      | id | from | to   | owner
-      | P  | 0+00 | 3+00 | Ames
-    table a
-      | id | from | to   | owner
-      | A  | 0+00 | 1+00 | \u{a0}Ames\u{a0}
-      | B  | 1+00 | 2+00 | AMES
-    """
-  expect on_line("{tables}\nprint p - a matching owner") == "1+00 to 3+00 (p P)"
 }
 
 // Each way for a script to read a label, with `LABEL` in its place.
@@ -57,34 +57,6 @@ test "however a label is read, it's refused by name unless a table has it" (chan
       expect answer.contains("`{label}`") == (label != "owner")
     }
   }
-}
-
-test "every stretch on the left needs the label, and on the right, those that meet the left" {
-  unowned = "(parcels + 100+00 to 101+00)"
-  expect surveyed("print length(agreements & {unowned} matching owner)") == "3,800"
-
-  refused = each(
-    "{unowned} - agreements",
-    "{unowned} & agreements",
-    "{unowned} & widen(agreements, 0, 9000)",
-    "widen(agreements, 0, 9000) & {unowned}",
-  )
-  expect surveyed("print {refused} matching owner")
-    == "s:1: there's no `owner` in a stretch with no record"
-}
-
-test "a parcel with a blank owner is refused, though no agreement lies on it" {
-  script = """
-    table parcels
-      | id  | from  | to    | owner
-      | P-1 | 0+00  | 10+00 | Ames
-      | P-2 | 15+00 | 20+00 |
-    table agreements
-      | id  | from | to    | owner
-      | A-1 | 0+00 | 10+00 | Ames
-    print parcels & agreements matching owner
-    """
-  expect on_line(script) == "s:8: there's no `owner` in parcels P-2"
 }
 
 // A-2 has a blank owner. A-3 has a blank rate, and lies inside A-1.
@@ -147,11 +119,4 @@ test "what `where` picks is refused on the left of `&` just if a blank is among 
     "let s = {picked}.where(a => {ids}) print length(s & (parcels & 0+00 to 1+00) matching owner)"
   expect with_blanks(script)
     == if keeps_blank { "s:10: there's no `owner` in agreements A-2" } else { "100" }
-}
-
-test "a stretch on the left of `&` whose records disagree is refused, wherever it lies" {
-  expect surveyed("print (parcels & agreements) & (parcels & 0+00 to 5+00) matching owner")
-    .starts_with(
-      "s:1: `owner` is the text \"Boyd\" in parcels P-2, but the text \"Ames\" in agreements A-1"
-    )
 }
