@@ -1,4 +1,4 @@
-import ./scripts { on_line, outcome, surveyed }
+import ./scripts { on_line, outcome, surveyed, with_sheet }
 
 test "lengths are true distances, and count overlapping ground once" {
   expect surveyed("print length(line), length(parcels), length(agreements), length(line - line)")
@@ -49,4 +49,19 @@ test "a script can refuse its own data" {
 test "a built-in function isn't misused or replaced" {
   expect outcome("print length()") == "s:1: `length` is used as length(stretches)"
   expect outcome("let length = 1") == "s:1: `length` is a built-in function, so choose another name"
+}
+
+test "buffers that overlap across a repeat and a jump are flattened and measured once" {
+  wetlands = "id,from,to\nW-1,43+00,79+00\nW-2,90+00,91+00\nW-3,100+00,101+00\n"
+  script = """
+    let buffers = widen(wetlands, 400)
+    print buffers
+    print flatten(buffers)
+    print length(buffers), map(runs(buffers), length), start(buffers), end(buffers)
+    """
+  expect with_sheet(wetlands, script, name: "wetlands.csv") == """
+    41+00@1 to 88+00 (wetlands W-1), 86+00 to 95+00 (wetlands W-2), 96+00 to 105+00 (wetlands W-3)
+    41+00@1 to 86+00 (wetlands W-1), 86+00 to 88+00 (wetlands W-1, W-2), 88+00 to 95+00 (wetlands W-2), 96+00 to 105+00 (wetlands W-3)
+    6,000 [5,100, 900] 41+00@1 105+00
+    """
 }

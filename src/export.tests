@@ -346,6 +346,25 @@ test "a row names a reroute only if its stations would be refused or misread wit
     == ["id,from,to,length,records,after_reroute", "1,5+00,30+00,2800,,R2"]
 }
 
+test "rows on the line, on new ground and on abandoned ground are exported together" {
+  job = """
+    line 0+00 to 40+00
+    reroute R1 replaces 10+00 to 16+00 with 10+00 to 19+00
+    export parcels + abandoned.parcels with owner
+    export parcels.where(p => p.id == "P-2") with after_reroute, owner
+    """
+  sheet = "id,from,to,owner,after_reroute\nP-1,0+00,20+00,Ames,\nP-2,11+00@R1,13+00@R1,Boyd,R1\n"
+  expect run([("s", job), ("parcels.csv", sheet)]) == """
+    id,from,to,length,records,owner,after_reroute
+    1,0+00,10+00,1000,parcels P-1,Ames,
+    2,11+00@R1,13+00@R1,200,parcels P-2,Boyd,R1
+    3,16+00@1,20+00,400,parcels P-1,Ames,
+    4,10+00@1,16+00@1,600,parcels P-1,Ames,
+    id,from,to,length,records,after_reroute,owner
+    1,11+00@R1,13+00@R1,200,parcels P-2,R1,Boyd
+    """
+}
+
 test "`after_reroute` is exported as a label, unless a later run would be misled by it" {
   expect rerouted_rows("export boyd with after_reroute, owner") == [
     "id,from,to,length,records,after_reroute,owner",

@@ -1,4 +1,4 @@
-import ./scripts { on_line, surveyed }
+import ./scripts { on_line, run, surveyed }
 
 test "a label is read if every record that has it agrees" {
   expect surveyed("let s = parcels & agreements & 20+00 to 50+00 print s.owner, s.rate")
@@ -119,4 +119,27 @@ test "what `where` picks is refused on the left of `&` just if a blank is among 
     "let s = {picked}.where(a => {ids}) print length(s & (parcels & 0+00 to 1+00) matching owner)"
   expect with_blanks(script)
     == if keeps_blank { "s:10: there's no `owner` in agreements A-2" } else { "100" }
+}
+
+test "a label is just what its cell says, even in a row that begins with `#`" {
+  parcels = "id,from,to,owner\nP-1,0+00,10+00,Ames\n"
+  agreements = """
+    id,from,to,owner,bonus,fee,width
+    A-1,0+00,4+00,Ames,$500,$0,50 ft
+    # A-2,6+00,11+00,Ames,$500,0%,100 ft
+    A-3,12+00,15+00,,$70,$0,75 ft
+    """
+  job = """
+    line 0+00 to 20+00
+    print count(agreements), sum(agreements, a => a.bonus), sum(values(agreements, "bonus"))
+    print values(agreements, "fee"), count(group(agreements, a => a.fee))
+    print agreements.where(a => a.width >= "50 ft")
+    print agreements.where(a => count(values(a, "owner")) > 0) & parcels matching owner
+    """
+  expect run([("s", job), ("parcels.csv", parcels), ("agreements.csv", agreements)]) == """
+    3 $1,070.00 $570.00
+    [$0.00, 0] 1
+    0+00 to 4+00 (agreements A-1), 12+00 to 15+00 (agreements A-3)
+    0+00 to 4+00 (parcels P-1; agreements A-1), 6+00 to 10+00 (parcels P-1; agreements # A-2)
+    """
 }

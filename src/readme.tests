@@ -52,6 +52,29 @@ test "a sale isn't a signature" {
     == "Signed since: nothing\nNo longer theirs: 0+00 to 10+00 (last_week 1)"
 }
 
+test "nor is a seller's or a co-owner's signature" {
+  survey = """
+    line 0+00 to 20+00
+    table parcels
+      | id  | from  | to    | owner
+      | P-1 | 0+00  | 10+00 | Boyd
+      | P-2 | 10+00 | 20+00 | Chen
+      | P-3 | 10+00 | 20+00 | Dunn
+    table agreements
+      | id  | from  | to    | owner
+      | A-1 | 0+00  | 10+00 | Ames
+      | A-2 | 10+00 | 16+00 | Chen
+    """
+  last_week = """
+    id,from,to,length,records,owner
+    1,0+00,10+00,1000,parcels P-1,Ames
+    2,10+00,20+00,1000,parcels P-2,Chen
+    3,10+00,20+00,1000,parcels P-3,Dunn
+    """
+  expect signed_since(last_week, survey)
+    == "Signed since: 10+00 to 16+00 (last_week 2)\nNo longer theirs: 0+00 to 10+00 (last_week 1)"
+}
+
 // A record, in whole stations on a line of 20.
 data Listed { from: Int, to: Int, owner: Text }
 

@@ -15,6 +15,10 @@ test "a bad row is refused with its own file and line" {
     == "2027.csv:1: a table can't be named `2027`, so rename this file"
 }
 
+test "a spreadsheet whose lines end in a lone carriage return is refused" {
+  expect with_sheet("id,from,to\ra,1+00,2+00\r") == "t.csv:1: a CR isn't followed by an LF"
+}
+
 test "a spreadsheet needs a line" {
   expect run([("t.csv", "id,from,to")])
     == "t.csv:1: no script declares the `line` that this table is on"

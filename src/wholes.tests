@@ -84,3 +84,45 @@ test "a bonus is paid once" {
     3 3 2
     """
 }
+
+test "grouping by agreement pays a bonus once, however `&` and a reroute have cut it" {
+  job = """
+    line 0+00 to 40+00
+    reroute R1 replaces 10+00 to 12+00 with 50+00 to 53+00
+    table parcels
+      | id  | from  | to    | owner
+      | P-1 | 0+00  | 15+00 | Ames
+      | P-2 | 15+00 | 20+00 | Ames
+      | P-3 | 20+00 | 30+00 | Boyd
+      | P-4 | 30+00 | 40+00 | Chen
+    table agreements
+      | id  | from  | to    | owner | bonus
+      | A-1 | 5+00  | 18+00 | Ames  | $500
+      | A-2 | 17+00 | 20+00 | Ames  | $500
+      | A-3 | 20+00 | 25+00 | Boyd  | $70
+      | A-4 | 22+00 | 28+00 | Chen  | $900
+    report "Bonus" for land in parcels by owner \{
+      let signed = agreements & land matching owner
+      total "Due" = sum(group(signed, s => s.agreements.id), s => s.agreements.bonus)
+    }
+    """
+
+  expect outcome(job) == """
+    Bonus
+
+    owner        Due
+    Ames   $1,000.00
+    Boyd      $70.00
+    Chen       $0.00
+    Total  $1,070.00
+
+    Ames
+      Due    $1,000.00  parcels P-1, P-2; agreements A-1, A-2
+
+    Boyd
+      Due       $70.00  parcels P-3; agreements A-3
+
+    Chen
+      Due        $0.00
+    """
+}
