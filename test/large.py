@@ -1,6 +1,7 @@
 #!/usr/bin/env python3
 # Runs the built program, $PROGRAM, on far more records than a real pipeline has, and on scripts
-# that are nested deeply enough to overflow a stack.
+# that are nested deeply enough to overflow a stack. Each test_ function is a job of its own. One
+# whose work grows faster than it should runs out of time.
 import os
 import pathlib
 import subprocess
@@ -13,6 +14,25 @@ LEG_LENGTH = PARCELS // LEGS * PARCEL_LENGTH
 def marker(leg, distance):
     reading = leg * (LEG_LENGTH - REPEAT) + distance
     return f"{reading // 100}+{reading % 100:02}"
+
+
+LINE = "line " + ", ".join(f"{marker(leg, 0)} to {marker(leg, LEG_LENGTH)}" for leg in range(LEGS))
+
+# Each leg's reroute abandons 200 parcels' worth, from the middle of one to the middle of another.
+REROUTED_LINE = LINE + "".join(
+    f"\nreroute R{leg} replaces {marker(leg, 1500)}@{leg + 1} to {marker(leg, 201_500)}@{leg + 1} "
+    "with 0+00 to 5+00"
+    for leg in range(LEGS)
+)
+
+OWNERS_REPORT = """
+    let buffers = widen(wetlands, 50)
+    report "Owners" for land in parcels by owner {
+      let signed = land & agreements matching owner
+      total "Land" = land
+      total "Gaps" = land - agreements matching owner
+      total "Due" = price(signed, s => s.rate) + price(signed & buffers, $1)
+    }"""
 
 
 def write_table(name, start, end):
@@ -28,139 +48,153 @@ def write_table(name, start, end):
 def run(script, *tables, seconds=120):
     with open("job", "w") as file:
         file.write(script)
-    command = [os.environ["PROGRAM"], "job", *tables]
+    command = [os.environ["PROGRAM"], "job", *(f"{table}.csv" for table in tables)]
     return subprocess.run(command, capture_output=True, text=True, timeout=seconds)
 
 
-write_table("parcels", 0, 1000)
-write_table("agreements", 100, 900)
-write_table("wetlands", 850, 950)
-legs = ", ".join(f"{marker(leg, 0)} to {marker(leg, LEG_LENGTH)}" for leg in range(LEGS))
-job = """
-    let buffers = widen(wetlands, 50)
-    report "Owners" for land in parcels by owner {
-      let signed = land & agreements matching owner
-      total "Land" = land
-      total "Gaps" = land - agreements matching owner
-      total "Due" = price(signed, s => s.rate) + price(signed & buffers, $1)
-    }"""
-result = run(f"line {legs} {job}", "parcels.csv", "agreements.csv", "wetlands.csv")
-assert result.returncode == 0, result.stderr
-totals = result.stdout.splitlines()[3 + OWNERS].split()
-assert totals == ["Total", "100,000,000", "20,000,000", "$210,000,000.00"], totals
+def output_of(script, *tables, seconds=120):
+    result = run(script, *tables, seconds=seconds)
+    assert result.returncode == 0, result.stderr
+    return result.stdout
 
-# The same job after a reroute in each leg, which abandons 200 parcels' worth from the middle of one
-# to the middle of another. A row's work mustn't grow with all that was abandoned.
-reroutes = "\n".join(
-    f"reroute R{leg} replaces {marker(leg, 1500)}@{leg + 1} to {marker(leg, 201_500)}@{leg + 1} "
-    "with 0+00 to 5+00"
-    for leg in range(LEGS)
-)
-result = run(
-    f"""line {legs} {reroutes} {job}
+
+def expect_equal(found, expected):
+    assert found == expected, f"expected {expected!r}, but found {found!r}"
+
+
+def expect_totals(report, expected, rows=OWNERS):
+    """The totals follow a title, a blank line, a heading and the rows."""
+    expect_equal(report.splitlines()[3 + rows].split(), ["Total", *expected])
+
+
+def all_totals(reports):
+    return [line.split()[1:] for line in reports.splitlines() if line.startswith("Total")]
+
+
+def bonus_report():
+    readme = (pathlib.Path(__file__).parent.parent / "README.md").read_text(encoding="utf-8")
+    bonus = readme.split("To pay a bonus")[1].split("`")[1]
+    return f'report "Bonus" for land in parcels by owner {{ total "Bonus" = {bonus} }}'
+
+
+def test_report_by_owner():
+    report = output_of(f"{LINE} {OWNERS_REPORT}", "parcels", "agreements", "wetlands")
+    expect_totals(report, ["100,000,000", "20,000,000", "$210,000,000.00"])
+
+
+def test_reports_after_reroutes():
+    """A row's work mustn't grow with all that was abandoned."""
+    script = f"""{REROUTED_LINE} {OWNERS_REPORT}
     report "Releases" for gone in abandoned.parcels by owner {{
       total "Paid" = price(abandoned.agreements & gone matching owner, s => s.rate)
     }}
-    print count(agreements), count(agreements + abandoned.agreements), length(line - parcels)""",
-    "parcels.csv", "agreements.csv", "wetlands.csv", seconds=60,
-)
-assert result.returncode == 0, result.stderr
-lines = result.stdout.splitlines()
-assert [line.split() for line in lines if line.startswith("Total")] == [
-    ["Total", "80,000,000", "16,000,000", "$168,000,000.00"],
-    ["Total", "$40,000,000.00"],
-]
-assert lines[-1] == "80,100 100,000 50,000", lines[-1]
+    print count(agreements), count(agreements + abandoned.agreements), length(line - parcels)"""
+    output = output_of(script, "parcels", "agreements", "wetlands", seconds=60)
+    expect_equal(
+        all_totals(output), [["80,000,000", "16,000,000", "$168,000,000.00"], ["$40,000,000.00"]]
+    )
+    expect_equal(output.splitlines()[-1], "80,100 100,000 50,000")
 
-# Its gaps are exported, with the new and the abandoned ground, and read back by a later run.
-wanted = "(parcels - agreements matching owner) + (line - parcels) + abandoned.parcels"
-tables = ["parcels.csv", "agreements.csv"]
-result = run(f"line {legs} {reroutes} export {wanted}", *tables, seconds=60)
-assert result.returncode == 0, result.stderr
-with open("saved.csv", "w") as file:
-    file.write(result.stdout)
-result = run(
-    f"""line {legs} {reroutes}
+
+def test_export_is_read_back():
+    """The gaps are exported with the new and the abandoned ground."""
+    wanted = "(parcels - agreements matching owner) + (line - parcels) + abandoned.parcels"
+    with open("saved.csv", "w") as file:
+        file.write(output_of(f"{REROUTED_LINE} export {wanted}", "parcels", "agreements", seconds=60))
+    later = f"""{REROUTED_LINE}
     let back = saved + abandoned.saved
-    print count(back), length(back), length(back & ({wanted}))""",
-    *tables, "saved.csv", seconds=60,
-)
-assert result.stdout == "180,200 36,050,000 36,050,000\n", (result.stdout, result.stderr)
+    print count(back), length(back), length(back & ({wanted}))"""
+    output = output_of(later, "parcels", "agreements", "saved", seconds=60)
+    expect_equal(output, "180,200 36,050,000 36,050,000\n")
 
-# Every parcel's test has all the parcels behind it, and they mustn't each get a copy of that list.
-result = run(
-    f"""line {legs}
+
+def test_where_shares_the_records_behind_its_test():
+    """Every parcel's test has all the parcels behind it, and they mustn't each get a copy."""
+    script = f"""{LINE}
     let average = length(parcels) / count(parcels)
-    print count(parcels.where(p => length(p) >= average))""",
-    "parcels.csv",
-)
-assert result.stdout == "100,000\n", result.stderr
+    print count(parcels.where(p => length(p) >= average))"""
+    expect_equal(output_of(script, "parcels"), "100,000\n")
 
-# A row's work mustn't grow with the whole table when that's on the left of `&`.
-result = run(
-    f"""line {legs}
+
+def test_table_on_the_left_of_overlay():
+    """A row's work mustn't grow with the whole table."""
+    script = f"""{LINE}
     report "Owners" for land in parcels by owner {{
       total "Signed" = agreements & land matching owner
-    }}""",
-    "parcels.csv", "agreements.csv",
-)
-assert result.stdout.splitlines()[3 + OWNERS].split() == ["Total", "80,000,000"], result.stderr
+    }}"""
+    expect_totals(output_of(script, "parcels", "agreements"), ["80,000,000"])
 
-# Nor when `where` has picked it out from a table in which every other owner is blank.
-with open("agreements.csv") as file, open("drafts.csv", "w") as drafts:
-    drafts.write(next(file))
-    for row in file:
-        drafts.write(row)
-        drafts.write("draft " + row.split("Owner")[0] + ",\n")
-result = run(
-    f"""line {legs}
+
+def test_where_on_the_left_of_overlay():
+    """Nor with what `where` has picked out from a table in which every other owner is blank."""
+    with open("agreements.csv") as file, open("drafts.csv", "w") as drafts:
+        drafts.write(next(file))
+        for row in file:
+            drafts.write(row)
+            drafts.write("draft " + row.split("Owner")[0] + ",\n")
+    script = f"""{LINE}
     let owned = drafts.where(a => count(values(a, "owner")) > 0)
     table later
       | id | from | to | owner
     report "Owners" for land in parcels by owner {{
       total "Signed" = owned & land matching owner
-    }}""",
-    "parcels.csv", "drafts.csv", seconds=60,
-)
-assert result.stdout.splitlines()[3 + OWNERS].split() == ["Total", "80,000,000"], result.stderr
+    }}"""
+    expect_totals(output_of(script, "parcels", "drafts", seconds=60), ["80,000,000"])
 
-# The same goes for any way of setting one parcel against a table, with the table on either side.
-for parts, each_length in [
-    ("p & agreements", 800),
-    ("agreements & p", 800),
-    ("p - agreements", 200),
-]:
-    for label in ["", "matching owner"]:
-        script = f"line {legs} print sum(parcels, p => length({parts} {label}))"
-        result = run(script, "parcels.csv", "agreements.csv", seconds=60)
-        assert result.stdout == f"{PARCELS * each_length:,}\n", (parts, label, result.stderr)
 
-# README.md's way to pay a bonus takes well under a second for 20,000 owners.
-readme = (pathlib.Path(__file__).parent.parent / "README.md").read_text(encoding="utf-8")
-bonus = readme.split("To pay a bonus")[1].split("`")[1]
-bonuses = f'report "Bonus" for land in parcels by owner {{ total "Bonus" = {bonus} }}'
-os.mkdir("bonus")
-for name, end in [("parcels", 10), ("agreements", 6)]:
-    with open(f"bonus/{name}.csv", "w") as file:
-        file.write("id,from,to,owner,bonus\n")
-        for n in range(20_000):
-            file.write(f"{n},{10 * n}+00,{10 * n + end}+00,Owner {n},$500\n")
-tables = ["bonus/parcels.csv", "bonus/agreements.csv"]
-result = run(f"line 0+00 to 200000+00 {bonuses}", *tables, seconds=10)
-assert result.stdout.splitlines()[3 + 20_000].split() == ["Total", "$10,000,000.00"], result.stderr
+def test_one_parcel_against_a_table():
+    """A parcel's work mustn't grow with the table, whichever side that's on."""
+    for parts, each_length in [
+        ("p & agreements", 800),
+        ("agreements & p", 800),
+        ("p - agreements", 200),
+    ]:
+        for label in ["", "matching owner"]:
+            script = f"{LINE} print sum(parcels, p => length({parts} {label}))"
+            output = output_of(script, "parcels", "agreements", seconds=60)
+            assert output == f"{PARCELS * each_length:,}\n", (parts, label, output)
 
-# Nor does a row's work grow with the large job, where owners have two parcels and records are cut.
-script = f"line {legs} {reroutes} {bonuses.replace('.bonus', '.rate')}"
-result = run(script, "parcels.csv", "agreements.csv", seconds=60)
-totals = [line.split() for line in result.stdout.splitlines() if line.startswith("Total")]
-assert totals == [["Total", "$200,250.00"]], (totals, result.stderr)
 
-for script in [
-    "print " + "(" * 100_000,
-    "print " + "-" * 100_000 + "1",
-    "print " + " + ".join(["1"] * 100_000),
-    "line 0+00 to 1+00 fn f(x) = sum([1], y => price(line, s => f(x))) print f(1)",
-    "fn wrap(n, x) = if n == 0 then [x] else wrap(n - 1, wrap(n - 1, x)) print wrap(16, 1)",
-]:
-    result = run(script)
-    assert result.returncode == 1 and "nested too deeply" in result.stderr, result.stderr
+def test_readme_bonus():
+    """README.md's way to pay a bonus takes well under a second for 20,000 owners."""
+    os.mkdir("bonus")
+    for name, end in [("parcels", 10), ("agreements", 6)]:
+        with open(f"bonus/{name}.csv", "w") as file:
+            file.write("id,from,to,owner,bonus\n")
+            for n in range(20_000):
+                file.write(f"{n},{10 * n}+00,{10 * n + end}+00,Owner {n},$500\n")
+    script = f"line 0+00 to 200000+00\n{bonus_report()}"
+    report = output_of(script, "bonus/parcels", "bonus/agreements", seconds=10)
+    expect_totals(report, ["$10,000,000.00"], rows=20_000)
+
+
+def test_readme_bonus_after_reroutes():
+    """Here owners have two parcels, and records are cut."""
+    script = f"{REROUTED_LINE}\n{bonus_report().replace('.bonus', '.rate')}"
+    report = output_of(script, "parcels", "agreements", seconds=60)
+    expect_equal(all_totals(report), [["$200,250.00"]])
+
+
+def test_deep_nesting_is_refused():
+    for script in [
+        "print " + "(" * 100_000,
+        "print " + "-" * 100_000 + "1",
+        "print " + " + ".join(["1"] * 100_000),
+        "line 0+00 to 1+00 fn f(x) = sum([1], y => price(line, s => f(x))) print f(1)",
+        "fn wrap(n, x) = if n == 0 then [x] else wrap(n - 1, wrap(n - 1, x)) print wrap(16, 1)",
+    ]:
+        result = run(script)
+        assert result.returncode == 1 and "nested too deeply" in result.stderr, result.stderr
+
+
+def main():
+    write_table("parcels", 0, 1000)
+    write_table("agreements", 100, 900)
+    write_table("wetlands", 850, 950)
+    for name, test in list(globals().items()):
+        if name.startswith("test_"):
+            print(name, flush=True)
+            test()
+
+
+main()
