@@ -1,4 +1,4 @@
-// The records that a script has listed, such as parcels and agreements, and their labels.
+// The records that a script has listed, such as parcels and agreements.
 import printf
 import unicode
 import ./filled { FilledCells, is_filled }
@@ -158,20 +158,7 @@ fn required_cell(row: [Text], columns: [Text], name: Str) -> Text {
   cell
 }
 
-// Refuses a name that no record could have a value for, as it's most likely misspelled.
-pub fn Catalog.check_label(self, label: Str) {
-  if label is "from" | "to" {
-    fail Mistake {
-      message: "`{label}` isn't a label: use `start(…)` or `end(…)` for a stretch's ends",
-    }
-  }
-
-  if @has_column(label) { return }
-  hint = if @has_column(to_name(label)) { ". Write it as `{to_name(label)}`" } else { "" }
-  fail Mistake { message: "no table has a label named `{label}`{hint}" }
-}
-
-fn Catalog.has_column(self, name: Str) -> Bool {
+pub fn Catalog.has_column(self, name: Str) -> Bool {
   not name.is_empty() and @tables.any(table => table.columns.has(name))
 }
 
@@ -184,25 +171,10 @@ pub spec fn entry(catalog: Catalog, id: RecordId, label: Str) -> Scalar? {
 }
 
 // Whether a record's table has a column with this name, even if the record leaves it blank.
-spec fn has_cell(catalog: Catalog, id: RecordId, label: Str) -> Bool {
+pub spec fn has_cell(catalog: Catalog, id: RecordId, label: Str) -> Bool {
   catalog.records.get(id) is some(record)
     and catalog.tables.get(record.table) is some(header)
     and header.columns.has(label)
-}
-
-// Whether some record behind the stretch has this value for the label, and so does every other one
-// whose table has that column.
-pub spec fn is_labeled(catalog: Catalog, item: Stretch, label: Str, value: Scalar) -> Bool {
-  item.records.ids.any(id => entry(catalog, id, label) == value)
-    and item.records.ids.all(
-      id => not has_cell(catalog, id, label) or entry(catalog, id, label) == value
-    )
-}
-
-pub spec fn all_are_labeled(catalog: Catalog, label: Str, items: [Stretch]) -> Bool {
-  every item in items {
-    any value: Scalar { is_labeled(catalog, item, label, value) }
-  }
 }
 
 pub fn Catalog.cell(self, id: RecordId, label: Str) -> read Scalar? {
@@ -212,97 +184,14 @@ pub fn Catalog.cell(self, id: RecordId, label: Str) -> read Scalar? {
   record.cells[try @tables[record.table].columns.find(label)]
 }
 
-fn Catalog.is_blank(self, id: RecordId, label: Str) -> Bool {
+pub fn Catalog.is_blank(self, id: RecordId, label: Str) -> Bool {
   claim result == (has_cell(self, id, label) and entry(self, id, label) is none)
 
   record = @records[id]
   @tables[record.table].columns.find(label) is some(at) and record.cells[at] is none
 }
 
-// Returns the one value that all of these stretches have for a label. It never picks between
-// records that disagree, or fills in a blank, since that could pay the wrong rate or the wrong
-// person.
-pub fn Catalog.label(self, items: [Stretch], label: Str) -> Scalar {
-  claim if succeeds { items.all(item => is_labeled(self, item, label, result)) }
-  claim if fails and not items.is_empty() {
-    every value: Scalar { not items.all(item => is_labeled(self, item, label, value)) }
-  }
-
-  for item in items {
-    if item.records.ids.any(id => @is_blank(id, label)) {
-      blanks = item.records.filter(id => @is_blank(id, label))
-      fail Mistake { message: "there's no `{label}` in {@cite(blanks)}" }
-    }
-  }
-
-  var found: (RecordId, Scalar)? = none
-  for at, item in items {
-    invariant (found is none) == (at == 0)
-    invariant if found is some((_, agreed)) {
-      items[..at].all(done => is_labeled(self, done, label, agreed))
-    }
-
-    ids = item.records.ids
-    if ids.all(id => @cell(id, label) is none) {
-      holder = if ids.is_empty() { "a stretch with no record" } else { @cite(item.records) }
-      fail Mistake { message: "there's no `{label}` in {holder}" }
-    }
-
-    spec before = found
-    for next, id in ids {
-      invariant before is none or found == before
-      invariant if found is some((_, agreed)) {
-        ids[..next].all(
-          done => entry(self, done, label) is none or entry(self, done, label) == agreed
-        ) and (before is not none or ids[..next].any(done => entry(self, done, label) == agreed))
-      } else {
-        ids[..next].all(done => entry(self, done, label) is none)
-      }
-
-      value = @cell(id, label) else continue
-      if found is some((first, first_value)) {
-        if value != first_value { fail @disagreement(label, first, id) }
-      } else {
-        found = (id, value)
-      }
-    }
-  }
-
-  (_, value) = found
-    else fail Mistake { message: "there are no stretches here to read `{label}` from" }
-  value
-}
-
-// Refuses a stretch that has no single value for the label. A report may ask this of a whole table
-// for every row, so it doesn't go through stretches that are known to fill the column.
-pub fn Catalog.check_labeled(self, stretches: Stretches, label: Str) {
-  claim succeeds == all_are_labeled(self, label, stretches.items)
-
-  if stretches.filled.any(cells => cells.label == label and @filled.has(cells)) {
-    prove every item in stretches.items {
-      entry(self, item.records.ids[0], label) is some(value)
-        and is_labeled(self, item, label, value)
-    }
-
-    return
-  }
-
-  for item in stretches.items { _ = @label([item], label) }
-}
-
-fn Catalog.disagreement(self, label: Str, one: RecordId, other: RecordId) -> Mistake {
-  sides = [one, other].map(id => {
-    value = @cell(id, label) else panic("both records have the label")
-    "{value.described()} in {@cite(RecordSet.of([id]))}"
-  })
-
-  var message = "`{label}` is {sides[0]}, but {sides[1]}"
-  if @records[one].table != @records[other].table {
-    message.add(". Say which table you mean, as in `{@tables[@records[one].table].name}.{label}`")
-  }
-
-  Mistake { message }
-}
+pub fn Catalog.table_name(self, id: RecordId) -> Str { @tables[@records[id].table].name }
 
 // Keeps only what these stretches owe to one table. Returns none if there's no such table.
 pub fn Catalog.narrow(self, stretches: Frozen<Stretches>, name: Str) -> Frozen<Stretches>? {
@@ -322,7 +211,7 @@ pub fn Catalog.cite(self, records: RecordSet) -> Text {
   var groups = List<Text>()
   for ids in records.ids.chunks_by(id => @records[id].table) {
     names = ids.map(id => copy @records[id].id).join(", ")
-    groups.push("{@tables[@records[ids[0]].table].name} {names}")
+    groups.push("{@table_name(ids[0])} {names}")
   }
 
   printf.replace_control_chars(groups.join("; "))

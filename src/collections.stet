@@ -2,6 +2,7 @@
 import ./arithmetic
 import ./catalog { Catalog }
 import ./interpreter { Interpreter }
+import ./labels
 import ./pipeline { Pipeline }
 import ./problem { Mistake }
 import ./reasons { Reasons }
@@ -81,7 +82,7 @@ fn picked(item: Stretch, verdict: Value) -> Stretch {
 
 // Returns each different value that the records behind the stretches have for a label.
 pub fn values(stretches: Stretches, label: Str, catalog: Catalog) -> Value {
-  catalog.check_label(label)
+  labels.check_name(catalog, label)
   var holders = Map<Scalar, List<RecordId>>()
   for id in stretches.records.ids {
     if catalog.cell(id, label) is some(scalar) { holders.get_or_insert(scalar, []).push(id) }

@@ -1,6 +1,7 @@
 // Writes stretches as CSV, which a later run can read as a table.
 import ./catalog { Catalog }
 import ./ground { Span }
+import ./labels { check_name, value_of }
 import ./pipeline { Pipeline }
 import ./problem { Mistake, Problem }
 import ./stretches { Stretch }
@@ -11,7 +12,7 @@ const fixed_columns: List<Text> = ["id", "from", "to", "length", "records"]
 pub fn to_csv(items: [Stretch], labels: [Label], pipeline: Pipeline, catalog: Catalog) -> Text {
   var heading = heading_of(labels)
   for label in labels {
-    catalog.check_label(label.name) catch e { fail e.on(label.at) }
+    check_name(catalog, label.name) catch e { fail e.on(label.at) }
   }
 
   // After a reroute, stations alone may be refused by a later run, or be read as other ground.
@@ -67,7 +68,7 @@ fn row_of(
   var cells: List<Text> = ["{id}", from, to, "{item.span.length()}", catalog.cite(item.records)]
   alone = [item]
   for label in labels {
-    value = catalog.label(alone, label.name) catch e { fail e.on(label.at) }
+    value = value_of(catalog, alone, label.name) catch e { fail e.on(label.at) }
     cell = value.to_cell(pipeline)
     if label.name == "after_reroute" {
       check_reroute(item.span, cell, pipeline) catch e { fail e.on(label.at) }

@@ -121,7 +121,7 @@ fn Interpreter.evaluate_form(self, form: Form, scope: Scope) -> Value {
     :operation(operator, left, right) => @operate(operator, left, right, scope)
     :matching(operator, left, right, label) => {
       sides = (@evaluate(left, scope), @evaluate(right, scope))
-      labels.apply_matching(@catalog, operator, sides.0, sides.1, label)
+      operators.apply_matching(@catalog, operator, sides.0, sides.1, label)
     }
     :choice(condition, then, otherwise) => @choose(condition, then, otherwise, scope)
     :selection(inner, name) => labels.select(@catalog, @evaluate(inner, scope), name)

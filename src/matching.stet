@@ -1,7 +1,8 @@
 // `&` and `-` with `matching`. Each stretch on the left meets only those on the right that have the
 // same label, so an agreement counts only on its signer's land.
-import ./catalog { Catalog, all_are_labeled, entry, is_labeled }
+import ./catalog { Catalog, entry }
 import ./ground { holds }
+import ./labels { all_are_labeled, is_labeled }
 import ./record_set { RecordId, RecordSet, names }
 import ./scalar { Scalar }
 import ./stretches {
@@ -91,7 +92,7 @@ pub fn overlay(catalog: Catalog, label: Str, subjects: Stretches, cover: Stretch
   var parts = List<Stretch>()
   near = subjects.meeting(cover)
   pairs = pair_up(catalog, label, near, cover)
-  catalog.check_labeled(subjects, label)
+  labels.check_labeled(catalog, subjects, label)
   prove every item in subjects.items {
     every unit: Int {
       if holds(item.span, unit) and lies_on(own(catalog, label, item, cover.items), unit) {
@@ -297,7 +298,7 @@ fn by_label(catalog: Catalog, label: Str, stretches: Stretches) -> Map<Scalar, S
       is_labeled(catalog, stretches.items[done], label, keys[done])
     }
 
-    keys.push(catalog.label([item], label))
+    keys.push(labels.value_of(catalog, [item], label))
   }
 
   stretches.group(keys)

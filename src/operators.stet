@@ -1,5 +1,8 @@
 // What the operators do to values of every kind.
 import ./arithmetic
+import ./catalog { Catalog }
+import ./labels
+import ./matching
 import ./pipeline { Pipeline }
 import ./syntax { Operator }
 import ./value { Value }
@@ -19,6 +22,28 @@ fn work_out(operator: Operator, left: Value, right: Value, pipeline: Pipeline) -
     (:overlay, :stretches(a, _), :stretches(b, _)) => Value.of_stretches(a.overlay(b))
     else => fail arithmetic.mismatch(operator, left.described(), right.described())
   }
+}
+
+// Evaluates `left & right matching label`, or the same with `-`.
+pub fn apply_matching(
+  catalog: Catalog,
+  operator: Operator,
+  left: Value,
+  right: Value,
+  label: Str,
+) -> Value {
+  require operator is :overlay | :minus
+
+  subjects = left.as_stretches()
+  cover = right.as_stretches()
+  labels.check_name(catalog, label)
+  parts = if operator == :overlay {
+    matching.overlay(catalog, label, subjects, cover)
+  } else {
+    matching.subtract(catalog, label, subjects, cover)
+  }
+
+  Value.of_stretches(parts).citing(left).citing(right)
 }
 
 pub fn negate(value: Value) -> Value {
