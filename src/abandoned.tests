@@ -1,4 +1,3 @@
-// The ground that reroutes have abandoned.
 import ./scripts { after_r1, after_r2, cut_records, outcome, two_legs }
 
 test "`abandoned` has each record's abandoned parts, and never joins two reroutes'" {

@@ -12,11 +12,7 @@ import ./syntax { Table }
 import ./tokens { name_bytes }
 import ./wholes
 
-data Header {
-  name: Text,
-  columns: List<Text>,
-  abandoned: Frozen<Stretches> = Frozen.of(Stretches.of([])),
-}
+data Header { name: Text, columns: List<Text> }
 
 // A cell is none if it's blank, or is one of the record's stations.
 data Record { table: Size, id: Text, cells: List<Scalar?> }
@@ -26,8 +22,6 @@ pub type Catalog {
   records: List<Record> = [],
   // One for each column of each table. Stretches share these, so comparing two copies is quick.
   pub readonly filled: List<Frozen<FilledCells>> = [],
-  // The abandoned parts of all the records.
-  pub readonly abandoned: Frozen<Stretches> = Frozen.of(Stretches.of([])),
 }
   claim every cells in @filled {
     every id: RecordId {
@@ -47,8 +41,10 @@ pub fn to_name(heading: Str) -> Text {
   spaced.lower_ascii().words().list().join("_")
 }
 
-// Adds a table's records, and returns their parts that are on the line.
-pub fn Catalog.add_table(edit self, table: Table, pipeline: Pipeline) -> Stretches {
+pub data Parts { on_line: Stretches, abandoned: Stretches }
+
+// Adds a table's records, and returns their parts.
+pub fn Catalog.add_table(edit self, table: Table, pipeline: Pipeline) -> Parts {
   columns = table.header.cells.map(cell => to_name(cell))
   @add_header(table.name, columns) catch e { fail e.on(table.header.at) }
 
@@ -68,9 +64,10 @@ pub fn Catalog.add_table(edit self, table: Table, pipeline: Pipeline) -> Stretch
   }
 
   for label in columns { @filled.push(Frozen.of(@filled_cells(label, first))) }
-  @abandoned = Frozen.of(Stretches.of((copy @abandoned.items) + abandoned))
-  @tables[@tables.size - 1].abandoned = Frozen.of(Stretches.of(abandoned).noting(@filled))
-  Stretches.of(items).noting(@filled)
+  Parts {
+    on_line: Stretches.of(items).noting(@filled),
+    abandoned: Stretches.of(abandoned).noting(@filled),
+  }
 }
 
 // Looks through a column of the latest table, whose records begin at `first`.
@@ -194,12 +191,8 @@ pub fn Catalog.is_blank(self, id: RecordId, label: Str) -> Bool {
 pub fn Catalog.table_name(self, id: RecordId) -> Str { @tables[@records[id].table].name }
 
 // Keeps only what these stretches owe to one table. Returns none if there's no such table.
-pub fn Catalog.narrow(self, stretches: Frozen<Stretches>, name: Str) -> Frozen<Stretches>? {
+pub fn Catalog.narrow(self, stretches: Stretches, name: Str) -> Frozen<Stretches>? {
   table = try @tables.find_where(one => one.name == name)
-
-  // A report may use `abandoned.agreements` in every row, as it would a table.
-  if stretches == @abandoned { return @tables[table].abandoned }
-
   Frozen.of(Stretches.of(stretches.items.filter_map(item => {
     ids = item.records.ids.filter(id => @records[id].table == table)
     if ids.is_empty() { none } else { Stretch { ..item, records: RecordSet.of(ids) } }

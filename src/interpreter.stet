@@ -1,4 +1,5 @@
 // Runs statements, and collects what they print.
+import ./abandoned { Abandoned }
 import ./builtins { Builtin }
 import ./catalog { Catalog }
 import ./export { to_csv }
@@ -18,6 +19,8 @@ import ./wholes
 pub type Interpreter {
   pub readonly pipeline: Pipeline = Pipeline(),
   pub readonly catalog: Catalog = Catalog(),
+  // It's none in a script with no reroute, which may use the name for something else.
+  abandoned: Abandoned? = none,
   globals: Map<Text, Value> = Map(),
   pub readonly output: Text = "",
 }
@@ -73,7 +76,8 @@ fn Interpreter.declare_line(edit self, legs: [StationPair], reroutes: [WrittenRe
   nothing = Value.of_stretches(Stretches.of([]))
   @define("line", nothing)
   if reroutes is [first, ..] {
-    @define("abandoned", nothing) catch e { fail e.on(first.at) }
+    @check_is_free("abandoned") catch e { fail e.on(first.at) }
+    @abandoned = Abandoned()
   }
 
   for reroute in reroutes {
@@ -90,19 +94,31 @@ fn Interpreter.declare_line(edit self, legs: [StationPair], reroutes: [WrittenRe
 }
 
 fn Interpreter.add_table(edit self, table: Table) {
-  @define(table.name, Value.of_stretches(@catalog.add_table(table, @pipeline)))
-  if @pipeline.is_rerouted() {
-    @globals["abandoned"] = :stretches(@catalog.abandoned, Reasons())
-  }
+  parts = @catalog.add_table(table, @pipeline)
+  @define(table.name, Value.of_stretches(take parts.on_line))
+  if edit @abandoned is some(abandoned) { abandoned.add(table.name, take parts.abandoned) }
 }
 
 fn Interpreter.define(edit self, name: Str, take value: Value) {
+  @check_is_free(name)
+  @globals[name] = value
+}
+
+fn Interpreter.check_is_free(self, name: Str) {
   if Builtin.from_name(name) is not none {
     fail Mistake { message: "`{name}` is a built-in function, so choose another name" }
   }
 
-  if @globals.has(name) { fail Mistake { message: "`{name}` is already defined" } }
-  @globals[name] = value
+  if @defined(name) is not none { fail Mistake { message: "`{name}` is already defined" } }
+}
+
+// Returns the value of a top-level name.
+fn Interpreter.defined(self, name: Str) -> Value? {
+  if name == "abandoned" and @abandoned is some(abandoned) {
+    return :stretches(abandoned.all, Reasons())
+  }
+
+  @globals.get(name)
 }
 
 pub fn Interpreter.evaluate(self, expression: Expression, scope: Scope) -> Value {
@@ -124,7 +140,7 @@ fn Interpreter.evaluate_form(self, form: Form, scope: Scope) -> Value {
       operators.apply_matching(@catalog, operator, sides.0, sides.1, label)
     }
     :choice(condition, then, otherwise) => @choose(condition, then, otherwise, scope)
-    :selection(inner, name) => labels.select(@catalog, @evaluate(inner, scope), name)
+    :selection(inner, name) => @select(@evaluate(inner, scope), name)
     :list(items) => Value.of_list(@evaluate_all(items, scope))
     :block(bindings, answer) => @evaluate(answer, @bind_all(bindings, scope))
     :function(function) => :function(function, scope, Reasons())
@@ -138,7 +154,16 @@ fn Interpreter.evaluate_all(self, expressions: [Expression], scope: Scope) -> Li
 
 fn Interpreter.global(self, name: Str) -> Value {
   if Builtin.from_name(name) is some(builtin) { return :builtin(builtin, Reasons()) }
-  @globals.get(name) else fail Mistake { message: "`{name}` isn't defined" }
+  @defined(name) else fail Mistake { message: "`{name}` isn't defined" }
+}
+
+// Evaluates `value.name`, where the name is a table's or a label's.
+fn Interpreter.select(self, value: Value, name: Str) -> Value {
+  :stretches(stretches, reasons) = value
+    else fail Mistake { message: "`.{name}` needs stretches, but found {value.described()}" }
+  narrowed = @abandoned?.narrow(stretches, name) else @catalog.narrow(stretches, name)
+  if narrowed is some(parts) { return :stretches(parts, reasons) }
+  labels.read(@catalog, stretches, name).because_of(reasons)
 }
 
 pub fn Interpreter.bind_all(self, bindings: [Binding], take scope: Scope) -> Scope {

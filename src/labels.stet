@@ -7,18 +7,11 @@ import ./scalar { Scalar }
 import ./stretches { Stretch, Stretches }
 import ./value { Value }
 
-// Evaluates `value.name`, where the name is a label's or a table's.
-pub fn select(catalog: Catalog, value: Value, name: Str) -> Value {
-  :stretches(stretches, reasons) = value
-    else fail Mistake { message: "`.{name}` needs stretches, but found {value.described()}" }
-  if catalog.narrow(stretches, name) is some(narrowed) { return :stretches(narrowed, reasons) }
-
-  check_name(catalog, name)
-  holders = stretches.records.filter(id => catalog.cell(id, name) is not none)
-  :simple(
-    value_of(catalog, stretches.items, name),
-    Reasons.of(holders).union(stretches.reasons()).union(reasons),
-  )
+// Evaluates `stretches.label`, which has behind it the records that it was read from.
+pub fn read(catalog: Catalog, stretches: Stretches, label: Str) -> Value {
+  check_name(catalog, label)
+  holders = stretches.records.filter(id => catalog.cell(id, label) is not none)
+  :simple(value_of(catalog, stretches.items, label), Reasons.of(holders).union(stretches.reasons()))
 }
 
 // Refuses a name that no record could have a value for, as it's most likely misspelled.
