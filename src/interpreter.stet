@@ -72,25 +72,36 @@ fn Interpreter.declare_line(edit self, legs: [StationPair], reroutes: [WrittenRe
     @pipeline.add_leg(leg.first, leg.last) catch e { fail e.on(leg.at) }
   }
 
-  // The names are taken first, and get their values once the last reroute is made.
-  nothing = Value.of_stretches(Stretches.of([]))
-  @define("line", nothing)
+  @check_is_free("line")
   if reroutes is [first, ..] {
     @check_is_free("abandoned") catch e { fail e.on(first.at) }
     @abandoned = Abandoned()
   }
 
   for reroute in reroutes {
-    @define(reroute.name, nothing) catch e { fail e.on(reroute.at) }
-    @pipeline.add_reroute(reroute) catch e { fail e.on(reroute.at) }
+    @add_reroute(reroute) catch e { fail e.on(reroute.at) }
   }
 
-  @globals["line"] = Value.of_span(@pipeline.span(0, @pipeline.length()))
-  for index, reroute in reroutes {
-    parts = wholes.stretches_of(:reroute(index), @pipeline.new_ground(index))
-    @globals[reroute.name] =
-      Value.of_stretches(Stretches.of(parts.filter(part => not @pipeline.is_abandoned(part.span))))
+  // Each reroute changes the line and may cut an earlier one, so these wait for the last.
+  @define("line", Value.of_span(@pipeline.span(0, @pipeline.length())))
+  for index, reroute in reroutes { @define(reroute.name, @new_ground(index)) }
+}
+
+fn Interpreter.add_reroute(edit self, reroute: WrittenReroute) {
+  @check_is_free(reroute.name)
+
+  // The line and the earlier reroutes have their names already, though not yet their values.
+  if reroute.name == "line" or @pipeline.stage_after(reroute.name) is not none {
+    fail already_defined(reroute.name)
   }
+
+  @pipeline.add_reroute(reroute)
+}
+
+// Returns as much of a reroute's new ground as is still on the line.
+fn Interpreter.new_ground(self, index: Size) -> Value {
+  parts = wholes.stretches_of(:reroute(index), @pipeline.new_ground(index))
+  Value.of_stretches(Stretches.of(parts.filter(part => not @pipeline.is_abandoned(part.span))))
 }
 
 fn Interpreter.add_table(edit self, table: Table) {
@@ -109,8 +120,10 @@ fn Interpreter.check_is_free(self, name: Str) {
     fail Mistake { message: "`{name}` is a built-in function, so choose another name" }
   }
 
-  if @defined(name) is not none { fail Mistake { message: "`{name}` is already defined" } }
+  if @defined(name) is not none { fail already_defined(name) }
 }
+
+fn already_defined(name: Str) -> Mistake { Mistake { message: "`{name}` is already defined" } }
 
 // Returns the value of a top-level name.
 fn Interpreter.defined(self, name: Str) -> Value? {
