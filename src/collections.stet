@@ -42,25 +42,37 @@ pub fn map(collection: Value, function: Value, interpreter: Interpreter) -> List
 
 pub fn filter(collection: Value, function: Value, interpreter: Interpreter) -> Value {
   items = items_of(collection)
-  var kept = List<(Size, Value)>()
+  verdicts = verdicts_on(items, function, interpreter)
+  :stretches(stretches, _) = collection else {
+    var kept = List<Value>()
+    for at, item in items {
+      if verdicts[at] is some(verdict) { kept.push(item.citing(verdict)) }
+    }
+
+    return Value.of_list(kept)
+  }
+
+  var chosen = List<Stretch>()
+  for at, number in wholes.numbers(stretches.items) {
+    if verdicts[number] is some(verdict) { chosen.push(picked(stretches.items[at], verdict)) }
+  }
+
+  Value.of_stretches(Stretches.of(chosen).noting(interpreter.catalog.filled))
+}
+
+// Returns the test's answer for each item that passes. One that fails has none, so that the records
+// behind its answer are dropped at once. The others share theirs, as in `call_each`.
+fn verdicts_on(items: [Value], function: Value, interpreter: Interpreter) -> List<Value?> {
+  var verdicts = List<Value?>.filled(items.size, none), last_passed = 0
   for at, item in items {
     var verdict = interpreter.call(function, [item])
     if not verdict.as_truth() { continue }
-    if kept.last() is some((_, last)) { verdict = verdict.shared_with(last) }
-    kept.push((at, verdict))
+    if verdicts[last_passed] is some(last) { verdict = verdict.shared_with(last) }
+    verdicts[at] = verdict
+    last_passed = at
   }
 
-  if collection is :stretches(stretches, _) {
-    var verdicts = List<Value?>.filled(items.size, none), chosen = List<Stretch>()
-    for (number, verdict) in take kept { verdicts[number] = verdict }
-    for at, number in wholes.numbers(stretches.items) {
-      if verdicts[number] is some(verdict) { chosen.push(picked(stretches.items[at], verdict)) }
-    }
-
-    Value.of_stretches(Stretches.of(chosen).noting(interpreter.catalog.filled))
-  } else {
-    Value.of_list(kept.map(((at, verdict)) => items[at].citing(verdict)))
-  }
+  verdicts
 }
 
 pub fn group(stretches: Stretches, function: Value, interpreter: Interpreter) -> Value {
