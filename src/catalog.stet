@@ -1,7 +1,7 @@
 // The records that a script has listed, such as parcels and agreements.
 import printf
 import unicode
-import ./filled { FilledCells, is_filled }
+import ./ground { Span }
 import ./pipeline { Pipeline }
 import ./problem { Mistake }
 import ./record_set { RecordId, RecordSet }
@@ -12,24 +12,38 @@ import ./syntax { Table }
 import ./tokens { name_bytes }
 import ./wholes
 
-data Header { name: Text, columns: List<Text> }
-
 // A cell is none if it's blank, or is one of the record's stations.
-data Record { table: Size, id: Text, cells: List<Scalar?> }
+pub data Record { id: Text, cells: List<Scalar?> }
+
+// A table that's been read. Its records' ids count up from `first`.
+pub data Listing { name: Text, columns: List<Text>, first: RecordId, records: List<Record> }
+
+pub fn Listing.has(self, id: RecordId) -> Bool { @first <= id < @first + @records.size }
+
+pub fn Listing.record(self, id: RecordId) -> read Record { @records[id - @first] }
 
 pub type Catalog {
-  tables: List<Header> = [],
-  records: List<Record> = [],
-  // One for each column of each table. Stretches share these, so comparing two copies is quick.
-  pub readonly filled: List<Frozen<FilledCells>> = [],
+  pub readonly tables: List<Frozen<Listing>> = [],
+  table_numbers: List<Size> = [],  // For each record, where its table is in `tables`.
 }
-  claim every cells in @filled {
+  claim every number, table in @tables {
     every id: RecordId {
-      if is_filled(cells, id) { entry(self, id, cells.label) is not none }
+      if table.has(id) { @table_numbers.get(id) == number }
     }
   }
 
 pub fn Catalog.new() -> Catalog { Catalog {} }
+
+pub fn Catalog.next_id(self) -> RecordId { @table_numbers.size }
+
+pub fn Catalog.add(edit self, take table: Listing) {
+  require table.first == @next_id()
+
+  @table_numbers.grow_by(table.records.size, @tables.size)
+  @tables.push(Frozen.of(table))
+}
+
+pub fn Catalog.table_of(self, id: RecordId) -> read Frozen<Listing> { @tables[@table_numbers[id]] }
 
 // Turns a heading such as "Owner name" into a name that a script can use, owner_name.
 pub fn to_name(heading: Str) -> Text {
@@ -46,47 +60,34 @@ pub data Parts { on_line: Stretches, abandoned: Stretches }
 // Adds a table's records, and returns their parts.
 pub fn Catalog.add_table(edit self, table: Table, pipeline: Pipeline) -> Parts {
   columns = table.header.cells.map(cell => to_name(cell))
-  @add_header(table.name, columns) catch e { fail e.on(table.header.at) }
+  @check_header(table.name, columns) catch e { fail e.on(table.header.at) }
 
-  first = @records.size
+  var listing = Listing { name: table.name, columns, first: @next_id(), records: [] }
   var items = List<Stretch>(), abandoned = List<Stretch>(), lines_by_id = Map<Text, Int>()
   for row in table.rows {
-    for part in @add_record(row.cells, pipeline) catch e { fail e.on(row.at) } {
+    (record, spans) = read_row(row.cells, columns, pipeline) catch e { fail e.on(row.at) }
+    if lines_by_id.get(record.id) is some(earlier) {
+      fail Mistake { message: "the id {record.id} is already used on line {earlier}" }.on(row.at)
+    }
+
+    lines_by_id[record.id] = row.at.number
+    for part in wholes.stretches_of(:record(listing.first + listing.records.size), spans) {
       if pipeline.is_abandoned(part.span) { abandoned.push(part) } else { items.push(part) }
     }
 
-    id = @records[@records.size - 1].id
-    if lines_by_id.get(id) is some(earlier) {
-      fail Mistake { message: "the id {id} is already used on line {earlier}" }.on(row.at)
-    }
-
-    lines_by_id[id] = row.at.number
+    listing.records.push(record)
   }
 
-  for label in columns { @filled.push(Frozen.of(@filled_cells(label, first))) }
+  @add(listing)
+
+  // Without the notes, a large report that uses these in each row takes minutes (see filled.stet).
   Parts {
-    on_line: Stretches.of(items).noting(@filled),
-    abandoned: Stretches.of(abandoned).noting(@filled),
+    on_line: Stretches.of(items).noting_filled(self),
+    abandoned: Stretches.of(abandoned).noting_filled(self),
   }
 }
 
-// Looks through a column of the latest table, whose records begin at `first`.
-fn Catalog.filled_cells(self, label: Str, first: RecordId) -> FilledCells {
-  require @records[first..].all(record => record.table == @tables.size - 1)
-  claim every id: RecordId {
-    if is_filled(result, id) { entry(self, id, result.label) is not none }
-  }
-
-  at = @tables[@tables.size - 1].columns.find(label) else panic("it's one of the table's columns")
-  var blanks = List<RecordId>()
-  for id in first..@records.size {
-    if @records[id].cells[at] is none { blanks.push(id) }
-  }
-
-  FilledCells { label, first, end: @records.size, blanks: RecordSet.of(blanks) }
-}
-
-fn Catalog.add_header(edit self, name: Str, take columns: List<Text>) {
+fn Catalog.check_header(self, name: Str, columns: [Text]) {
   for needed in ["id", "from", "to"] {
     if not columns.has(needed) {
       fail Mistake { message: "a table needs a column named `{needed}`" }
@@ -99,19 +100,16 @@ fn Catalog.add_header(edit self, name: Str, take columns: List<Text>) {
     }
   }
 
-  @tables.push(Header { name, columns })
-
   // After a dot, a word has to be a table's name or a label, and not both.
-  clash = @tables.first_where(table => @has_column(table.name))
-  if clash is some(table) {
-    fail Mistake { message: "`{table.name}` names both a table and a column" }
+  for table_name in @tables.map(table => copy table.name) + [name] {
+    if @has_column(table_name) or columns.has(table_name) {
+      fail Mistake { message: "`{table_name}` names both a table and a column" }
+    }
   }
 }
 
-// Adds a record to the latest table, and returns its parts, whether on the line or abandoned.
-fn Catalog.add_record(edit self, row: [Text], pipeline: Pipeline) -> List<Stretch> {
-  table = @tables.size - 1
-  columns = @tables[table].columns
+// Returns a row's record, and the ground that it lies on now, whether on the line or abandoned.
+fn read_row(row: [Text], columns: [Text], pipeline: Pipeline) -> (Record, List<Span>) {
   if row.size != columns.size {
     fail Mistake {
       message: "this row has {row.size.with_noun("cell", "cells")}, but the header has {columns.size}",
@@ -135,9 +133,8 @@ fn Catalog.add_record(edit self, row: [Text], pipeline: Pipeline) -> List<Stretc
   stage = stage_of(row, columns, pipeline)
   from = pipeline.locate_at(required_cell(row, columns, "from"), stage)
   to = pipeline.locate_at(required_cell(row, columns, "to"), stage)
-  parts = pipeline.parts_of(from, to, stage)
-  @records.push(Record { table, id: required_cell(row, columns, "id"), cells })
-  wholes.stretches_of(:record(@records.size - 1), parts)
+  spans = pipeline.parts_of(from, to, stage)
+  (Record { id: required_cell(row, columns, "id"), cells }, spans)
 }
 
 // A row is read on the line as first declared, unless it names a reroute.
@@ -161,40 +158,38 @@ pub fn Catalog.has_column(self, name: Str) -> Bool {
 
 // What a record's row says in the column with this name.
 pub spec fn entry(catalog: Catalog, id: RecordId, label: Str) -> Scalar? {
-  record = try catalog.records.get(id)
-  header = try catalog.tables.get(record.table)
-  at = try header.columns.find(label)
+  table = try catalog.tables.get(try catalog.table_numbers.get(id))
+  record = try table.records.get(id - table.first)
+  at = try table.columns.find(label)
   if at < record.cells.size { record.cells[at] } else { none }
 }
 
 // Whether a record's table has a column with this name, even if the record leaves it blank.
 pub spec fn has_cell(catalog: Catalog, id: RecordId, label: Str) -> Bool {
-  catalog.records.get(id) is some(record)
-    and catalog.tables.get(record.table) is some(header)
-    and header.columns.has(label)
+  catalog.table_numbers.get(id) is some(number)
+    and catalog.tables.get(number) is some(table)
+    and table.columns.has(label)
 }
 
 pub fn Catalog.cell(self, id: RecordId, label: Str) -> read Scalar? {
   claim result == entry(self, id, label)
 
-  record = @records[id]
-  record.cells[try @tables[record.table].columns.find(label)]
+  table = @table_of(id)
+  table.record(id).cells[try table.columns.find(label)]
 }
 
 pub fn Catalog.is_blank(self, id: RecordId, label: Str) -> Bool {
   claim result == (has_cell(self, id, label) and entry(self, id, label) is none)
 
-  record = @records[id]
-  @tables[record.table].columns.find(label) is some(at) and record.cells[at] is none
+  table = @table_of(id)
+  table.columns.find(label) is some(at) and table.record(id).cells[at] is none
 }
-
-pub fn Catalog.table_name(self, id: RecordId) -> Str { @tables[@records[id].table].name }
 
 // Keeps only what these stretches owe to one table. Returns none if there's no such table.
 pub fn Catalog.narrow(self, stretches: Stretches, name: Str) -> Frozen<Stretches>? {
   table = try @tables.find_where(one => one.name == name)
   Frozen.of(Stretches.of(stretches.items.filter_map(item => {
-    ids = item.records.ids.filter(id => @records[id].table == table)
+    ids = item.records.ids.filter(id => @table_numbers[id] == table)
     if ids.is_empty() { none } else { Stretch { ..item, records: RecordSet.of(ids) } }
   })))
 }
@@ -202,9 +197,10 @@ pub fn Catalog.narrow(self, stretches: Stretches, name: Str) -> Frozen<Stretches
 // Names the records by table, as in "parcels P-1; agreements A-1, A-2".
 pub fn Catalog.cite(self, records: RecordSet) -> Text {
   var groups = List<Text>()
-  for ids in records.ids.chunks_by(id => @records[id].table) {
-    names = ids.map(id => copy @records[id].id).join(", ")
-    groups.push("{@table_name(ids[0])} {names}")
+  for ids in records.ids.chunks_by(id => @table_numbers[id]) {
+    table = @table_of(ids[0])
+    names = ids.map(id => copy table.record(id).id).join(", ")
+    groups.push("{table.name} {names}")
   }
 
   printf.replace_control_chars(groups.join("; "))

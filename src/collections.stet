@@ -57,7 +57,8 @@ pub fn filter(collection: Value, function: Value, interpreter: Interpreter) -> V
     if verdicts[number] is some(verdict) { chosen.push(picked(stretches.items[at], verdict)) }
   }
 
-  Value.of_stretches(Stretches.of(chosen).noting(interpreter.catalog.filled))
+  // Without the note, a large report that uses these as a table takes minutes (see filled.stet).
+  Value.of_stretches(Stretches.of(chosen).noting_filled(interpreter.catalog))
 }
 
 // Returns the test's answer for each item that passes. One that fails has none, so that the records

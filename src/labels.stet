@@ -98,12 +98,11 @@ pub fn value_of(catalog: Catalog, items: [Stretch], label: Str) -> Scalar {
   value
 }
 
-// Refuses a stretch that has no single value for the label. A report may ask this of a whole table
-// for every row, so it doesn't go through stretches that are known to fill the column.
+// Refuses a stretch that has no single value for the label.
 pub fn check_labeled(catalog: Catalog, stretches: Stretches, label: Str) {
   claim succeeds == all_are_labeled(catalog, label, stretches.items)
 
-  if stretches.filled.any(cells => cells.label == label and catalog.filled.has(cells)) {
+  if stretches.is_known_to_fill(catalog, label) {
     prove every item in stretches.items {
       entry(catalog, item.records.ids[0], label) is some(value)
         and is_labeled(catalog, item, label, value)
@@ -122,8 +121,8 @@ fn disagreement(catalog: Catalog, label: Str, one: RecordId, other: RecordId) ->
   })
 
   var message = "`{label}` is {sides[0]}, but {sides[1]}"
-  if catalog.table_name(one) != catalog.table_name(other) {
-    message.add(". Say which table you mean, as in `{catalog.table_name(one)}.{label}`")
+  if catalog.table_of(one).name != catalog.table_of(other).name {
+    message.add(". Say which table you mean, as in `{catalog.table_of(one).name}.{label}`")
   }
 
   Mistake { message }

@@ -1,6 +1,7 @@
 // The language's main value: stretches of the line, each with the records behind it. Stretches may
 // overlap, as two agreements for the same ground do, but no unit is ever measured twice.
-import ./filled { FilledCells, is_one_filled }
+part filled
+
 import ./ground { Ground, Span, covers, far_end, holds, is_within, units_before }
 import ./reasons { Reasons }
 import ./record_set { RecordId, RecordSet, names }
@@ -22,12 +23,10 @@ pub type Stretches {
   reach: List<Place>,
   // Those of all the items. They're listed once, for every figure that uses them to share.
   pub readonly records: RecordSet,
-  // Columns in which each item is known to have just one cell, which isn't blank.
-  pub readonly filled: List<Frozen<FilledCells>> = [],
+  // This is only for speed, and filled.stet has all the code that uses it.
+  filled: Frozen<Filled>? = none,
 }
-  claim every cells in @filled {
-    every item in @items { is_one_filled(cells, item.records) }
-  }
+  claim if @filled is some(filled) { @items.all(item => fills(item, filled)) }
   claim every i in 0..@items.size {
     every j in i..@items.size { @items[i].span.from <= @items[j].span.from }
   }
@@ -84,14 +83,6 @@ pub fn Stretches.of(take items: List<Stretch>) -> Stretches {
 
   records = records_of(items)
   Stretches { items, reach, records }
-}
-
-// The same stretches, with a note of which of these columns they all fill.
-pub fn Stretches.noting(take self, columns: [Frozen<FilledCells>]) -> Stretches {
-  claim result.items == old @items
-
-  @filled = columns.filter(cells => @items.all(item => cells.has_one(item.records)))
-  self
 }
 
 pub fn Stretches.ground(self) -> Ground {
