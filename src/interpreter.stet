@@ -13,6 +13,7 @@ import ./stretches { Stretches }
 import ./syntax {
   Action, Binding, Expression, Form, Operator, Statement, StationPair, Table, WrittenReroute,
 }
+import ./tables
 import ./value { Scope, Value }
 import ./wholes
 
@@ -105,9 +106,9 @@ fn Interpreter.new_ground(self, index: Size) -> Value {
 }
 
 fn Interpreter.add_table(edit self, table: Table) {
-  parts = @catalog.add_table(table, @pipeline)
-  @define(table.name, Value.of_stretches(take parts.on_line))
-  if edit @abandoned is some(abandoned) { abandoned.add(table.name, take parts.abandoned) }
+  loaded = tables.load(edit @catalog, table, @pipeline)
+  @define(table.name, Value.of_stretches(take loaded.on_line))
+  if edit @abandoned is some(abandoned) { abandoned.add(table.name, take loaded.abandoned) }
 }
 
 fn Interpreter.define(edit self, name: Str, take value: Value) {

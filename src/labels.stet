@@ -1,10 +1,11 @@
 // Reads the labels on stretches, from the cells of the records behind them.
-import ./catalog { Catalog, entry, has_cell, to_name }
+import ./catalog { Catalog, entry, has_cell }
 import ./problem { Mistake }
 import ./reasons { Reasons }
 import ./record_set { RecordId, RecordSet }
 import ./scalar { Scalar }
 import ./stretches { Stretch, Stretches }
+import ./tables { to_name }
 import ./value { Value }
 
 // Evaluates `stretches.label`, which has behind it the records that it was read from.

@@ -1,9 +1,9 @@
 // Reads a table that was saved from a spreadsheet.
 import csv
-import ./catalog { to_name }
 import ./parser
 import ./problem { Problem, SourceLine }
 import ./syntax { Row, Statement, Table }
+import ./tables { to_name }
 
 pub fn is_spreadsheet(file_name: Str) -> Bool { file_name.lower_ascii().ends_with(".csv") }
 

@@ -30,6 +30,10 @@ test "a bad header is refused" {
   expect on_line("table t\n| id | from") == "s:2: a table needs a column named `to`"
   expect on_line("table t\n| id | from | to | To") == "s:2: two columns are named `to`"
   expect on_line("table t\n| id | from | to | t") == "s:2: `t` names both a table and a column"
+  expect on_line("table t\n| id | from | to\ntable u\n| id | from | to | u | t")
+    == "s:4: `t` names both a table and a column"
+  expect on_line("table t\n| id | from | to | u\ntable u\n| id | from | to")
+    == "s:4: `u` names both a table and a column"
   expect on_line("table t\n| id | from | to |\n| a | 1+00 | 2+00 | x")
     == "s:3: `x` is in a column with no name"
 }
