@@ -1,6 +1,6 @@
 // The records that a script has listed, such as parcels and agreements.
 import printf
-import ./record_set { RecordId, RecordSet }
+import ./record_set { RecordId, RecordSet, names }
 import ./scalar { Scalar }
 import ./stretches { Stretch, Stretches }
 
@@ -8,19 +8,57 @@ import ./stretches { Stretch, Stretches }
 pub data Record { id: Text, cells: List<Scalar?> }
 
 // A table that's been read. Its records' ids count up from `first`.
-pub data Listing { name: Text, columns: List<Text>, first: RecordId, records: List<Record> }
+pub type Listing {
+  pub readonly name: Text,
+  pub readonly columns: List<Text>,
+  pub readonly first: RecordId,
+  records: List<Record>,
+  // For each column, the records that have no value in it. These are for filled.stet's shortcut.
+  pub readonly blanks: List<RecordSet>,
+}
+  claim every column, ids in @blanks { has_every_blank(ids, @records, column, @first) }
 
-pub fn Listing.has(self, id: RecordId) -> Bool { @first <= id < @first + @records.size }
+spec fn has_every_blank(ids: RecordSet, records: [Record], column: Size, first: RecordId) -> Bool {
+  every id: RecordId {
+    if records.get(id - first) is some(record) and not names(ids, id) {
+      column < record.cells.size and record.cells[column] is not none
+    }
+  }
+}
 
-pub fn Listing.record(self, id: RecordId) -> read Record { @records[id - @first] }
+pub fn Listing.new(
+  name: Str,
+  take columns: List<Text>,
+  first: RecordId,
+  take records: List<Record>,
+) -> Listing {
+  var blanks = List<RecordSet>()
+  for column in 0..columns.size { blanks.push(blanks_in(records, column, first)) }
+  Listing { name, columns, first, records, blanks }
+}
+
+fn blanks_in(records: [Record], column: Size, first: RecordId) -> RecordSet {
+  claim has_every_blank(result, records, column, first)
+
+  var ids = List<RecordId>()
+  for row, record in records {
+    if record.cells[column] is none { ids.push(first + row) }
+  }
+
+  RecordSet.of(ids)
+}
+
+pub fn Listing.end(self) -> RecordId { @first + @records.size }
+
+fn Listing.record(self, id: RecordId) -> read Record { @records[id - @first] }
 
 pub type Catalog {
-  pub readonly tables: List<Frozen<Listing>> = [],
+  pub readonly tables: List<Listing> = [],
   table_numbers: List<Size> = [],  // For each record, where its table is in `tables`.
 }
   claim every number, table in @tables {
     every id: RecordId {
-      if table.has(id) { @table_numbers.get(id) == number }
+      if 0 <= id - table.first < table.records.size { @table_numbers.get(id) == number }
     }
   }
 
@@ -32,10 +70,10 @@ pub fn Catalog.add(edit self, take table: Listing) {
   require table.first == @next_id()
 
   @table_numbers.grow_by(table.records.size, @tables.size)
-  @tables.push(Frozen.of(table))
+  @tables.push(table)
 }
 
-pub fn Catalog.table_of(self, id: RecordId) -> read Frozen<Listing> { @tables[@table_numbers[id]] }
+pub fn Catalog.table_of(self, id: RecordId) -> read Listing { @tables[@table_numbers[id]] }
 
 pub fn Catalog.has_column(self, name: Str) -> Bool {
   not name.is_empty() and @tables.any(table => table.columns.has(name))
@@ -84,8 +122,8 @@ pub fn Catalog.cite(self, records: RecordSet) -> Text {
   var groups = List<Text>()
   for ids in records.ids.chunks_by(id => @table_numbers[id]) {
     table = @table_of(ids[0])
-    names = ids.map(id => copy table.record(id).id).join(", ")
-    groups.push("{table.name} {names}")
+    listed = ids.map(id => copy table.record(id).id).join(", ")
+    groups.push("{table.name} {listed}")
   }
 
   printf.replace_control_chars(groups.join("; "))

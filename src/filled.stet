@@ -8,43 +8,38 @@
 // A note costs a pass for each column, so it's made only for what scripts use as a table: a table
 // itself, its abandoned parts, and what `where` picks, as it does to leave out blank owners. `+`
 // mostly mixes tables, which a note can't describe, and each group from `group` is mostly used
-// once. If one of those three lost its note, only the time limits in test/large.py would notice.
+// once. Dropping one of the three notes would change no answer, but would slow a large report.
 part of stretches
 
 import ./catalog { Catalog, Listing, entry }
 
-// Each stretch has just one record, which is in this table, and has a value in the columns at these
-// positions. The table is shared with the catalog, so it's quick to tell that they're the same.
-data Filled { table: Frozen<Listing>, columns: List<Size> }
+// The cells of one column that have a value: those of the records from `first` up to `end`, except
+// the blanks. A note is compared with the catalog for each row, so it mustn't hold the cells
+// themselves. `==` would go through them all, but it's quick on a shared list of ids.
+data FilledCells { column: Size, first: RecordId, end: RecordId, blanks: RecordSet }
 
-spec fn fills(item: Stretch, filled: Filled) -> Bool {
-  item.records.ids is [id]
-    and filled.table.has(id)
-    and filled.columns.all(column => has_value(filled.table, id, column))
+fn FilledCells.of(table: Listing, column: Size) -> FilledCells {
+  FilledCells { column, first: table.first, end: table.end(), blanks: table.blanks[column] }
 }
 
-spec fn has_value(table: Listing, id: RecordId, column: Int) -> Bool {
-  table.records.get(id - table.first) is some(record)
-    and 0 <= column < record.cells.size
-    and record.cells[column] is not none
+// Whether the stretch has just one record, and its cell is one of these.
+spec fn fills(item: Stretch, cells: FilledCells) -> Bool {
+  item.records.ids is [id] and cells.first <= id < cells.end and not names(cells.blanks, id)
 }
 
-// The same stretches, with a note if each is a single record's, and all are from one table.
+fn FilledCells.has_one(self, item: Stretch) -> Bool {
+  claim result == fills(item, self)
+
+  item.records.ids is [id] and @first <= id < @end and not @blanks.has(id)
+}
+
+// The same stretches, with a note of the columns that they all fill.
 pub fn Stretches.noting_filled(take self, catalog: Catalog) -> Stretches {
   claim result.items == old @items
 
-  first = @records.ids.first() else return self
-  table = catalog.table_of(first)
-  if not @items.all(item => item.records.ids is [id] and table.has(id)) { return self }
-
-  var columns = List<Size>()
-  for column in 0..table.columns.size {
-    if @items.all(item => table.record(item.records.ids[0]).cells[column] is not none) {
-      columns.push(column)
-    }
-  }
-
-  @filled = Frozen.of(Filled { table, columns })
+  table = catalog.table_of(@records.ids.first() else return self)
+  columns = List.filled_by(table.columns.size, column => FilledCells.of(table, column))
+  @filled = columns.filter(cells => @items.all(item => cells.has_one(item)))
   self
 }
 
@@ -54,8 +49,6 @@ pub fn Stretches.is_known_to_fill(self, catalog: Catalog, label: Str) -> Bool {
     @items.all(item => item.records.ids is [id] and entry(catalog, id, label) is not none)
   }
 
-  @filled is some(filled)
-    and filled.table.columns.find(label) is some(column)
-    and filled.columns.has(column)
-    and catalog.tables.has(filled.table)
+  table = catalog.table_of(@records.ids.first() else return false)
+  table.columns.find(label) is some(column) and @filled.has(FilledCells.of(table, column))
 }

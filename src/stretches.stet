@@ -24,9 +24,9 @@ pub type Stretches {
   // Those of all the items. They're listed once, for every figure that uses them to share.
   pub readonly records: RecordSet,
   // This is only for speed, and filled.stet has all the code that uses it.
-  filled: Frozen<Filled>? = none,
+  filled: List<FilledCells> = [],
 }
-  claim if @filled is some(filled) { @items.all(item => fills(item, filled)) }
+  claim every cells in @filled { @items.all(item => fills(item, cells)) }
   claim every i in 0..@items.size {
     every j in i..@items.size { @items[i].span.from <= @items[j].span.from }
   }

@@ -29,8 +29,9 @@ pub fn load(edit catalog: Catalog, table: Table, pipeline: Pipeline) -> Loaded {
   columns = table.header.cells.map(cell => to_name(cell))
   check_header(catalog, table.name, columns) catch e { fail e.on(table.header.at) }
 
-  var listing = Listing { name: table.name, columns, first: catalog.next_id(), records: [] }
-  var on_line = List<Stretch>(), abandoned = List<Stretch>(), lines_by_id = Map<Text, Int>()
+  first = catalog.next_id()
+  var records = List<Record>(), lines_by_id = Map<Text, Int>()
+  var on_line = List<Stretch>(), abandoned = List<Stretch>()
   for row in table.rows {
     (record, spans) = read_row(row.cells, columns, pipeline) catch e { fail e.on(row.at) }
     if lines_by_id.get(record.id) is some(earlier) {
@@ -38,14 +39,14 @@ pub fn load(edit catalog: Catalog, table: Table, pipeline: Pipeline) -> Loaded {
     }
 
     lines_by_id[record.id] = row.at.number
-    for part in wholes.stretches_of(:record(listing.first + listing.records.size), spans) {
+    for part in wholes.stretches_of(:record(first + records.size), spans) {
       if pipeline.is_abandoned(part.span) { abandoned.push(part) } else { on_line.push(part) }
     }
 
-    listing.records.push(record)
+    records.push(record)
   }
 
-  catalog.add(listing)
+  catalog.add(Listing(table.name, columns, first, records))
 
   // Without the notes, a large report that uses these in each row takes minutes (see filled.stet).
   Loaded {
