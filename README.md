@@ -12,7 +12,9 @@ The exit code is 1 for a mistake in a script or a record, 2 for a wrong command 
 
 ## A whole script
 
-```
+This is `survey.stretch`:
+
+```stretch survey.stretch
 # Markers 40+00 to 42+00 come twice, and 80+00 jumps to 85+00.
 line 0+00 to 42+00, 40+00 to 80+00, 85+00 to 120+00
 
@@ -22,10 +24,14 @@ table parcels
   | P-2 | 41+00@2 | 90+00   | Boyd
 
 table agreements
-  | id  | from  | to    | owner | rate
-  | A-1 | 34+00 | 50+00 | Ames  | $2.00
-  | A-2 | 60+00 | 90+00 | Boyd  | $3.50
+  | id  | from  | to    | owner | rate  | bonus
+  | A-1 | 34+00 | 50+00 | Ames  | $2.00 | $500
+  | A-2 | 60+00 | 90+00 | Boyd  | $3.50 | $750
+```
 
+This is `permission.stretch`:
+
+```stretch permission.stretch
 fn payment(signed) = max(price(signed, s => s.rate), $2500)
 
 report "Permission" for land in parcels by owner {
@@ -33,7 +39,10 @@ report "Permission" for land in parcels by owner {
   total "Due" = payment(land & agreements matching owner)
 }
 ```
-```
+
+`stretch survey.stretch permission.stretch` prints:
+
+```text permission.txt
 Permission
 
 owner   Gaps         Due
@@ -54,7 +63,7 @@ Boyd
 
 When the route changes, leave `line` and the old rows as they are, and add a `reroute`. Here R1 abandons the 600 feet from 10+00 to 16+00, and goes around by 900 feet of new ground. P-1 and A-1 were listed before it. P-2 has been found on the new ground since, and says so in `after_reroute`.
 
-```
+```stretch reroute.stretch
 line 0+00 to 42+00, 40+00 to 80+00
 reroute R1 replaces 10+00 to 16+00 with 10+00 to 19+00
 
@@ -79,7 +88,10 @@ report "Releases" for gone in abandoned.agreements by owner {
   total "Paid" = price(gone, s => s.rate)
 }
 ```
-```
+
+It prints:
+
+```text reroute.txt
 0+00 to 10+00 (agreements A-1), 16+00@1 to 18+40@1 (agreements A-1)
 No owner yet: 13+00@R1 to 19+00@R1
 
@@ -113,26 +125,26 @@ Ames's agreement keeps its own ground, and doesn't cover the new. `R1 - parcels`
 
 ## An export, and its use in a later run
 
-`export` prints stretches as CSV. With the line and the tables of the first script above in `survey.stretch`, this is `gaps.stretch`:
+`export` prints stretches as CSV. This is `gaps.stretch`:
 
-```
+```stretch gaps.stretch
 export parcels - agreements matching owner with owner
 ```
 `stretch survey.stretch gaps.stretch > last_week.csv` saves:
-```
+```csv last_week.csv
 id,from,to,length,records,owner
 1,30+00,34+00,400,parcels P-1,Ames
 2,41+00@2,60+00,1900,parcels P-2,Boyd
 ```
 A week later Ames has signed for 30+00 to 34+00, and that's been added to `agreements`. Boyd has sold P-2, so its `owner` is now Chen. This is `signed.stretch`:
-```
+```stretch signed.stretch
 let still_owned = last_week & parcels matching owner
 let signed = still_owned & agreements matching owner
 print "Signed since:", signed.last_week
 print "No longer theirs:", last_week - parcels matching owner
 ```
 `stretch survey.stretch signed.stretch last_week.csv` prints:
-```
+```text signed.txt
 Signed since: 30+00 to 34+00 (last_week 1)
 No longer theirs: 41+00@2 to 60+00 (last_week 2)
 ```
@@ -198,7 +210,33 @@ A blank cell is never read as another record's value. `values` passes over blank
 | `round(x)`, `round_up(x)`, `round_down(x)` | A whole number or a whole cent, or with a second argument a multiple of that. |
 | `number(text)`, `refuse("why")` | The number in a text, and a way to stop with your own message. |
 
-After `&`, `-` or `flatten`, one record may be in several parts, and `count` and `sum` go through each. To pay a bonus once for each agreement that lies on its signer's land, group the parts by agreement: `sum(group(agreements & land matching owner, s => s.agreements.id), s => s.agreements.bonus)`. Keep `agreements` on the left of the `&`, so that each part has just one, even where two overlap.
+After `&`, `-` or `flatten`, one record may be in several parts, and `count` and `sum` go through each. To pay a bonus once for each agreement that lies on its signer's land, group the parts by agreement. This is `bonus.stretch`:
+
+```stretch bonus.stretch
+report "Bonuses" for land in parcels by owner {
+  let signed = agreements & land matching owner
+  total "Bonus" = sum(group(signed, s => s.agreements.id), s => s.agreements.bonus)
+}
+```
+
+`stretch survey.stretch bonus.stretch` prints:
+
+```text bonus.txt
+Bonuses
+
+owner      Bonus
+Ames     $500.00
+Boyd     $750.00
+Total  $1,250.00
+
+Ames
+  Bonus    $500.00  parcels P-1; agreements A-1
+
+Boyd
+  Bonus    $750.00  parcels P-2; agreements A-2
+```
+
+Keep `agreements` on the left of the `&`, so that each part has just one, even where two overlap.
 
 ## What's proved, and what's tested
 

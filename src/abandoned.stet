@@ -17,7 +17,7 @@ pub fn Abandoned.add(edit self, table: Str, take parts: Stretches) {
   @by_table.push(TableParts { name: table, parts: Frozen.of(parts) })
 }
 
-// Returns `stretches.table` at once if the stretches are `abandoned` itself, and otherwise none.
+// Returns `stretches.table` ready made if the stretches are all of these, and otherwise none.
 pub fn Abandoned.narrow(self, stretches: Frozen<Stretches>, table: Str) -> Frozen<Stretches>? {
   found = try @by_table.first_where(one => one.name == table)
   if stretches == @all { found.parts } else { none }

@@ -1,42 +1,49 @@
-// Users copy README.md's scripts, so these tests run them just as they're written there.
+// Users copy README.md's scripts, so these tests run them just as they're written there. They
+// find each by the name on its opening fence, such as "```stretch bonus.stretch".
 import csv
 import random
 import ./scripts { outcome, run }
 
 const readme: [u8] = embed "../README.md"
 
-fn text_after(words: Str) -> Text {
+fn block(name: Str) -> Text {
   text = readme.utf8() else panic("README.md is text")
-  text.cut_text(words).1 else panic("README.md has these words")
+  for fenced in text.split_text("\n```") {
+    (opening, some(body)) = fenced.cut('\n') else continue
+    if opening.words().get(1) == name { return body }
+  }
+
+  panic("README.md has a block with this name")
 }
 
-// Returns the first block of code after these words.
-fn block_after(words: Str) -> Text {
-  rest = text_after(words)
-  block = rest.cut_text("```\n").1 else panic("a block follows them")
-  block.cut_text("\n```").0
-}
+// Runs one of README.md's scripts after a survey.
+fn after(survey: Str, name: Str) -> Text { run([("survey.stretch", survey), (name, block(name))]) }
 
-fn exported_gaps(survey: Str) -> Text {
-  run([("survey.stretch", survey), ("gaps.stretch", block_after("is `gaps.stretch`:"))])
-}
+fn exported_gaps(survey: Str) -> Text { after(survey, "gaps.stretch") }
 
 fn signed_since(last_week: Str, survey: Str) -> Text {
   run([
     ("survey.stretch", survey),
-    ("signed.stretch", block_after("is `signed.stretch`:")),
+    ("signed.stretch", block("signed.stretch")),
     ("last_week.csv", "{last_week}\n"),
   ])
 }
 
-test "the export and its later run print what README.md shows" {
-  survey = block_after("## A whole script").cut_text("fn payment").0 + ""
-  last_week = exported_gaps(survey)
-  expect last_week == block_after("> last_week.csv` saves:")
+test "the reports print what README.md shows" {
+  survey = block("survey.stretch")
+  expect after(survey, "permission.stretch") == block("permission.txt")
+  expect after(survey, "bonus.stretch") == block("bonus.txt")
+  expect outcome(block("reroute.stretch")) == block("reroute.txt")
+}
 
-  later =
-    survey.replace("90+00   | Boyd", "90+00   | Chen") + "| A-3 | 30+00 | 34+00 | Ames | $2.00"
-  expect signed_since(last_week, later) == block_after("last_week.csv` prints:")
+test "the export and its later run print what README.md shows" {
+  survey = block("survey.stretch")
+  last_week = exported_gaps(survey)
+  expect last_week == block("last_week.csv")
+
+  sold = survey.replace("90+00   | Boyd", "90+00   | Chen")
+  later = "{sold}\n| A-3 | 30+00 | 34+00 | Ames | $2.00 | $500"
+  expect signed_since(last_week, later) == block("signed.txt")
 }
 
 test "a sale isn't a signature" {
@@ -149,7 +156,8 @@ test "a bonus is paid once for each agreement that meets its signer's land" (see
   survey = "line 0+00 to 20+00 reroute R1 replaces 12+00 to 15+00 with 50+00 to 51+00\n"
     + table_of("parcels", parcels)
     + table_of("agreements", agreements)
-  bonus = text_after("To pay a bonus").split('`').get(1) else panic("a formula follows")
+  summary = after(survey, "bonus.stretch").split_text("\n\n").get(1) else panic("it's a report")
+  rows = summary.lines().map(line => line.words().list())
 
   for owner in owners {
     var paid = Set<Int>()
@@ -160,7 +168,8 @@ test "a bonus is paid once for each agreement that meets its signer's land" (see
       }
     }
 
-    job = "{survey} let land = parcels.where(p => p.owner == \"{owner}\") print $0 + {bonus}"
-    expect outcome(job) == "${5 * paid.size}.00"
+    // An owner with no land has no row, and a column with no payments at all has a plain 0.
+    due = rows.first_where(row => row[0] == owner).map(row => row[1]) else "0"
+    expect due == "${5 * paid.size}.00" or (due == "0" and paid.is_empty())
   }
 }

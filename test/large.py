@@ -73,8 +73,7 @@ def all_totals(reports):
 
 def bonus_report():
     readme = (pathlib.Path(__file__).parent.parent / "README.md").read_text(encoding="utf-8")
-    bonus = readme.split("To pay a bonus")[1].split("`")[1]
-    return f'report "Bonus" for land in parcels by owner {{ total "Bonus" = {bonus} }}'
+    return readme.split("```stretch bonus.stretch\n")[1].split("```")[0]
 
 
 def test_report_by_owner():
