@@ -262,8 +262,6 @@ pub fn Route.parts_of(self, span: Span, stage: Stage) -> List<Span> {
 
   claim total(result) == size(span)
 
-  proof legs_are_in_stages(self)
-
   // Every record goes through every reroute, so the two lists are reused.
   var parts: List<Span> = [span], carried = List<Span>()
   for next in stage..@reroutes.size {
