@@ -15,7 +15,8 @@ import ./catalog { Catalog, Listing, entry }
 
 // The cells of one column that have a value: those of the records from `first` up to `end`, except
 // the blanks. A note is compared with the catalog for each row, so it mustn't hold the cells
-// themselves. `==` would go through them all, but it's quick on a shared list of ids.
+// themselves. `==` would go through them all, but it's quick on a shared list of ids, and `column`
+// comes first to keep it from comparing two columns' lists.
 data FilledCells { column: Size, first: RecordId, end: RecordId, blanks: RecordSet }
 
 fn FilledCells.of(table: Listing, column: Size) -> FilledCells {
